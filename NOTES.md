@@ -1,0 +1,17 @@
+# Notes
+
+## Open questions
+SPEC.md doesn't settle these. Each has the answer that the program gives today.
+- **Who is suspected when a test has never passed?** Every relevant change up to its first failure. That can be many squads, but the guilty one is among them.
+- **What's relevant to a test whose components nobody has published?** Every change, for the same reason. The others are cleared when its components arrive.
+- **Does a pass count if the test also failed at that change?** Yes, since the spec says "the last pass". So a lucky pass clears a change that made a test unreliable, and only the channel for unreliable tests hears of it.
+- **Can a mistake be taken back?** No, since the outcome would then depend on the order of arrival. So a pass with a far too high change number hides that test's failures below it for good.
+
+## Rules that must always hold
+1. A test's suspects are exactly the relevant changes after its last pass, up to and including its first failure after that pass.
+2. A squad hears of a failure if one of its changes is a suspect, and not otherwise.
+3. Every squad that was notified hears when it's cleared, even if its subscriber was away or the broker restarted.
+4. The same results leave the same suspects, in whatever order and however often they arrive.
+5. Testing the suggested change narrows the suspects, whether it passes or fails.
+6. Contradictory results reach the channel for unreliable tests, and no other results do.
+7. Nothing that the broker answered with OK is lost.
