@@ -1,0 +1,14 @@
+// The words that requests are made of. Each is checked once, where it's read.
+
+const max_name_size = 200
+
+// Changes are numbered consecutively, in the order that they landed.
+pub type ChangeNumber = Int where it >= 1
+
+// The name of a squad, a component or a test.
+pub type Name = Text where is_name(it)
+
+// A leading # is kept for the broker's own channels, so that no squad can share one.
+fn is_name(text: Str) -> Bool {
+  1 <= text.size <= max_name_size and text[0] != '#' and text.bytes.all(c => c is '!'..='~')
+}

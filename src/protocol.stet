@@ -1,0 +1,30 @@
+// Parses a line into a request. README.md describes the protocol.
+import ./changes { Change }
+import ./names { ChangeNumber, Name }
+import ./rejection { Rejection }
+import ./state { Fact }
+
+pub type Request = publish(Fact)
+
+pub fn parse(line: [u8]) -> Request {
+  text = line.utf8_lossy()
+  words = text.words().list()
+  match words {
+    ["CHANGE", number, squad, ..] => :publish(:change(parse_change_number(number), Change {
+      squad: parse_name(squad),
+      components: parse_names(words[3..]),
+    }))
+    ["CHANGE", ..] => fail Rejection.args
+    else => fail Rejection.command
+  }
+}
+
+fn parse_number(word: Str) -> Int { word.parse_digits(10) else fail Rejection.number }
+
+fn parse_change_number(word: Str) -> ChangeNumber {
+  ChangeNumber.of(parse_number(word)) else fail Rejection.number
+}
+
+fn parse_name(word: Str) -> Name { Name.of(word) else fail Rejection.name }
+
+fn parse_names(words: [Str]) -> Set<Name> { Set.of(words.map(word => parse_name(word))) }

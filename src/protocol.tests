@@ -1,0 +1,26 @@
+fn rejection_of(line: Str) -> Rejection? {
+  _ = parse(line) catch reason { return reason }
+  none
+}
+
+test "a malformed request is told why" {
+  for (line, reason) in [
+    ("", Rejection.command),
+    ("change 1 web ui", :command),
+    ("CHANGE 1", :args),
+    ("CHANGE 0 web ui", :number),
+    ("CHANGE -1 web ui", :number),
+    ("CHANGE 9223372036854775808 web ui", :number),
+    ("CHANGE 1 #unreliable ui", :name),
+    ("CHANGE 1 web é", :name),
+    ("CHANGE 1 web {"x".repeat(201)}", :name),
+  ] {
+    expect rejection_of(line) == reason
+  }
+}
+
+test "the largest number and the longest name are accepted" {
+  name = "x".repeat(200)
+  expect parse("CHANGE 9223372036854775807 {name}")
+    == :publish(:change(Int.max_value(), Change { squad: name, components: Set() }))
+}

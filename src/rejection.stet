@@ -1,0 +1,7 @@
+// Why a request was rejected. The client gets "ERR" and the case's name, and nothing has changed.
+pub type Rejection =
+  | command   // There's no such command.
+  | args      // It has the wrong number of arguments.
+  | number    // A number is malformed or out of range.
+  | name      // A name is malformed or too long.
+  | conflict  // That change was already published, with another squad or other components.

@@ -1,0 +1,27 @@
+// All that the broker saves, and how each published fact changes it.
+import server/saved_state
+import server/store
+import ./changes { Change, Changes }
+import ./names { ChangeNumber }
+
+// What a build machine can publish.
+pub type Fact = change(number: ChangeNumber, change: Change)
+
+pub type State { pub readonly changes: Changes = Changes.new() }
+
+pub State is store.Tables
+
+pub const database = saved_state.Database<State>.new()
+
+pub State is saved_state.Stored {
+  fn rules(_before: State, _after: State, edit _tx: saved_state.Tx) {}
+}
+
+pub fn State.new() -> State { State {} }
+
+// Publishing a fact again changes nothing, so a build machine can always retry.
+pub fn State.publish(edit self, fact: Fact) {
+  match fact {
+    :change(number, change) => _ = @changes.add(number, change)
+  }
+}
