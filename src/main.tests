@@ -42,3 +42,13 @@ test "a line that isn't a command, or is too long, closes the connection" {
     expect send("machine", "CHANGE 1 pay ui") == "OK"
   })
 }
+
+test "results survive a power failure" {
+  with_server(() => {
+    for line in ["FAIL checkout 4", "FAIL checkout 9"] { expect send("before", line) == "OK" }
+    power_loss()
+    start([])
+    expect send("after", "PASS checkout 6") == "OK"
+    expect send("after", "STATUS checkout") == "OK failing pass=6 fail=9"
+  })
+}

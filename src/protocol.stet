@@ -1,10 +1,12 @@
 // Parses a line into a request. README.md describes the protocol.
 import ./changes { Change }
 import ./names { ChangeNumber, Name }
+import ./queries { Query }
 import ./rejection { Rejection }
 import ./state { Fact }
+import ./window { Outcome }
 
-pub type Request = publish(Fact)
+pub type Request = publish(Fact) | query(Query)
 
 pub fn parse(line: [u8]) -> Request {
   text = line.utf8_lossy()
@@ -14,9 +16,16 @@ pub fn parse(line: [u8]) -> Request {
       squad: parse_name(squad),
       components: parse_names(words[3..]),
     }))
-    ["CHANGE", ..] => fail Rejection.args
+    ["PASS", test, number] => :publish(parse_result(test, number, :passed))
+    ["FAIL", test, number] => :publish(parse_result(test, number, :failed))
+    ["STATUS", test] => :query(:status(parse_name(test)))
+    ["CHANGE" | "PASS" | "FAIL" | "STATUS", ..] => fail Rejection.args
     else => fail Rejection.command
   }
+}
+
+fn parse_result(test: Str, number: Str, outcome: Outcome) -> Fact {
+  :outcome(parse_name(test), parse_change_number(number), outcome)
 }
 
 fn parse_number(word: Str) -> Int { word.parse_digits(10) else fail Rejection.number }

@@ -8,6 +8,10 @@ test "a malformed request is told why" {
     ("", Rejection.command),
     ("change 1 web ui", :command),
     ("CHANGE 1", :args),
+    ("PASS t", :args),
+    ("FAIL t 1 2", :args),
+    ("STATUS", :args),
+    ("FAIL 1 t", :number),
     ("CHANGE 0 web ui", :number),
     ("CHANGE -1 web ui", :number),
     ("CHANGE 9223372036854775808 web ui", :number),

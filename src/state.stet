@@ -2,12 +2,19 @@
 import server/saved_state
 import server/store
 import ./changes { Change, Changes }
-import ./names { ChangeNumber }
+import ./names { ChangeNumber, Name }
+import ./results { Results }
+import ./window { Outcome }
 
 // What a build machine can publish.
-pub type Fact = change(number: ChangeNumber, change: Change)
+pub type Fact =
+  | change(number: ChangeNumber, change: Change)
+  | outcome(test: Name, number: ChangeNumber, outcome: Outcome)
 
-pub type State { pub readonly changes: Changes = Changes.new() }
+pub type State {
+  pub readonly changes: Changes = Changes.new(),
+  pub readonly results: Results = Results.new(),
+}
 
 pub State is store.Tables
 
@@ -23,5 +30,6 @@ pub fn State.new() -> State { State {} }
 pub fn State.publish(edit self, fact: Fact) {
   match fact {
     :change(number, change) => _ = @changes.add(number, change)
+    :outcome(test, number, outcome) => _ = @results.add(test, number, outcome)
   }
 }

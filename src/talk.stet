@@ -3,7 +3,9 @@ import error
 import net
 import server/listener
 import server/rules
+import server/store
 import ./protocol
+import ./queries
 import ./rejection { Rejection }
 import ./state { database }
 
@@ -39,6 +41,7 @@ pub fn handle_connection(edit connection: listener.Connection) {
 
 fn respond(line: [u8]) -> Text {
   match protocol.parse(line) {
+    :query(query) => store.read_state(database.state(), state => queries.answer(state, query))
     :publish(fact) => {
       database.change(rules.no_caller(), (state, _) => state.publish(fact))
       "OK"

@@ -1,0 +1,32 @@
+// Lets a test talk to a State in the protocol's words, with no disk or network.
+import ./protocol
+import ./queries
+import ./state { State }
+
+// Returns the reply. As in the server, a rejected request's draft is discarded.
+pub fn send(edit state: State, line: Str) -> Text {
+  var draft = copy state
+  reply = respond(edit draft, line) catch reason { return "ERR {reason.name}" }
+  state = draft
+  reply
+}
+
+fn respond(edit state: State, line: Str) -> Text {
+  match protocol.parse(line) {
+    :query(query) => queries.answer(state, query)
+    :publish(fact) => {
+      state.publish(fact)
+      "OK"
+    }
+  }
+}
+
+pub fn publish(edit state: State, lines: [Str]) {
+  for line in lines { expect send(edit state, line) == "OK" }
+}
+
+pub fn state_after(lines: [Str]) -> State {
+  var state = State.new()
+  publish(edit state, lines)
+  state
+}

@@ -1,0 +1,42 @@
+// Every result that has been published, and the window that they leave for each test.
+import server/store
+import ./names { ChangeNumber, Name }
+import ./window { Outcome, Window }
+
+// What a test has done at one change.
+pub data Runs { has_passed: Bool = false, has_failed: Bool = false }
+
+pub type Results {
+  runs: store.Table<(Name, ChangeNumber), Runs, store.OnDisk> = store.Table(),
+  windows: store.Table<Name, Window> = store.Table(),
+}
+
+pub Results is store.Tables { may edit }
+
+pub fn Results.new() -> Results { Results {} }
+
+fn Runs.with_outcome(self, outcome: Outcome) -> Runs {
+  match outcome {
+    :passed => Runs { ..self, has_passed: true }
+    :failed => Runs { ..self, has_failed: true }
+  }
+}
+
+pub fn Results.window(self, test: Name) -> Window { @windows.get(test) else Window {} }
+
+// Returns false for a repeat.
+pub fn Results.add(edit self, test: Name, number: ChangeNumber, outcome: Outcome) -> Bool {
+  runs = @runs.get((test, number)) else Runs {}
+  if runs.with_outcome(outcome) == runs { return false }
+
+  window = @window(test).with_result(number, outcome, @next_result(test, number))
+  @runs.put((test, number), runs.with_outcome(outcome))
+  @windows.put(test, window)
+  true
+}
+
+// Returns the lowest change above `number` at which the test has a result.
+fn Results.next_result(self, test: Name, number: ChangeNumber) -> ChangeNumber? {
+  for row in @runs.all().under(test).after((test, number)) { return row.key().1 }
+  none
+}
