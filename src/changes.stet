@@ -1,9 +1,12 @@
 // The changes that have been published, by number.
 import server/store
-import ./names { ChangeNumber, Name }
+import ./names { ChangeNumber, Name, Span }
 import ./rejection { Rejection }
+import ./scopes { Scope }
 
 pub data Change { squad: Name, components: Set<Name> }
+
+pub data Suspect { number: ChangeNumber, squad: Name }
 
 pub type Changes { rows: store.Table<ChangeNumber, Change> = store.Table() }
 
@@ -20,4 +23,28 @@ pub fn Changes.add(edit self, number: ChangeNumber, change: Change) -> Bool {
 
   @rows.insert(number, change)
   true
+}
+
+// Returns the changes in the span that touch the scope, in order, stopping at `limit` of them.
+pub fn Changes.suspects(
+  self,
+  span: Span,
+  scope: Scope,
+  limit: Int = Int.max_value(),
+) -> List<Suspect> {
+  var found = List<Suspect>()
+  for row in @rows.all().after(span.after).through(span.through) {
+    if found.size >= limit { break }
+    change = row.value()
+    if scope.is_touched_by(change.components) {
+      found.push(Suspect { number: row.key(), squad: change.squad })
+    }
+  }
+
+  found
+}
+
+// Returns how many of the span's changes haven't been published yet.
+pub fn Changes.count_missing(self, span: Span) -> Int {
+  span.through - (span.after else 0) - @rows.all().after(span.after).through(span.through).count()
 }

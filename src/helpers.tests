@@ -30,3 +30,17 @@ pub fn state_after(lines: [Str]) -> State {
   publish(edit state, lines)
   state
 }
+
+// Changes 2, 4, 5 and 6 are relevant to the test `checkout`.
+pub fn shop() -> State {
+  state_after([
+    "TEST checkout cart billing",
+    "CHANGE 1 search index",
+    "CHANGE 2 web cart",
+    "CHANGE 3 search index",
+    "CHANGE 4 pay billing",
+    "CHANGE 5 web ui cart",
+    "CHANGE 6 growth cart",
+    "CHANGE 7 search index",
+  ])
+}

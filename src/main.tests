@@ -49,6 +49,6 @@ test "results survive a power failure" {
     power_loss()
     start([])
     expect send("after", "PASS checkout 6") == "OK"
-    expect send("after", "STATUS checkout") == "OK failing pass=6 fail=9"
+    expect send("after", "STATUS checkout") == "OK failing pass=6 fail=9 suspects=0 missing=3"
   })
 }

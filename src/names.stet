@@ -1,9 +1,12 @@
-// The words that requests are made of. Each is checked once, where it's read.
+// Names and change numbers. Each is checked once, where it's read.
 
 const max_name_size = 200
 
 // Changes are numbered consecutively, in the order that they landed.
 pub type ChangeNumber = Int where it >= 1
+
+// A run of change numbers. With no `after`, it starts at the first change.
+pub data Span { after: ChangeNumber?, through: ChangeNumber }
 
 // The name of a squad, a component or a test.
 pub type Name = Text where is_name(it)

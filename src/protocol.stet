@@ -16,10 +16,13 @@ pub fn parse(line: [u8]) -> Request {
       squad: parse_name(squad),
       components: parse_names(words[3..]),
     }))
+    ["TEST", test, _, ..] => :publish(:scope(parse_name(test), parse_names(words[2..])))
     ["PASS", test, number] => :publish(parse_result(test, number, :passed))
     ["FAIL", test, number] => :publish(parse_result(test, number, :failed))
     ["STATUS", test] => :query(:status(parse_name(test)))
-    ["CHANGE" | "PASS" | "FAIL" | "STATUS", ..] => fail Rejection.args
+    ["SUSPECTS", test] => :query(:suspects(parse_name(test), none))
+    ["SUSPECTS", test, after] => :query(:suspects(parse_name(test), parse_change_number(after)))
+    ["CHANGE" | "TEST" | "PASS" | "FAIL" | "STATUS" | "SUSPECTS", ..] => fail Rejection.args
     else => fail Rejection.command
   }
 }

@@ -11,6 +11,8 @@ test "a malformed request is told why" {
     ("PASS t", :args),
     ("FAIL t 1 2", :args),
     ("STATUS", :args),
+    ("TEST t", :args),
+    ("SUSPECTS t 1 2", :args),
     ("FAIL 1 t", :number),
     ("CHANGE 0 web ui", :number),
     ("CHANGE -1 web ui", :number),

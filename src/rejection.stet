@@ -5,3 +5,4 @@ pub type Rejection =
   | number    // A number is malformed or out of range.
   | name      // A name is malformed or too long.
   | conflict  // That change was already published, with another squad or other components.
+  | many      // The request would go over a limit on how many of something there may be.

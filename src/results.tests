@@ -7,7 +7,7 @@ fn status_after(lines: [Str]) -> Text {
 
 expect status_after([]) == "OK untested"
 expect status_after(["PASS t 7", "PASS t 3"]) == "OK passing pass=7"
-expect status_after(["FAIL t 9", "FAIL t 5"]) == "OK failing pass=none fail=5"
+expect status_after(["FAIL t 9", "FAIL t 5"]) == "OK failing pass=none fail=5 suspects=0 missing=5"
 
 test "a failure from before the last pass is old news" {
   expect status_after(["PASS t 7", "FAIL t 5"]) == "OK passing pass=7"
@@ -15,12 +15,13 @@ test "a failure from before the last pass is old news" {
 
 test "a late pass moves the first failure up to the next one" {
   expect status_after(["PASS t 1", "FAIL t 4", "FAIL t 100", "FAIL t 20", "PASS t 6"])
-    == "OK failing pass=6 fail=20"
+    == "OK failing pass=6 fail=20 suspects=0 missing=14"
 }
 
 test "a pass counts even if the test also failed at that change" {
   expect status_after(["FAIL t 4", "PASS t 4"]) == "OK passing pass=4"
-  expect status_after(["PASS t 4", "FAIL t 4", "FAIL t 6"]) == "OK failing pass=4 fail=6"
+  expect status_after(["PASS t 4", "FAIL t 4", "FAIL t 6"])
+    == "OK failing pass=4 fail=6 suspects=0 missing=2"
 }
 
 test "other tests' results don't count, however alike their names are" {

@@ -1,5 +1,5 @@
 // Where a test's results place the change that broke it.
-import ./names { ChangeNumber }
+import ./names { ChangeNumber, Span }
 
 pub type Outcome = passed | failed
 
@@ -11,10 +11,8 @@ pub fn Window.is_after_last_pass(self, number: ChangeNumber) -> Bool {
   number > (@last_pass else 0)
 }
 
-// Whether a change is after the last pass, and no later than the first failure.
-pub fn Window.holds(self, number: ChangeNumber) -> Bool {
-  @first_failure is some(failure) and @is_after_last_pass(number) and number <= failure
-}
+// Returns the changes that could have broken the test, or none if it isn't failing.
+pub fn Window.span(self) -> Span? { Span { after: @last_pass, through: try @first_failure } }
 
 // Returns the window once one more result is known. `next_result` is the lowest change above
 // `number` at which the test has a result.

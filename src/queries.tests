@@ -1,0 +1,51 @@
+import ./helpers { publish, send, shop, state_after }
+
+test "the suspects start after the last pass and include the first failure" {
+  var state = shop()
+  publish(edit state, ["FAIL checkout 7", "FAIL checkout 5", "PASS checkout 2"])
+  expect send(edit state, "SUSPECTS checkout") == "OK 2\n4 pay\n5 web"
+  expect send(edit state, "STATUS checkout") == "OK failing pass=2 fail=5 suspects=2 missing=0"
+
+  publish(edit state, ["PASS checkout 8"])
+  expect send(edit state, "SUSPECTS checkout") == "OK 0"
+}
+
+test "a test that has never passed suspects every relevant change up to its failure" {
+  var state = shop()
+  publish(edit state, ["FAIL checkout 4"])
+  expect send(edit state, "SUSPECTS checkout") == "OK 2\n2 web\n4 pay"
+}
+
+test "every change is relevant until a test's components arrive, and later ones add up" {
+  var state = shop()
+  publish(edit state, ["PASS login 2", "FAIL login 5"])
+  expect send(edit state, "SUSPECTS login") == "OK 3\n3 search\n4 pay\n5 web"
+  publish(edit state, ["TEST login ui"])
+  expect send(edit state, "SUSPECTS login") == "OK 1\n5 web"
+  publish(edit state, ["TEST login index"])
+  expect send(edit state, "SUSPECTS login") == "OK 2\n3 search\n5 web"
+}
+
+test "a change becomes a suspect when it arrives" {
+  var state = state_after(["PASS t 1", "FAIL t 9223372036854775807", "CHANGE 3 web ui"])
+  expect send(edit state, "STATUS t")
+    == "OK failing pass=1 fail=9223372036854775807 suspects=1 missing=9223372036854775805"
+}
+
+test "suspects come in pages" {
+  var state = state_after(["PASS t 2", "FAIL t 1004"])
+  for number in 1..=1005 { publish(edit state, ["CHANGE {number} web ui"]) }
+
+  first = send(edit state, "SUSPECTS t")
+  expect first.starts_with("OK 1000\n3 web\n") and first.ends_with("\n1002 web")
+  expect send(edit state, "SUSPECTS t 1") == first
+  expect send(edit state, "SUSPECTS t 1002") == "OK 2\n1003 web\n1004 web"
+  expect send(edit state, "SUSPECTS t 1004") == "OK 0"
+  expect send(edit state, "SUSPECTS t 2000") == "OK 0"
+}
+
+test "a test can have a thousand components" {
+  var state = state_after(["TEST t {List.filled_by(1000, i => "c{i}").join(" ")}"])
+  expect send(edit state, "TEST t c7") == "OK"
+  expect send(edit state, "TEST t another") == "ERR many"
+}
