@@ -6,6 +6,8 @@ import ./rejection { Rejection }
 import ./state { Fact }
 import ./window { Outcome }
 
+const commands = ["CHANGE", "TEST", "PASS", "FAIL", "STATUS", "SUSPECTS", "NEXT", "FAILING"]
+
 pub type Request = publish(Fact) | query(Query)
 
 pub fn parse(line: [u8]) -> Request {
@@ -22,7 +24,10 @@ pub fn parse(line: [u8]) -> Request {
     ["STATUS", test] => :query(:status(parse_name(test)))
     ["SUSPECTS", test] => :query(:suspects(parse_name(test), none))
     ["SUSPECTS", test, after] => :query(:suspects(parse_name(test), parse_change_number(after)))
-    ["CHANGE" | "TEST" | "PASS" | "FAIL" | "STATUS" | "SUSPECTS", ..] => fail Rejection.args
+    ["NEXT", test] => :query(:next(parse_name(test)))
+    ["FAILING"] => :query(:failing(none))
+    ["FAILING", after] => :query(:failing(parse_name(after)))
+    [command, ..] if commands.has(command) => fail Rejection.args
     else => fail Rejection.command
   }
 }

@@ -11,6 +11,8 @@ test "a malformed request is told why" {
     ("PASS t", :args),
     ("FAIL t 1 2", :args),
     ("STATUS", :args),
+    ("NEXT", :args),
+    ("FAILING a b", :args),
     ("TEST t", :args),
     ("SUSPECTS t 1 2", :args),
     ("FAIL 1 t", :number),

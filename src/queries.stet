@@ -1,16 +1,23 @@
 // Answers the requests that only read.
+import ./bisect
 import ./names { ChangeNumber, Name, Span }
 import ./state { State }
 
 const page_size = 1_000
 
-pub type Query = status(test: Name) | suspects(test: Name, after: ChangeNumber?)
+pub type Query =
+  | status(test: Name)
+  | suspects(test: Name, after: ChangeNumber?)
+  | next(test: Name)
+  | failing(after: Name?)
 
 // Returns the reply, without its last newline.
 pub fn answer(state: State, query: Query) -> Text {
   match query {
     :status(test) => "OK {status(state, test)}"
     :suspects(test, after) => listing(page_of_suspects(state, test, after))
+    :next(test) => "OK {number_or_none(bisect.next_to_test(state.suspects(test)))}"
+    :failing(after) => listing(state.results.failing_tests(after, page_size).map(test => "{test}"))
   }
 }
 

@@ -49,3 +49,15 @@ test "a test can have a thousand components" {
   expect send(edit state, "TEST t c7") == "OK"
   expect send(edit state, "TEST t another") == "ERR many"
 }
+
+test "the failing tests are listed by name, in pages" {
+  var state = state_after(["FAIL c 1", "FAIL a 5", "FAIL b 2", "PASS b 3", "PASS d 1"])
+  expect send(edit state, "FAILING") == "OK 2\na\nc"
+  expect send(edit state, "FAILING a") == "OK 1\nc"
+
+  for i in 0..1000 { publish(edit state, ["FAIL t{i.zero_pad(3)} 1"]) }
+
+  first = send(edit state, "FAILING")
+  expect first.starts_with("OK 1000\na\n") and first.ends_with("\nt997")
+  expect send(edit state, "FAILING t997") == "OK 2\nt998\nt999"
+}

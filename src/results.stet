@@ -6,9 +6,17 @@ import ./window { Outcome, Window }
 // What a test has done at one change.
 pub data Runs { has_passed: Bool = false, has_failed: Bool = false }
 
+data WindowIndexes { failing: store.Index<Name> }
+
+WindowIndexes is store.Indexes<Name, Window> {
+  fn add_keys(edit self, test: Name, window: Window) {
+    if window.first_failure is not none { @failing.add(test) }
+  }
+}
+
 pub type Results {
   runs: store.Table<(Name, ChangeNumber), Runs, store.OnDisk> = store.Table(),
-  windows: store.Table<Name, Window> = store.Table(),
+  windows: store.Table<Name, Window, store.InMemory, WindowIndexes> = store.Table(),
 }
 
 pub Results is store.Tables { may edit }
@@ -23,6 +31,11 @@ fn Runs.with_outcome(self, outcome: Outcome) -> Runs {
 }
 
 pub fn Results.window(self, test: Name) -> Window { @windows.get(test) else Window {} }
+
+// Returns a page of the failing tests, in order of name.
+pub fn Results.failing_tests(self, after: Name?, limit: Int) -> List<Name> {
+  @windows.all_by(it => it.failing).after(after).limit(limit).keys()
+}
 
 // Returns false for a repeat.
 pub fn Results.add(edit self, test: Name, number: ChangeNumber, outcome: Outcome) -> Bool {
