@@ -44,3 +44,8 @@ pub fn shop() -> State {
     "CHANGE 7 search index",
   ])
 }
+
+// Returns all of a channel's notices.
+pub fn heard(state: State, channel: Str) -> List<Text> {
+  state.channels.after(channel, 0, Int.max_value()).map(notice => notice.line())
+}

@@ -6,11 +6,13 @@ import ./window { Outcome, Window }
 // What a test has done at one change.
 pub data Runs { has_passed: Bool = false, has_failed: Bool = false }
 
-data WindowIndexes { failing: store.Index<Name> }
+data WindowIndexes { failing: store.Index<Name>, first_failure: store.Index<ChangeNumber> }
 
 WindowIndexes is store.Indexes<Name, Window> {
   fn add_keys(edit self, test: Name, window: Window) {
-    if window.first_failure is not none { @failing.add(test) }
+    failure = window.first_failure else return
+    @failing.add(test)
+    @first_failure.add(failure)
   }
 }
 
@@ -35,6 +37,13 @@ pub fn Results.window(self, test: Name) -> Window { @windows.get(test) else Wind
 // Returns a page of the failing tests, in order of name.
 pub fn Results.failing_tests(self, after: Name?, limit: Int) -> List<Name> {
   @windows.all_by(it => it.failing).after(after).limit(limit).keys()
+}
+
+// Returns the failing tests whose span has this change. There are none if it arrives before the
+// results, as it usually does.
+pub fn Results.tests_spanning(self, number: ChangeNumber) -> List<Name> {
+  candidates = @windows.all_by(it => it.first_failure).from(number).keys()
+  candidates.filter(test => @window(test).is_after_last_pass(number))
 }
 
 // Returns false for a repeat.

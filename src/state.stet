@@ -2,9 +2,11 @@
 import server/saved_state
 import server/store
 import ./changes { Change, Changes, Suspect }
+import ./channels { Channels }
 import ./names { ChangeNumber, Name }
 import ./results { Results }
 import ./scopes { Scopes }
+import ./squads { Squads }
 import ./window { Outcome }
 
 // What a build machine can publish.
@@ -17,6 +19,8 @@ pub type State {
   pub readonly changes: Changes = Changes.new(),
   pub readonly scopes: Scopes = Scopes.new(),
   pub readonly results: Results = Results.new(),
+  pub readonly channels: Channels = Channels.new(),
+  squads: Squads = Squads.new(),
 }
 
 pub State is store.Tables
@@ -37,8 +41,31 @@ pub fn State.suspects(self, test: Name) -> List<Suspect> {
 // Publishing a fact again changes nothing, so a build machine can always retry.
 pub fn State.publish(edit self, fact: Fact) {
   match fact {
-    :change(number, change) => _ = @changes.add(number, change)
-    :scope(test, components) => _ = @scopes.add(test, components)
-    :outcome(test, number, outcome) => _ = @results.add(test, number, outcome)
+    :change(number, change) => @add_change(number, change)
+    :scope(test, components) => @add_components(test, components)
+    :outcome(test, number, outcome) => @add_result(test, number, outcome)
   }
+}
+
+fn State.add_change(edit self, number: ChangeNumber, change: Change) {
+  if not @changes.add(number, change) { return }
+  for test in @results.tests_spanning(number) {
+    if @scopes.of(test).is_touched_by(change.components) {
+      @squads.add_suspect(edit @channels, test, Suspect { number, squad: change.squad })
+    }
+  }
+}
+
+fn State.add_components(edit self, test: Name, components: Set<Name>) {
+  if @scopes.add(test, components) { @update_squads(test) }
+}
+
+fn State.add_result(edit self, test: Name, number: ChangeNumber, outcome: Outcome) {
+  span_before = @results.window(test).span()
+  if not @results.add(test, number, outcome) { return }
+  if @results.window(test).span() != span_before { @update_squads(test) }
+}
+
+fn State.update_squads(edit self, test: Name) {
+  @squads.set_suspects(edit @channels, test, @suspects(test))
 }

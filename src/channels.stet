@@ -1,0 +1,44 @@
+// Every notice that has been posted. Each channel numbers its own from 1 and keeps them all, so a
+// subscriber can always carry on from the last one that it saw.
+import server/store
+import ./names { Name }
+import ./share { Share }
+
+// A squad's channel has the squad's name.
+pub type Channel = Text
+
+pub type Notice = suspect(test: Name, share: Share) | cleared(test: Name)
+
+pub fn Notice.line(self) -> Text {
+  match self {
+    :suspect(test, share) => {
+      listed = share.earliest.map(number => "{number}").join(",")
+      unlisted = share.count - share.earliest.size
+      "SUSPECT {test} changes={listed}" + if unlisted > 0 { " more={unlisted}" } else { "" }
+    }
+    :cleared(test) => "CLEARED {test}"
+  }
+}
+
+pub type Channels {
+  latest_positions: store.Table<Channel, Int> = store.Table(),
+  notices: store.Table<(Channel, Int), Notice, store.OnDisk> = store.Table(),
+}
+
+pub Channels is store.Tables { may edit }
+
+pub fn Channels.new() -> Channels { Channels {} }
+
+// Returns the position of the channel's latest notice, or 0 if it has had none.
+pub fn Channels.latest(self, channel: Channel) -> Int { @latest_positions.get(channel) else 0 }
+
+pub fn Channels.post(edit self, channel: Channel, take notice: Notice) {
+  position = @latest(channel) + 1
+  @notices.insert((channel, position), notice)
+  @latest_positions.put(channel, position)
+}
+
+// Returns the notices from `position + 1` on, stopping at `limit` of them.
+pub fn Channels.after(self, channel: Channel, position: Int, limit: Int) -> List<Notice> {
+  @notices.all().under(channel).after((channel, position)).limit(limit).values()
+}
