@@ -1,6 +1,8 @@
 // These tests run the real main on a simulated network, disk and clock.
 import tasks
-import server/scenarios { power_loss, start, write_bytes }
+import server/scenarios {
+  checkpoint, close, power_loss, send_sigterm, start, wait, write_bytes, write_bytes_until,
+}
 
 with scenarios
 
@@ -11,6 +13,19 @@ fn with_server(scenario: fn()) {
 // Sends a request on the named connection, which stays open, and returns what comes back.
 fn send(connection: Str, request: Str) -> Text {
   write_bytes(connection, "{request}\n", 10s).bytes().utf8_lossy().trim_end()
+}
+
+fn receive(connection: Str) -> Text {
+  write_bytes(connection, "", 1s).bytes().utf8_lossy().trim_end()
+}
+
+fn publish(connection: Str, lines: [Str]) {
+  for line in lines { expect send(connection, line) == "OK" }
+}
+
+// Leaves the squads web and pay under suspicion for the test `t`.
+fn break_test() {
+  publish("machine", ["CHANGE 1 web ui", "CHANGE 2 pay bank", "FAIL t 2"])
 }
 
 test "a change can be repeated but not altered, even after a power failure" {
@@ -45,10 +60,80 @@ test "a line that isn't a command, or is too long, closes the connection" {
 
 test "results survive a power failure" {
   with_server(() => {
-    for line in ["FAIL checkout 4", "FAIL checkout 9"] { expect send("before", line) == "OK" }
+    publish("before", ["FAIL checkout 4", "FAIL checkout 9"])
     power_loss()
     start([])
     expect send("after", "PASS checkout 6") == "OK"
     expect send("after", "STATUS checkout") == "OK failing pass=6 fail=9 suspects=0 missing=3"
+  })
+}
+
+test "each of a squad's subscribers hears its news, however long it has been silent" {
+  with_server(() => {
+    for name in ["ann", "bo"] { expect send(name, "SUBSCRIBE web") == "OK 0" }
+
+    expect send("bo", "SUBSCRIBE pay") == "OK 0"
+    expect send("cy", "SUBSCRIBE search") == "OK 0"
+    wait(1h, jumps: 10)
+    break_test()
+    expect receive("ann") == "NEWS web 1 SUSPECT t changes=1"
+    expect receive("bo") == "NEWS web 1 SUSPECT t changes=1\nNEWS pay 1 SUSPECT t changes=2"
+
+    publish("machine", ["PASS t 1"])
+    expect receive("ann") == "NEWS web 2 CLEARED t"
+    expect receive("bo") == "NEWS web 2 CLEARED t"
+    expect receive("cy") == ""
+  })
+}
+
+test "a squad that was away when it was cleared hears of it, even after a power failure" {
+  with_server(() => {
+    break_test()
+    expect send("ann", "SUBSCRIBE web") == "OK 1\nNEWS web 1 SUSPECT t changes=1"
+    close("ann")
+    publish("machine", ["PASS t 1"])
+    power_loss()
+    start([])
+    expect send("ann", "SUBSCRIBE web 3") == "ERR ahead"
+    expect send("ann", "SUBSCRIBE web 1") == "OK 2\nNEWS web 2 CLEARED t"
+
+    expect send("bo", "SUBSCRIBE pay 1") == "OK 1"
+    publish("rebooted", ["PASS t 3"])
+    expect receive("bo") == "NEWS pay 2 CLEARED t"
+  })
+}
+
+test "a subscriber that stops reading holds up nobody, and misses nothing" {
+  with_server(() => {
+    prefix = "t".repeat(197)
+    publish("machine", ["CHANGE 1 web ui"])
+    expect send("slow", "SUBSCRIBE web") == "OK 0"
+
+    // Half of these notices fill the connection.
+    requests = List.filled_by(700, i => "FAIL {prefix}{i.zero_pad(3)} 1\n").join("")
+    _ = write_bytes_until("machine", requests, 10s, reply => reply.bytes() == "OK\n".repeat(700))
+    expect send("other", "STATUS {prefix}699") == "OK failing pass=none fail=1 suspects=1 missing=0"
+
+    expected =
+      List.filled_by(700, i => "NEWS web {i + 1} SUSPECT {prefix}{i.zero_pad(3)} changes=1")
+    expect receive("slow") == expected.join("\n")
+    expect send("late", "SUBSCRIBE web") == "OK 700\n{expected.join("\n")}"
+  })
+}
+
+test "a connection can subscribe to a thousand channels" {
+  with_server(() => {
+    requests = List.filled_by(1001, i => "SUBSCRIBE s{i}\n").join("")
+    expect send("ann", "{requests}SUBSCRIBE s0") == "OK 0\n".repeat(1000) + "ERR many\nOK 0"
+  })
+}
+
+test "a shutdown doesn't wait for a subscriber" {
+  with_server(() => {
+    expect send("ann", "SUBSCRIBE web") == "OK 0"
+    since = checkpoint()
+    send_sigterm()
+    expect since.exit_codes() == [0]
+    expect checkpoint().at - since.at < 1000
   })
 }

@@ -1,14 +1,17 @@
 // Parses a line into a request. README.md describes the protocol.
 import ./changes { Change }
+import ./channels { Channel }
 import ./names { ChangeNumber, Name }
 import ./queries { Query }
 import ./rejection { Rejection }
 import ./state { Fact }
 import ./window { Outcome }
 
-const commands = ["CHANGE", "TEST", "PASS", "FAIL", "STATUS", "SUSPECTS", "NEXT", "FAILING"]
+const commands = [
+  "CHANGE", "TEST", "PASS", "FAIL", "STATUS", "SUSPECTS", "NEXT", "FAILING", "SUBSCRIBE",
+]
 
-pub type Request = publish(Fact) | query(Query)
+pub type Request = publish(Fact) | query(Query) | subscribe(channel: Channel, position: Int)
 
 pub fn parse(line: [u8]) -> Request {
   text = line.utf8_lossy()
@@ -27,6 +30,8 @@ pub fn parse(line: [u8]) -> Request {
     ["NEXT", test] => :query(:next(parse_name(test)))
     ["FAILING"] => :query(:failing(none))
     ["FAILING", after] => :query(:failing(parse_name(after)))
+    ["SUBSCRIBE", channel] => :subscribe(parse_name(channel), 0)
+    ["SUBSCRIBE", channel, position] => :subscribe(parse_name(channel), parse_number(position))
     [command, ..] if commands.has(command) => fail Rejection.args
     else => fail Rejection.command
   }

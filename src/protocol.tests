@@ -11,6 +11,9 @@ test "a malformed request is told why" {
     ("PASS t", :args),
     ("FAIL t 1 2", :args),
     ("STATUS", :args),
+    ("SUBSCRIBE", :args),
+    ("SUBSCRIBE web -1", :number),
+    ("SUBSCRIBE #news", :name),
     ("NEXT", :args),
     ("FAILING a b", :args),
     ("TEST t", :args),

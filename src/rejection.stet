@@ -5,4 +5,5 @@ pub type Rejection =
   | number    // A number is malformed or out of range.
   | name      // A name is malformed or too long.
   | conflict  // That change was already published, with another squad or other components.
+  | ahead     // The channel has no notice at that position yet.
   | many      // The request would go over a limit on how many of something there may be.

@@ -8,6 +8,7 @@ import ./protocol
 import ./queries
 import ./rejection { Rejection }
 import ./state { database }
+import ./subscriptions { Subscriptions }
 
 const max_line_size = 64 << 10
 
@@ -20,32 +21,49 @@ pub const options: listener.Options = listener.Options {
 }
 
 pub fn handle_connection(edit connection: listener.Connection) {
+  converse(edit connection) catch error.Error(failure) {
+    Log.line("the store failed: {failure}")
+    connection.send("ERR down\n")
+  }
+}
+
+fn converse(edit connection: listener.Connection) {
+  var subscriptions = Subscriptions.new()
   loop {
-    connection.mark_idle()  // A shutdown doesn't wait for a connection that is between requests.
-    line = connection.read_line(max_line_size)
-    reply = respond(line) catch e {
-      match e {
-        // The client may be speaking another protocol, so its later lines mustn't run as commands.
-        Rejection(:command) => return connection.send("ERR command\n")
-        Rejection(reason) => "ERR {reason.name}"
-        error.Error(failure) => {
-          Log.line("the store failed: {failure}")
-          return connection.send("ERR down\n")
-        }
-      }
+    subscriptions.send_news(edit connection)
+    line = read_line_or_news(edit connection, subscriptions) else continue
+    reply = respond(edit subscriptions, line) catch Rejection(reason) {
+      // The client may be speaking another protocol, so its later lines mustn't run as commands.
+      if reason is :command { return connection.send("ERR command\n") }
+      "ERR {reason.name}"
     }
 
     connection.send("{reply}\n")
   }
 }
 
-fn respond(line: [u8]) -> Text {
+// Returns none if there may be news to send first.
+fn read_line_or_news(
+  edit connection: listener.Connection,
+  subscriptions: Subscriptions,
+) -> List<u8>? {
+  connection.mark_idle()  // A shutdown doesn't wait for a connection that is between requests.
+  if subscriptions.is_empty() { return connection.read_line(max_line_size) }
+
+  // A subscriber may only listen. TCP keepalive drops a dead one.
+  connection.idle_timeout = forever
+  news = database.watch(state => subscriptions.has_news(state))
+  connection.read_line_or(max_line_size, news.key, () => news.is_due())
+}
+
+fn respond(edit subscriptions: Subscriptions, line: [u8]) -> Text {
   match protocol.parse(line) {
     :query(query) => store.read_state(database.state(), state => queries.answer(state, query))
     :publish(fact) => {
       database.change(rules.no_caller(), (state, _) => state.publish(fact))
       "OK"
     }
+    :subscribe(channel, position) => "OK {subscriptions.add(channel, position)}"
   }
 }
 
