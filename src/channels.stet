@@ -1,13 +1,18 @@
 // Every notice that has been posted. Each channel numbers its own from 1 and keeps them all, so a
 // subscriber can always carry on from the last one that it saw.
 import server/store
-import ./names { Name }
+import ./names { ChangeNumber, Name }
 import ./share { Share }
 
 // A squad's channel has the squad's name.
 pub type Channel = Text
 
-pub type Notice = suspect(test: Name, share: Share) | cleared(test: Name)
+pub const unreliable_channel: Channel = "#unreliable"
+
+pub type Notice =
+  | suspect(test: Name, share: Share)
+  | cleared(test: Name)
+  | unreliable(test: Name, pass: ChangeNumber, failure: ChangeNumber)
 
 pub fn Notice.line(self) -> Text {
   match self {
@@ -17,6 +22,7 @@ pub fn Notice.line(self) -> Text {
       "SUSPECT {test} changes={listed}" + if unlisted > 0 { " more={unlisted}" } else { "" }
     }
     :cleared(test) => "CLEARED {test}"
+    :unreliable(test, pass, failure) => "UNRELIABLE {test} pass={pass} fail={failure}"
   }
 }
 

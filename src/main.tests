@@ -103,6 +103,14 @@ test "a squad that was away when it was cleared hears of it, even after a power 
   })
 }
 
+test "contradictory results reach the subscribers of #unreliable" {
+  with_server(() => {
+    expect send("ann", "SUBSCRIBE #unreliable") == "OK 0"
+    publish("machine", ["FAIL t 2", "PASS t 2"])
+    expect receive("ann") == "NEWS #unreliable 1 UNRELIABLE t pass=2 fail=2"
+  })
+}
+
 test "a subscriber that stops reading holds up nobody, and misses nothing" {
   with_server(() => {
     prefix = "t".repeat(197)

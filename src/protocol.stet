@@ -1,6 +1,6 @@
 // Parses a line into a request. README.md describes the protocol.
 import ./changes { Change }
-import ./channels { Channel }
+import ./channels { Channel, unreliable_channel }
 import ./names { ChangeNumber, Name }
 import ./queries { Query }
 import ./rejection { Rejection }
@@ -30,8 +30,8 @@ pub fn parse(line: [u8]) -> Request {
     ["NEXT", test] => :query(:next(parse_name(test)))
     ["FAILING"] => :query(:failing(none))
     ["FAILING", after] => :query(:failing(parse_name(after)))
-    ["SUBSCRIBE", channel] => :subscribe(parse_name(channel), 0)
-    ["SUBSCRIBE", channel, position] => :subscribe(parse_name(channel), parse_number(position))
+    ["SUBSCRIBE", channel] => :subscribe(parse_channel(channel), 0)
+    ["SUBSCRIBE", channel, position] => :subscribe(parse_channel(channel), parse_number(position))
     [command, ..] if commands.has(command) => fail Rejection.args
     else => fail Rejection.command
   }
@@ -50,3 +50,7 @@ fn parse_change_number(word: Str) -> ChangeNumber {
 fn parse_name(word: Str) -> Name { Name.of(word) else fail Rejection.name }
 
 fn parse_names(words: [Str]) -> Set<Name> { Set.of(words.map(word => parse_name(word))) }
+
+fn parse_channel(word: Str) -> Channel {
+  if word == unreliable_channel { unreliable_channel } else { parse_name(word) }
+}

@@ -25,6 +25,8 @@ pub Results is store.Tables { may edit }
 
 pub fn Results.new() -> Results { Results {} }
 
+pub fn Runs.is_mixed(self) -> Bool { @has_passed and @has_failed }
+
 fn Runs.with_outcome(self, outcome: Outcome) -> Runs {
   match outcome {
     :passed => Runs { ..self, has_passed: true }
@@ -33,6 +35,26 @@ fn Runs.with_outcome(self, outcome: Outcome) -> Runs {
 }
 
 pub fn Results.window(self, test: Name) -> Window { @windows.get(test) else Window {} }
+
+pub fn Results.runs_at(self, test: Name, number: ChangeNumber) -> Runs {
+  @runs.get((test, number)) else Runs {}
+}
+
+// Returns all of a test's results, in order.
+pub fn Results.history(self, test: Name) -> List<(ChangeNumber, Runs)> {
+  @runs.all().under(test).map(row => (row.key().1, row.value()))
+}
+
+// Returns the result at a change, which has to have one, between its neighbors in the history.
+pub fn Results.history_around(
+  self,
+  test: Name,
+  number: ChangeNumber,
+) -> List<(ChangeNumber, Runs)> {
+  before = @runs.all().under(test).before((test, number)).reversed().limit(1).to_list()
+  from_here = @runs.all().under(test).from((test, number)).limit(2).to_list()
+  (before + from_here).map(((key, runs)) => (key.1, runs))
+}
 
 // Returns a page of the failing tests, in order of name.
 pub fn Results.failing_tests(self, after: Name?, limit: Int) -> List<Name> {
@@ -48,7 +70,7 @@ pub fn Results.tests_spanning(self, number: ChangeNumber) -> List<Name> {
 
 // Returns false for a repeat.
 pub fn Results.add(edit self, test: Name, number: ChangeNumber, outcome: Outcome) -> Bool {
-  runs = @runs.get((test, number)) else Runs {}
+  runs = @runs_at(test, number)
   if runs.with_outcome(outcome) == runs { return false }
 
   window = @window(test).with_result(number, outcome, @next_result(test, number))

@@ -3,6 +3,7 @@ import server/saved_state
 import server/store
 import ./changes { Change, Changes, Suspect }
 import ./channels { Channels }
+import ./flips { Flip, Flips }
 import ./names { ChangeNumber, Name }
 import ./results { Results }
 import ./scopes { Scopes }
@@ -21,6 +22,7 @@ pub type State {
   pub readonly results: Results = Results.new(),
   pub readonly channels: Channels = Channels.new(),
   squads: Squads = Squads.new(),
+  flips: Flips = Flips.new(),
 }
 
 pub State is store.Tables
@@ -54,16 +56,34 @@ fn State.add_change(edit self, number: ChangeNumber, change: Change) {
       @squads.add_suspect(edit @channels, test, Suspect { number, squad: change.squad })
     }
   }
+
+  @flips.settle(edit @channels, @changes, @scopes, number, change)
 }
 
 fn State.add_components(edit self, test: Name, components: Set<Name>) {
-  if @scopes.add(test, components) { @update_squads(test) }
+  is_first = @scopes.of(test) is :everything
+  if not @scopes.add(test, components) { return }
+  @update_squads(test)
+
+  // The first components narrow the scope, which can leave any flip unexplained. Others widen it.
+  scope = @scopes.of(test)
+  if is_first {
+    @flips.review(edit @channels, @changes, test, scope, @results.history(test))
+  } else {
+    @flips.drop_explained(@changes, test, scope)
+  }
 }
 
 fn State.add_result(edit self, test: Name, number: ChangeNumber, outcome: Outcome) {
   span_before = @results.window(test).span()
   if not @results.add(test, number, outcome) { return }
   if @results.window(test).span() != span_before { @update_squads(test) }
+  if @results.runs_at(test, number).is_mixed() {
+    flips.report(edit @channels, test, Flip { pass: number, failure: number })
+  }
+
+  nearby = @results.history_around(test, number)
+  @flips.review(edit @channels, @changes, test, @scopes.of(test), nearby)
 }
 
 fn State.update_squads(edit self, test: Name) {
