@@ -18,7 +18,7 @@ fn respond(edit state: State, line: Str) -> Text {
       state.publish(fact)
       "OK"
     }
-    :subscribe(_, _) => panic("that needs a connection")
+    :auth(_) | :subscribe(_, _) => panic("that needs a connection")
   }
 }
 

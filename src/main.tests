@@ -6,8 +6,10 @@ import server/scenarios {
 
 with scenarios
 
+const token = "token-for-these-tests"
+
 fn with_server(scenario: fn()) {
-  scenarios.run(main, settings: ["--listen", "127.0.0.1:8090"], scenario)
+  scenarios.run(main, settings: ["TOKENS=ci:{token}", "--listen", "127.0.0.1:8090"], scenario)
 }
 
 // Sends a request on the named connection, which stays open, and returns what comes back.
@@ -19,7 +21,10 @@ fn receive(connection: Str) -> Text {
   write_bytes(connection, "", 1s).bytes().utf8_lossy().trim_end()
 }
 
+fn sign_in(connection: Str) { expect send(connection, "AUTH {token}") == "OK" }
+
 fn publish(connection: Str, lines: [Str]) {
+  sign_in(connection)
   for line in lines { expect send(connection, line) == "OK" }
 }
 
@@ -30,9 +35,10 @@ fn break_test() {
 
 test "a change can be repeated but not altered, even after a power failure" {
   with_server(() => {
-    expect send("before", "CHANGE 1 web cart ui") == "OK"
+    publish("before", ["CHANGE 1 web cart ui"])
     power_loss()
     start([])
+    sign_in("after")
     expect send("after", "CHANGE 1 pay cart ui") == "ERR conflict"
     expect send("after", "CHANGE 1 web cart") == "ERR conflict"
     expect send("after", "CHANGE 1 web ui cart ui\r") == "OK"
@@ -41,6 +47,8 @@ test "a change can be repeated but not altered, even after a power failure" {
 
 test "when machines publish different changes under one number, only one is accepted" {
   with_server(() => {
+    for i in 0..3 { sign_in("m{i}") }
+
     replies = simulate(only: [], () => tasks.map_index(3, i => send("m{i}", "CHANGE 1 s{i} ui")))
     expect replies.sorted() == ["ERR conflict", "ERR conflict", "OK"]
   })
@@ -49,12 +57,27 @@ test "when machines publish different changes under one number, only one is acce
 test "a line that isn't a command, or is too long, closes the connection" {
   with_server(() => {
     for (line, error) in [("HELLO", "ERR command\n"), ("x".repeat(65_537), "ERR long\n")] {
+      sign_in(error)
       reply = write_bytes(error, "{line}\nCHANGE 1 web ui\n", 1s)
       expect reply.bytes() == error
       expect reply.is_closed()
     }
 
-    expect send("machine", "CHANGE 1 pay ui") == "OK"
+    publish("machine", ["CHANGE 1 pay ui"])
+  })
+}
+
+test "nobody can publish without a token" {
+  with_server(() => {
+    break_test()
+    for line in ["PASS t 2", "FAIL t 1", "TEST t ui", "CHANGE 3 web ui"] {
+      expect send("stranger", line) == "ERR auth"
+    }
+
+    reply = write_bytes("stranger", "AUTH guess\nAUTH {token}\nPASS t 2\n", 1s)
+    expect reply.bytes() == "ERR token\n"
+    expect reply.is_closed()
+    expect send("reader", "STATUS t") == "OK failing pass=none fail=2 suspects=2 missing=0"
   })
 }
 
@@ -63,7 +86,7 @@ test "results survive a power failure" {
     publish("before", ["FAIL checkout 4", "FAIL checkout 9"])
     power_loss()
     start([])
-    expect send("after", "PASS checkout 6") == "OK"
+    publish("after", ["PASS checkout 6"])
     expect send("after", "STATUS checkout") == "OK failing pass=6 fail=9 suspects=0 missing=3"
   })
 }

@@ -8,15 +8,20 @@ import ./state { Fact }
 import ./window { Outcome }
 
 const commands = [
-  "CHANGE", "TEST", "PASS", "FAIL", "STATUS", "SUSPECTS", "NEXT", "FAILING", "SUBSCRIBE",
+  "AUTH", "CHANGE", "TEST", "PASS", "FAIL", "STATUS", "SUSPECTS", "NEXT", "FAILING", "SUBSCRIBE",
 ]
 
-pub type Request = publish(Fact) | query(Query) | subscribe(channel: Channel, position: Int)
+pub type Request =
+  | auth(token: Text)
+  | publish(Fact)
+  | query(Query)
+  | subscribe(channel: Channel, position: Int)
 
 pub fn parse(line: [u8]) -> Request {
   text = line.utf8_lossy()
   words = text.words().list()
   match words {
+    ["AUTH", token] => :auth(token)
     ["CHANGE", number, squad, ..] => :publish(:change(parse_change_number(number), Change {
       squad: parse_name(squad),
       components: parse_names(words[3..]),

@@ -11,6 +11,7 @@ test "a malformed request is told why" {
     ("PASS t", :args),
     ("FAIL t 1 2", :args),
     ("STATUS", :args),
+    ("AUTH", :args),
     ("SUBSCRIBE", :args),
     ("SUBSCRIBE web -1", :number),
     ("SUBSCRIBE #news", :name),

@@ -1,6 +1,8 @@
 // Handles one connection. A fact gets its OK only once it's safely on disk.
 import error
 import net
+import server/auth_throttle
+import server/config
 import server/listener
 import server/rules
 import server/store
@@ -20,21 +22,22 @@ pub const options: listener.Options = listener.Options {
   memory_per_connection: 4 * max_line_size,
 }
 
-pub fn handle_connection(edit connection: listener.Connection) {
-  converse(edit connection) catch error.Error(failure) {
+type Session { may_publish: Bool = false, subscriptions: Subscriptions = Subscriptions.new() }
+
+pub fn handle_connection(edit connection: listener.Connection, tokens: config.Tokens) {
+  converse(edit connection, tokens) catch error.Error(failure) {
     Log.line("the store failed: {failure}")
     connection.send("ERR down\n")
   }
 }
 
-fn converse(edit connection: listener.Connection) {
-  var subscriptions = Subscriptions.new()
+fn converse(edit connection: listener.Connection, tokens: config.Tokens) {
+  var session = Session {}
   loop {
-    subscriptions.send_news(edit connection)
-    line = read_line_or_news(edit connection, subscriptions) else continue
-    reply = respond(edit subscriptions, line) catch Rejection(reason) {
-      // The client may be speaking another protocol, so its later lines mustn't run as commands.
-      if reason is :command { return connection.send("ERR command\n") }
+    session.subscriptions.send_news(edit connection)
+    line = read_line_or_news(edit connection, session.subscriptions) else continue
+    reply = session.respond(line, connection.socket, tokens) catch Rejection(reason) {
+      if reason.is_fatal() { return connection.send("ERR {reason.name}\n") }
       "ERR {reason.name}"
     }
 
@@ -56,14 +59,20 @@ fn read_line_or_news(
   connection.read_line_or(max_line_size, news.key, () => news.is_due())
 }
 
-fn respond(edit subscriptions: Subscriptions, line: [u8]) -> Text {
+fn Session.respond(edit self, line: [u8], socket: net.Conn, tokens: config.Tokens) -> Text {
   match protocol.parse(line) {
+    :auth(token) => {
+      :valid(_) = auth_throttle.verify_token_text(socket, token, tokens) else fail Rejection.token
+      @may_publish = true
+      "OK"
+    }
     :query(query) => store.read_state(database.state(), state => queries.answer(state, query))
     :publish(fact) => {
+      if not @may_publish { fail Rejection.auth }
       database.change(rules.no_caller(), (state, _) => state.publish(fact))
       "OK"
     }
-    :subscribe(channel, position) => "OK {subscriptions.add(channel, position)}"
+    :subscribe(channel, position) => "OK {@subscriptions.add(channel, position)}"
   }
 }
 
