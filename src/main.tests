@@ -1,7 +1,8 @@
 // These tests run the real main on a simulated network, disk and clock.
 import tasks
 import server/scenarios {
-  checkpoint, close, power_loss, send_sigterm, start, wait, write_bytes, write_bytes_until,
+  checkpoint, close, power_loss, send_sigterm, set_disk_fault, start, wait, write_bytes,
+  write_bytes_until,
 }
 
 with scenarios
@@ -166,5 +167,55 @@ test "a shutdown doesn't wait for a subscriber" {
     send_sigterm()
     expect since.exit_codes() == [0]
     expect checkpoint().at - since.at < 1000
+  })
+}
+
+test "machines that publish at once leave the same suspects, and every other squad is cleared" {
+  with_server(() => {
+    expect send("ann", "SUBSCRIBE web") == "OK 0"
+    break_test()
+    lines = ["PASS t 2", "FAIL t 4", "CHANGE 3 pay bank", "CHANGE 4 web ui", "TEST t bank"]
+    for line in lines { sign_in(line) }
+
+    replies = simulate(only: [], () => tasks.map(lines, line => send(line, line)))
+    expect replies.all(reply => reply == "OK")
+    expect send("reader", "SUSPECTS t") == "OK 1\n3 pay"
+    news = receive("ann")
+    expect news.starts_with("NEWS web 1 SUSPECT t changes=1\n")
+    expect news.ends_with("NEWS web {news.lines().size} CLEARED t")
+  })
+}
+
+// This runs many times, each with a different fault inside `simulate`: a crash, a power loss, a
+// full disk or a failed sync, at each write and sync in turn.
+test "whatever fails, a result and its notices are saved together, and a retry is safe" {
+  with_server(() => {
+    break_test()
+    expect send("ann", "SUBSCRIBE web 1") == "OK 1"
+    reply = simulate(() => send("machine", "PASS t 1"))
+
+    was_saved = send("reader", "SUSPECTS t") == "OK 1\n2 pay"
+    cleared = "OK 2\nNEWS web 2 CLEARED t"
+    expect send("bo", "SUBSCRIBE web 1") == if was_saved { cleared } else { "OK 1" }
+    expect was_saved or (reply != "OK" and receive("ann") == "")
+
+    publish("retry", ["PASS t 1"])
+    power_loss()
+    start([])
+    expect send("cy", "SUBSCRIBE web 1") == cleared
+  })
+}
+
+test "a result that can't be saved is refused, and nobody hears of it" {
+  with_server(() => {
+    break_test()
+    expect send("ann", "SUBSCRIBE web 1") == "OK 1"
+    set_disk_fault(:full)
+    expect send("machine", "PASS t 1") == "ERR down"
+    expect receive("ann") == ""
+
+    set_disk_fault(:ok)
+    publish("retry", ["PASS t 1"])
+    expect receive("ann") == "NEWS web 2 CLEARED t"
   })
 }
