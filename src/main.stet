@@ -13,6 +13,9 @@ import server/saved_state_disk
 import ./state { database }
 import ./talk
 
+// One late change is saved together with a notice for each failing test that it could have broken.
+const store_options = saved_state.Options { max_change_bytes: 256 << 20 }
+
 data Options is cli.Cli {
   listen: net.Address,  // where clients connect
   data: cli.File?,      // the folder that holds what has been published (data by default)
@@ -35,7 +38,7 @@ fn main() {
   options = cli.read<Options>("suspects")
   tokens = config.tokens_from_env("TOKENS")
   data: Path = options.data?.path() else "data"
-  with saved_state.Store = saved_state_disk.open_in(database, data) {
+  with saved_state.Store = saved_state_disk.open_in(database, data, store_options) {
     database.upkeep().run(() => serve(options.listen, tokens))
   }
 }

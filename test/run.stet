@@ -1,37 +1,113 @@
-// Checks the built server over real sockets.
+// Runs the built server over real sockets, at sizes that a simulation doesn't reach, and kills it.
 import exec
 import net
 import settings
+import tasks
 import server/listener
 
 const token: Literal = "token-for-this-script"
+const change_count = 100_000
+const test_count = 20_000
+const machine_count = 50
+const subscriber_count = 200
 
-fn expect_line(edit client: listener.Connection, expected: Str) {
-  line = client.read_line(1 << 20).utf8_lossy()
+type Client { connection: listener.Connection, socket: net.Conn }
+
+fn Client.new(port: net.Port) -> Client {
+  socket = net.connect("127.0.0.1", port)
+  Client { connection: listener.wrap_outgoing(socket.id(), 60s), socket }
+}
+
+fn Client.hear(edit self, expected: Str) {
+  line = @connection.read_line(1 << 20).utf8_lossy()
   if line != expected { panic("expected {expected}, but got {line}") }
 }
 
-fn ask(edit client: listener.Connection, request: Str, expected: Str) {
-  client.send("{request}\n")
-  expect_line(edit client, expected)
+fn Client.ask(edit self, request: Str, expected: Str) {
+  @connection.send("{request}\n")
+  @hear(expected)
+}
+
+fn sign_in(port: net.Port) -> Client {
+  var machine = Client(port)
+  machine.ask("AUTH {token}", "OK")
+  machine
+}
+
+// Shares the lines among machines that all publish at once.
+fn publish_all(port: net.Port, lines: [Text]) {
+  _ = tasks.map_index(machine_count, first => {
+    var machine = sign_in(port)
+    for at in first..lines.size by machine_count { machine.ask(lines[at], "OK") }
+  })
+}
+
+fn longest_name(index: Int) -> Text { index.zero_pad(200) }
+
+fn check_longest_lines(port: net.Port) {
+  var machine = sign_in(port)
+  components = List.filled_by(1_000, i => i.zero_pad(64)).join(" ")
+  machine.ask("TEST wide {components}".pad_end(64 << 10), "OK")
+  machine.ask("CHANGE 900000 web {components}".pad_end(64 << 10), "OK")
+  machine.ask("FAIL wide 900000", "OK")
+  machine.ask("SUSPECTS wide", "OK 1")
+  machine.hear("900000 web")
+  machine.ask("x".repeat((64 << 10) + 1), "ERR long")
+}
+
+// Every change is a suspect, and each subscriber's squad has the same number of them.
+fn check_long_range(port: net.Port) {
+  var subscribers = List.filled_by(subscriber_count, _ => Client(port))
+  for i, edit subscriber in subscribers { subscriber.ask("SUBSCRIBE s{i}", "OK 0") }
+
+  publish_all(port, List.filled_by(change_count, i => "CHANGE {i + 1} s{i % subscriber_count} ui"))
+  var machine = sign_in(port)
+  machine.ask("FAIL long {change_count}", "OK")
+  machine.ask("STATUS long", "OK failing pass=none fail=100000 suspects=100000 missing=0")
+  machine.ask("NEXT long", "OK 50000")
+  machine.ask("PASS long {change_count + 1}", "OK")
+  for i, edit subscriber in subscribers {
+    listed = List.filled_by(10, nth => "{1 + i + nth * subscriber_count}").join(",")
+    subscriber.hear("NEWS s{i} 1 SUSPECT long changes={listed} more=490")
+    subscriber.hear("NEWS s{i} 2 CLEARED long")
+  }
+}
+
+// One change arrives after every test has failed because of it.
+fn break_every_test(port: net.Port) {
+  publish_all(port, List.filled_by(test_count, i => "PASS {longest_name(i)} 200000"))
+  publish_all(port, List.filled_by(test_count, i => "FAIL {longest_name(i)} 200001"))
+  var machine = sign_in(port)
+  machine.ask("CHANGE 200001 late ui", "OK")
+}
+
+fn check_every_failure_is_heard(port: net.Port) {
+  var subscriber = Client(port)
+  subscriber.ask("SUBSCRIBE late", "OK {test_count}")
+  for i in 0..test_count {
+    subscriber.hear("NEWS late {i + 1} SUSPECT {longest_name(i)} changes=200001")
+  }
+}
+
+fn start_server(port: net.Port) -> exec.Child {
+  program = Env.get("PROGRAM") else panic("PROGRAM isn't set")
+  command = exec.any_program(program, ["--listen", "127.0.0.1:{port}"])
+  tokens = exec.EnvVar { name: "TOKENS", value: "ci:{token}" }
+  start = exec.Start { output: :pipe, error: :inherit, settings: [tokens] }
+  :started(server) = exec.start(command, start) else panic("the server didn't start")
+  if Exec.stream(server, :output)?.next() is none { panic("the server didn't start") }
+  server
 }
 
 fn main() {
-  program = Env.get("PROGRAM") else panic("PROGRAM isn't set")
   port = settings.port("PORT") else panic("PORT isn't set")
-  command = exec.any_program(program, ["--listen", "127.0.0.1:{port}"])
-  start = exec.Start {
-    output: :pipe,
-    error: :inherit,
-    settings: [exec.EnvVar { name: "TOKENS", value: "ci:{token}" }],
-  }
+  server = start_server(port)
+  check_longest_lines(port)
+  check_long_range(port)
+  break_every_test(port)
+  _ = exec.stop(server, :kill, 10s)
 
-  :started(server) = exec.start(command, start) else panic("the server didn't start")
-  if Exec.stream(server, :output)?.next() is none { panic("the server didn't start") }
-
-  socket = net.connect("127.0.0.1", port)
-  var machine = listener.wrap_outgoing(socket.id(), 60s)
-  ask(edit machine, "AUTH {token}", "OK")
-  ask(edit machine, "CHANGE 1 web ui", "OK")
-  if exec.stop(server, :term, 10s) is not :exited(0) { panic("the server didn't stop cleanly") }
+  restarted = start_server(port)
+  check_every_failure_is_heard(port)
+  if exec.stop(restarted, :term, 10s) is not :exited(0) { panic("the server didn't stop cleanly") }
 }
