@@ -26,9 +26,11 @@ fn Flip.verdict(self, changes: Changes, scope: Scope) -> Verdict {
 
 // A change with both outcomes has been reported by itself, so it makes no flip with a neighbor.
 fn flip_between(first: (ChangeNumber, Runs), second: (ChangeNumber, Runs)) -> Flip? {
-  if first.1.is_mixed() or second.1.is_mixed() or first.1 == second.1 { return none }
-  (pass, failure) = if first.1.has_passed { (first.0, second.0) } else { (second.0, first.0) }
-  Flip { pass, failure }
+  match (first, second) {
+    ((pass, :only_passed), (failure, :only_failed)) => Flip { pass, failure }
+    ((failure, :only_failed), (pass, :only_passed)) => Flip { pass, failure }
+    else => none
+  }
 }
 
 data FlipIndexes { later: store.Index<ChangeNumber> }

@@ -4,7 +4,7 @@ import ./names { ChangeNumber, Name }
 import ./window { Outcome, Window }
 
 // What a test has done at one change.
-pub data Runs { has_passed: Bool = false, has_failed: Bool = false }
+pub type Runs = only_passed | only_failed | mixed
 
 data WindowIndexes { failing: store.Index<Name>, first_failure: store.Index<ChangeNumber> }
 
@@ -25,19 +25,16 @@ pub Results is store.Tables { may edit }
 
 pub fn Results.new() -> Results { Results {} }
 
-pub fn Runs.is_mixed(self) -> Bool { @has_passed and @has_failed }
-
-fn Runs.with_outcome(self, outcome: Outcome) -> Runs {
-  match outcome {
-    :passed => Runs { ..self, has_passed: true }
-    :failed => Runs { ..self, has_failed: true }
-  }
+table with_outcome(runs: Runs?, outcome: Outcome) -> Runs {
+  none or some(:only_passed) | :passed => :only_passed
+  none or some(:only_failed) | :failed => :only_failed
+  _                          | _       => :mixed
 }
 
 pub fn Results.window(self, test: Name) -> Window { @windows.get(test) else Window {} }
 
-pub fn Results.runs_at(self, test: Name, number: ChangeNumber) -> Runs {
-  @runs.get((test, number)) else Runs {}
+pub fn Results.runs_at(self, test: Name, number: ChangeNumber) -> Runs? {
+  @runs.get((test, number))
 }
 
 // Returns all of a test's results, in order.
@@ -70,17 +67,70 @@ pub fn Results.tests_spanning(self, number: ChangeNumber) -> List<Name> {
 
 // Returns false for a repeat.
 pub fn Results.add(edit self, test: Name, number: ChangeNumber, outcome: Outcome) -> Bool {
+  // The result is recorded, and no other is added or lost.
+  claim every other: Name, at: ChangeNumber, kind: Outcome {
+    @has(other, at, kind)
+      == ((old self).has(other, at, kind) or (other == test and at == number and kind == outcome))
+  }
+
+  // **Windows.** Each test's window is still its last pass and its first failure after that.
+  claim every other: Name {
+    if (old self).has_right_window(other) { @has_right_window(other) }
+  }
+
   runs = @runs_at(test, number)
-  if runs.with_outcome(outcome) == runs { return false }
+  if with_outcome(runs, outcome) == runs { return false }
 
   window = @window(test).with_result(number, outcome, @next_result(test, number))
-  @runs.put((test, number), runs.with_outcome(outcome))
+  @runs.put((test, number), with_outcome(runs, outcome))
   @windows.put(test, window)
   true
 }
 
 // Returns the lowest change above `number` at which the test has a result.
 fn Results.next_result(self, test: Name, number: ChangeNumber) -> ChangeNumber? {
+  claim if result is some(next) { next > number and @runs.row((test, next)) is not none }
+  claim every at: ChangeNumber {
+    if at > number and @runs.row((test, at)) is not none { result is some(next) and next <= at }
+  }
+
   for row in @runs.all().under(test).after((test, number)) { return row.key().1 }
   none
+}
+
+// ## What the claims mean
+
+pub spec fn Results.has(self, test: Name, number: ChangeNumber, outcome: Outcome) -> Bool {
+  runs = @runs.row((test, number)) else return false
+  match outcome {
+    :passed => runs is :only_passed | :mixed
+    :failed => runs is :only_failed | :mixed
+  }
+}
+
+pub spec fn Results.has_right_window(self, test: Name) -> Bool {
+  window = @windows.row(test) else Window {}
+  floor = window.last_pass else 0
+  (if window.last_pass is some(pass) { @has(test, pass, :passed) })
+    and (if window.first_failure is some(failure) {
+      failure > floor and @has(test, failure, :failed)
+    })
+    and every at: ChangeNumber {
+      (if @has(test, at, :passed) { at <= floor })
+        and if @has(test, at, :failed) and at > floor {
+          window.first_failure is some(failure) and failure <= at
+        }
+    }
+}
+
+pub proof fn windows_start_right(test: Name) { claim Results.new().has_right_window(test) }
+
+// **Any order.** A window depends on which results there are, and not on how they arrived.
+pub proof fn same_results_give_same_window(first: Results, second: Results, test: Name) {
+  require first.has_right_window(test), second.has_right_window(test)
+  require every at: ChangeNumber, kind: Outcome {
+    first.has(test, at, kind) == second.has(test, at, kind)
+  }
+
+  claim first.window(test) == second.window(test)
 }

@@ -78,7 +78,7 @@ fn State.add_result(edit self, test: Name, number: ChangeNumber, outcome: Outcom
   span_before = @results.window(test).span()
   if not @results.add(test, number, outcome) { return }
   if @results.window(test).span() != span_before { @update_squads(test) }
-  if @results.runs_at(test, number).is_mixed() {
+  if @results.runs_at(test, number) == :mixed {
     flips.report(edit @channels, test, Flip { pass: number, failure: number })
   }
 
