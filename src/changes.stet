@@ -32,8 +32,22 @@ pub fn Changes.suspects(
   scope: Scope,
   limit: Int = Int.max_value(),
 ) -> List<Suspect> {
+  claim are_in_order(result)
+  claim every suspect in result { @is_suspect(suspect.number, suspect.squad, span, scope) }
+  claim every number: ChangeNumber, squad: Name {
+    if result.size < limit and @is_suspect(number, squad, span, scope) {
+      result.has(Suspect { number, squad })
+    }
+  }
+
   var found = List<Suspect>()
   for row in @rows.all().after(span.after).through(span.through) {
+    invariant every number: ChangeNumber, squad: Name {
+      if @is_suspect(number, squad, span, scope) and _rest.rows_left().get(number) is none {
+        found.has(Suspect { number, squad })
+      }
+    }
+
     if found.size >= limit { break }
     change = row.value()
     if scope.is_touched_by(change.components) {
@@ -47,4 +61,23 @@ pub fn Changes.suspects(
 // Returns how many of the span's changes haven't been published yet.
 pub fn Changes.count_missing(self, span: Span) -> Int {
   span.through - (span.after else 0) - @rows.all().after(span.after).through(span.through).count()
+}
+
+// ## What the claims mean
+
+pub spec fn Changes.is_suspect(
+  self,
+  number: ChangeNumber,
+  squad: Name,
+  span: Span,
+  scope: Scope,
+) -> Bool {
+  change = @rows.row(number) else return false
+  (span.after else 0) < number <= span.through
+    and change.squad == squad
+    and scope.meets(change.components)
+}
+
+pub spec fn are_in_order(suspects: [Suspect]) -> Bool {
+  every i in 0..suspects.size, j in i + 1..suspects.size { suspects[i].number < suspects[j].number }
 }

@@ -9,10 +9,17 @@ const max_components = 1_000
 pub type Scope = everything | only(components: Set<Name>)
 
 pub fn Scope.is_touched_by(self, touched: Set<Name>) -> Bool {
+  claim result == @meets(touched)
+
   match self {
     :everything => true
     :only(components) => touched.any(component => components.has(component))
   }
+}
+
+pub spec fn Scope.meets(self, touched: Set<Name>) -> Bool {
+  :only(components) = self else return true
+  any component in touched { components.has(component) }
 }
 
 pub type Scopes { components: store.Table<Name, Set<Name>> = store.Table() }
