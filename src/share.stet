@@ -15,6 +15,10 @@ pub fn Share.add(edit self, number: ChangeNumber) {
 }
 
 pub fn shares_of(suspects: [Suspect]) -> Map<Name, Share> {
+  claim every squad: Name {
+    result.has(squad) == suspects.any(suspect => suspect.squad == squad)
+  }
+
   var shares = Map<Name, Share>()
   for suspect in suspects {
     shares.get_or_insert(suspect.squad, Share {}).add(suspect.number)
