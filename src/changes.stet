@@ -16,6 +16,14 @@ pub fn Changes.new() -> Changes { Changes {} }
 
 // Returns false for a repeat. A change is never edited, since squads may have been told of it.
 pub fn Changes.add(edit self, number: ChangeNumber, change: Change) -> Bool {
+  claim if succeeds { result == ((old self).at(number) is none) }
+  claim if succeeds and result { identical(@at(number), some(change)) }
+  claim every other: ChangeNumber {
+    if other != number or (old self).at(other) is not none {
+      identical(@at(other), (old self).at(other))
+    }
+  }
+
   if @rows.get(number) is some(published) {
     if published != change { fail Rejection.conflict }
     return false
@@ -65,6 +73,8 @@ pub fn Changes.count_missing(self, span: Span) -> Int {
 
 // ## What the claims mean
 
+pub spec fn Changes.at(self, number: ChangeNumber) -> Change? { @rows.row(number) }
+
 pub spec fn Changes.is_suspect(
   self,
   number: ChangeNumber,
@@ -72,7 +82,7 @@ pub spec fn Changes.is_suspect(
   span: Span,
   scope: Scope,
 ) -> Bool {
-  change = @rows.row(number) else return false
+  change = @at(number) else return false
   (span.after else 0) < number <= span.through
     and change.squad == squad
     and scope.meets(change.components)

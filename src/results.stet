@@ -61,6 +61,11 @@ pub fn Results.failing_tests(self, after: Name?, limit: Int) -> List<Name> {
 // Returns the failing tests whose span has this change. There are none if it arrives before the
 // results, as it usually does.
 pub fn Results.tests_spanning(self, number: ChangeNumber) -> List<Name> {
+  claim every test: Name {
+    result.has(test)
+      == (@window(test).span() is some(span) and (span.after else 0) < number <= span.through)
+  }
+
   candidates = @windows.all_by(it => it.first_failure).from(number).keys()
   candidates.filter(test => @window(test).is_after_last_pass(number))
 }
@@ -76,6 +81,10 @@ pub fn Results.add(edit self, test: Name, number: ChangeNumber, outcome: Outcome
   // **Windows.** Each test's window is still its last pass and its first failure after that.
   claim every other: Name {
     if (old self).has_right_window(other) { @has_right_window(other) }
+  }
+
+  claim every other: Name {
+    if other != test or not result { @window(other) == (old self).window(other) }
   }
 
   runs = @runs_at(test, number)

@@ -33,6 +33,10 @@ pub fn Scopes.of(self, test: Name) -> Scope { :only(@components.get(test) else r
 // Adds to a test's components, and returns false if it had them all. If this replaced them, the
 // suspects would depend on which list arrived last.
 pub fn Scopes.add(edit self, test: Name, components: Set<Name>) -> Bool {
+  claim every other: Name {
+    if succeeds and (other != test or not result) { identical(@of(other), (old self).of(other)) }
+  }
+
   known = @components.get(test) else Set()
   if known.has_all(components) { return false }
   combined = known.union(components)

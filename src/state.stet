@@ -36,12 +36,20 @@ pub State is saved_state.Stored {
 pub fn State.new() -> State { State {} }
 
 pub fn State.suspects(self, test: Name) -> List<Suspect> {
+  claim changes.are_in_order(result)
+  claim every number: ChangeNumber, squad: Name {
+    result.has(Suspect { number, squad }) == @is_suspect(test, number, squad)
+  }
+
   span = @results.window(test).span() else return []
   @changes.suspects(span, @scopes.of(test))
 }
 
 // Publishing a fact again changes nothing, so a build machine can always retry.
 pub fn State.publish(edit self, fact: Fact) {
+  claim @has_announced(old self)
+  claim if succeeds and (old self).is_consistent() { @is_consistent() }
+
   match fact {
     :change(number, change) => @add_change(number, change)
     :scope(test, components) => @add_components(test, components)
@@ -50,8 +58,21 @@ pub fn State.publish(edit self, fact: Fact) {
 }
 
 fn State.add_change(edit self, number: ChangeNumber, change: Change) {
+  claim @has_announced(old self)
+  claim if succeeds and (old self).is_consistent() { @is_consistent() }
+
   if not @changes.add(number, change) { return }
-  for test in @results.tests_spanning(number) {
+  tests = @results.tests_spanning(number)
+  for done, test in tests {
+    invariant @has_announced(old self)
+    invariant every other: Name, squad: Name {
+      @squads.is_suspected(other, squad)
+        == ((old self).squads.is_suspected(other, squad)
+          or (squad == change.squad
+            and tests[..done].has(other)
+            and @scopes.of(other).meets(change.components)))
+    }
+
     if @scopes.of(test).is_touched_by(change.components) {
       @squads.add_suspect(edit @channels, test, Suspect { number, squad: change.squad })
     }
@@ -61,6 +82,9 @@ fn State.add_change(edit self, number: ChangeNumber, change: Change) {
 }
 
 fn State.add_components(edit self, test: Name, components: Set<Name>) {
+  claim @has_announced(old self)
+  claim if succeeds and (old self).is_consistent() { @is_consistent() }
+
   is_first = @scopes.of(test) is :everything
   if not @scopes.add(test, components) { return }
   @update_squads(test)
@@ -75,6 +99,9 @@ fn State.add_components(edit self, test: Name, components: Set<Name>) {
 }
 
 fn State.add_result(edit self, test: Name, number: ChangeNumber, outcome: Outcome) {
+  claim @has_announced(old self)
+  claim if (old self).is_consistent() { @is_consistent() }
+
   span_before = @results.window(test).span()
   if not @results.add(test, number, outcome) { return }
   if @results.window(test).span() != span_before { @update_squads(test) }
@@ -87,5 +114,40 @@ fn State.add_result(edit self, test: Name, number: ChangeNumber, outcome: Outcom
 }
 
 fn State.update_squads(edit self, test: Name) {
+  claim @has_announced(old self)
+  claim identical(self, State { ..old self, squads: @squads, channels: @channels })
+  claim every other: Name, squad: Name {
+    @squads.is_suspected(other, squad)
+      == if other == test {
+        @has_suspect(test, squad)
+      } else {
+        (old self).squads.is_suspected(other, squad)
+      }
+  }
+
   @squads.set_suspects(edit @channels, test, @suspects(test))
 }
+
+// ## What the claims mean
+
+pub spec fn State.is_suspect(self, test: Name, number: ChangeNumber, squad: Name) -> Bool {
+  span = @results.window(test).span() else return false
+  @changes.is_suspect(number, squad, span, @scopes.of(test))
+}
+
+pub spec fn State.has_suspect(self, test: Name, squad: Name) -> Bool {
+  any number: ChangeNumber { @is_suspect(test, number, squad) }
+}
+
+// Whether every window is right, and the squads under suspicion are just those with a suspect.
+pub spec fn State.is_consistent(self) -> Bool {
+  (every test: Name { @results.has_right_window(test) }) and every test: Name, squad: Name {
+    @squads.is_suspected(test, squad) == @has_suspect(test, squad)
+  }
+}
+
+spec fn State.has_announced(self, earlier: State) -> Bool {
+  @squads.has_announced(earlier.squads, @channels, earlier.channels)
+}
+
+pub proof fn starts_consistent() { claim State.new().is_consistent() }
