@@ -1,4 +1,6 @@
 // All that the broker saves, and how each published fact changes it.
+part proofs/suspects
+
 import server/saved_state
 import server/store
 import ./changes { Change, Changes, Suspect }
@@ -47,7 +49,16 @@ pub fn State.suspects(self, test: Name) -> List<Suspect> {
 
 // Publishing a fact again changes nothing, so a build machine can always retry.
 pub fn State.publish(edit self, fact: Fact) {
+  // A result is always accepted and recorded, and nothing else adds or loses one.
+  claim if fact is :outcome(_, _, _) { succeeds }
+  claim every test: Name, number: ChangeNumber, outcome: Outcome {
+    @results.has(test, number, outcome)
+      == ((old self).results.has(test, number, outcome) or fact == :outcome(test, number, outcome))
+  }
+
+  // **Notices.** Each squad that this puts under suspicion, or clears, has a new notice of that.
   claim @has_announced(old self)
+
   claim if succeeds and (old self).is_consistent() { @is_consistent() }
 
   match fact {
@@ -99,6 +110,12 @@ fn State.add_components(edit self, test: Name, components: Set<Name>) {
 }
 
 fn State.add_result(edit self, test: Name, number: ChangeNumber, outcome: Outcome) {
+  claim every other: Name, at: ChangeNumber, kind: Outcome {
+    @results.has(other, at, kind)
+      == ((old self).results.has(other, at, kind)
+        or (other == test and at == number and kind == outcome))
+  }
+
   claim @has_announced(old self)
   claim if (old self).is_consistent() { @is_consistent() }
 
@@ -149,5 +166,3 @@ pub spec fn State.is_consistent(self) -> Bool {
 spec fn State.has_announced(self, earlier: State) -> Bool {
   @squads.has_announced(earlier.squads, @channels, earlier.channels)
 }
-
-pub proof fn starts_consistent() { claim State.new().is_consistent() }
