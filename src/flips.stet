@@ -61,8 +61,6 @@ pub fn Flips.review(
   claim channels.extends(old channels)
 
   for at in 1..history.size {
-    invariant channels.extends(old channels)
-
     @undecided.remove((test, history[at - 1].0))  // It may have had another neighbor until now.
     flip = flip_between(history[at - 1], history[at]) else continue
     match flip.verdict(changes, scope) {
@@ -92,8 +90,6 @@ pub fn Flips.settle(
   claim channels.extends(old channels)
 
   for (key, flip) in @undecided.all_by(it => it.later).from(number).to_list() {
-    invariant channels.extends(old channels)
-
     (test, earlier) = key
     if earlier >= number { continue }
     if scopes.of(test).is_touched_by(change.components) {

@@ -75,7 +75,6 @@ fn State.add_change(edit self, number: ChangeNumber, change: Change) {
   if not @changes.add(number, change) { return }
   tests = @results.tests_spanning(number)
   for done, test in tests {
-    invariant @has_announced(old self)
     invariant every other: Name, squad: Name {
       @squads.is_suspected(other, squad)
         == ((old self).squads.is_suspected(other, squad)

@@ -68,6 +68,4 @@ pub proof fn order_is_ignored(
   }
 
   claim first.is_suspect(test, number, squad) == second.is_suspect(test, number, squad)
-
-  results.same_results_give_same_window(first.results, second.results, test)
 }
