@@ -13,7 +13,7 @@ pub fn Scope.is_touched_by(self, touched: Set<Name>) -> Bool {
 
   match self {
     :everything => true
-    :only(components) => touched.any(component => components.has(component))
+    :only(components) => components.has_any(touched)
   }
 }
 
