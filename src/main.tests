@@ -68,6 +68,15 @@ test "a line that isn't a command, or is too long, closes the connection" {
   })
 }
 
+test "a result that's cut off partway isn't taken for a shorter one" {
+  with_server(() => {
+    sign_in("machine")
+    expect write_bytes("machine", "PASS t 12", 1s).bytes() == ""
+    close("machine")
+    expect send("reader", "STATUS t") == "OK untested"
+  })
+}
+
 test "nobody can publish without a token" {
   with_server(() => {
     break_test()
