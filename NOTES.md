@@ -15,3 +15,14 @@ SPEC.md doesn't settle these. Each has the answer that the program gives today.
 5. Testing the suggested change narrows the suspects, whether it passes or fails.
 6. Contradictory results reach the channel for unreliable tests, and no other results do.
 7. Nothing that the broker answered with OK is lost.
+
+## Other rules
+- Names are case-sensitive, and a squad or a channel exists as soon as it's named.
+- A change belongs to the one squad that its `CHANGE` names. It may touch no components. Publishing its number again with anything different is refused.
+- A change that hasn't been published isn't a suspect until it arrives. If the numbers have gaps that never fill, suspects still work, but a contradiction across a gap is never reported.
+- A failure with no suspects goes to no squad, and shows in `FAILING`.
+- A test can have 1,000 components, and can't lose one.
+- Only neighboring results are reported as contradictory, so which pairs are named can depend on the order of arrival. A report isn't withdrawn if a later `TEST` explains it.
+- A connection can subscribe to 1,000 channels. Subscribing to one again moves its position, and a position beyond the channel's latest is refused.
+- A connection with no subscription is closed after ten silent minutes. A subscriber that reads nothing for a minute while notices are waiting is disconnected.
+- A blank line isn't a command, so it closes the connection. A last line with no line ending is dropped.
