@@ -3,7 +3,7 @@ import ./bisect
 import ./names { ChangeNumber, Name, Span }
 import ./state { State }
 
-const page_size = 1_000
+const max_page_size = 1_000
 
 pub type Query =
   | status(test: Name)
@@ -12,10 +12,10 @@ pub type Query =
   | failing(after: Name?)
 
 // Returns the reply, without its last newline.
-pub fn answer(state: State, query: Query) -> Text {
+pub fn answer(state: State, query: Query, page_size: Size = max_page_size) -> Text {
   match query {
     :status(test) => "OK {status(state, test)}"
-    :suspects(test, after) => listing(page_of_suspects(state, test, after))
+    :suspects(test, after) => listing(page_of_suspects(state, test, after, page_size))
     :next(test) => "OK {number_or_none(bisect.next_to_test(state.suspects(test)))}"
     :failing(after) => listing(state.results.failing_tests(after, page_size).map(test => "{test}"))
   }
@@ -31,7 +31,7 @@ fn status(state: State, test: Name) -> Text {
     + " suspects={state.suspects(test).size} missing={state.changes.count_missing(span)}"
 }
 
-fn page_of_suspects(state: State, test: Name, after: ChangeNumber?) -> List<Text> {
+fn page_of_suspects(state: State, test: Name, after: ChangeNumber?, page_size: Size) -> List<Text> {
   span = state.results.window(test).span() else return []
   rest = if (after else 0) > (span.after else 0) { Span { ..span, after } } else { span }
   page = state.changes.suspects(rest, state.scopes.of(test), limit: page_size)

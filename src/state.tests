@@ -1,64 +1,121 @@
 // Compares the broker with a slow model that's written from the spec's words. The model keeps
 // nothing but the facts, and calls none of the broker's code.
 import random
-import ./helpers { heard, publish, send }
+import ./helpers { heard, send }
+import ./protocol
+import ./queries
 
 // A small world, so that random facts often meet.
 const last_change = 7
-const squad_names = ["web", "pay", "search"]
+
+// In the wide world, each of those numbers stands for this many changes.
+const stretch = 6
+
+// Pages are short here, so that most listings take several.
+const page_size = 2
 
 type Number = Int where 1 <= it <= last_change
+type Squad = web | pay | search
 type Part = cart | bank | index
 type Suite = a | b
-type Step = landed(Number) | depends(Suite, Part) | passed(Suite, Number) | failed(Suite, Number)
 
-fn owner(number: Int) -> Str { squad_names[number % 3] }
+type Step =
+  | landed(Number, Squad, List<Part>)
+  | depends(Suite, Part, Part)
+  | ran(Suite, Number, has_passed: Bool)
 
-fn parts(number: Int) -> List<Part> {
-  match number {
-    1 | 2 => [:cart]
-    3 => [:cart, :bank]
-    4 | 6 => [:index]
-    5 => []
-    else => [:bank]
-  }
-}
+// ## The model
 
-fn Step.line(self) -> Text {
+data Landing { squad: Squad, parts: Set<Part> }
+
+// A Step, at any change number.
+type Event = landed(Int, Landing) | depends(Suite, Set<Part>) | ran(Suite, Int, has_passed: Bool)
+
+fn words(parts: Set<Part>) -> Text { parts.map(part => "{part.name}").join(" ") }
+
+fn Event.line(self) -> Text {
   match self {
-    :landed(n) => "CHANGE {n} {owner(n)} {parts(n).map(part => "{part.name}").join(" ")}"
-    :depends(suite, part) => "TEST {suite.name} {part.name}"
-    :passed(suite, n) => "PASS {suite.name} {n}"
-    :failed(suite, n) => "FAIL {suite.name} {n}"
+    :landed(n, landing) => "CHANGE {n} {landing.squad.name} {words(landing.parts)}"
+    :depends(suite, parts) => "TEST {suite.name} {words(parts)}"
+    :ran(suite, n, has_passed) => "{if has_passed { "PASS" } else { "FAIL" }} {suite.name} {n}"
   }
 }
 
-fn numbers() -> List<Number> {
-  List.filled_by(last_change, i => Number.of(i + 1) else panic("range"))
+type Model {
+  landings: Map<Int, Landing> = Map(),
+  needs: Set<(Suite, Part)> = Set(),
+  runs: Set<(Suite, Int, Bool)> = Set(),
 }
 
-fn is_relevant(facts: [Step], suite: Suite, n: Number) -> Bool {
-  is_declared = Part.all.any(part => facts.has(:depends(suite, part)))
-  facts.has(:landed(n))
-    and (not is_declared or parts(n).any(part => facts.has(:depends(suite, part))))
+// Returns the reply that the event should get.
+fn Model.note(edit self, event: Event) -> Str {
+  match event {
+    :landed(n, landing) => if @landings.get_or_insert(n, landing) != landing {
+      return "ERR conflict"
+    }
+    :depends(suite, parts) => for part in parts { @needs.add((suite, part)) }
+    :ran(suite, n, has_passed) => @runs.add((suite, n, has_passed))
+  }
+
+  "OK"
 }
 
-fn model_suspects(facts: [Step], suite: Suite) -> List<Number> {
-  last_pass: Int = numbers().filter(n => facts.has(:passed(suite, n))).max() else 0
-  failures = numbers().filter(n => n > last_pass and facts.has(:failed(suite, n)))
-  first_failure = failures.min() else return []
-  numbers().filter(n => last_pass < n <= first_failure and is_relevant(facts, suite, n))
+fn Model.numbers_run(self, suite: Suite, has_passed: Bool) -> List<Int> {
+  @runs.filter(run => run.0 == suite and run.2 == has_passed).map(run => run.1)
 }
 
-// Returns the notice for each pass and failure that have no relevant or missing change between
-// them.
-fn model_contradictions(facts: [Step], suite: Suite) -> List<Text> {
-  var found = List<Text>()
-  for pass in numbers().filter(n => facts.has(:passed(suite, n))) {
-    for failure in numbers().filter(n => facts.has(:failed(suite, n))) {
-      between = numbers().filter(n => min(pass, failure) < n <= max(pass, failure))
-      if between.all(n => facts.has(:landed(n)) and not is_relevant(facts, suite, n)) {
-        found.push("UNRELIABLE {suite.name} pass={pass} fail={failure}")
+fn Model.is_relevant(self, suite: Suite, n: Int) -> Bool {
+  landing = @landings.get(n) else return false
+  is_declared = Part.all.any(part => @needs.has((suite, part)))
+  not is_declared or landing.parts.any(part => @needs.has((suite, part)))
+}
+
+fn Model.last_pass(self, suite: Suite) -> Int { @numbers_run(suite, true).max() else 0 }
+
+fn Model.first_failure(self, suite: Suite) -> Int? {
+  @numbers_run(suite, false).filter(n => n > @last_pass(suite)).min()
+}
+
+fn between(after: Int, through: Int) -> List<Int> {
+  List.filled_by(through - after, i => after + 1 + i)
+}
+
+fn Model.range(self, suite: Suite) -> List<Int> {
+  between(@last_pass(suite), @first_failure(suite) else return [])
+}
+
+fn Model.suspects(self, suite: Suite) -> List<Int> {
+  @range(suite).filter(n => @is_relevant(suite, n))
+}
+
+fn Model.share(self, suite: Suite, squad: Squad) -> List<Int> {
+  @suspects(suite).filter(n => @landings[n].squad == squad)
+}
+
+fn Model.status(self, suite: Suite) -> Text {
+  pass = if @last_pass(suite) > 0 { "{@last_pass(suite)}" } else { "none" }
+  failure = @first_failure(suite) else {
+    return if pass == "none" { "OK untested" } else { "OK passing pass={pass}" }
+  }
+
+  missing = @range(suite).count(n => not @landings.has(n))
+  "OK failing pass={pass} fail={failure} suspects={@suspects(suite).size} missing={missing}"
+}
+
+fn notice_for(suite: Suite, share: [Int]) -> Text {
+  if share.is_empty() { return "CLEARED {suite.name}" }
+  more = if share.size > 10 { " more={share.size - 10}" } else { "" }
+  "SUSPECT {suite.name} changes={share.first_items(10).map(n => "{n}").join(",")}{more}"
+}
+
+// Returns each pass and failure that have no relevant or missing change between them.
+fn Model.contradictions(self, suite: Suite) -> List<(Int, Int)> {
+  var found = List<(Int, Int)>()
+  for pass in @numbers_run(suite, true) {
+    for failure in @numbers_run(suite, false) {
+      changes = between(min(pass, failure), max(pass, failure))
+      if changes.all(n => @landings.has(n) and not @is_relevant(suite, n)) {
+        found.push((pass, failure))
       }
     }
   }
@@ -66,79 +123,164 @@ fn model_contradictions(facts: [Step], suite: Suite) -> List<Text> {
   found
 }
 
+// Whether the test has no other result at these changes, or between them.
+fn Model.are_neighbors(self, suite: Suite, pass: Int, failure: Int) -> Bool {
+  @runs.count(run => run.0 == suite and min(pass, failure) <= run.1 <= max(pass, failure)) == 2
+}
+
+// ## The comparison
+
+fn ask(state: State, line: Str) -> Text {
+  :query(query) = protocol.parse(line) else panic("that isn't a query")
+  queries.answer(state, query, page_size)
+}
+
+// Reads a listing as a client would, asking each time for what's after the last line's first word.
+fn check_pages(state: State, request: Str, lines: [Text]) {
+  var cursor = ""
+  for page in lines.chunks(page_size) {
+    expect ask(state, "{request} {cursor}") == "OK {page.size}\n{page.join("\n")}"
+    cursor = page[page.size - 1].cut(' ').0
+  }
+
+  expect ask(state, "{request} {cursor}") == "OK 0"
+}
+
+fn check_replies(state: State, model: Model, suite: Suite) {
+  suspects = model.suspects(suite)
+  lines = suspects.map(n => "{n} {model.landings[n].squad.name}")
+  check_pages(state, "SUSPECTS {suite.name}", lines)
+  expect ask(state, "STATUS {suite.name}") == model.status(suite)
+
+  next = ask(state, "NEXT {suite.name}").trim_prefix("OK ").to_int()
+  expect (next is none) == (suspects.size < 2)
+  if next is some(number) {
+    expect suspects.has(number)
+    expect (2 * suspects.count(n => n <= number) - suspects.size).abs() <= 1
+  }
+}
+
 fn notices_of(state: State, channel: Str, suite: Suite) -> List<Text> {
   heard(state, channel).filter(line => line.words().get(1) == suite.name)
 }
 
-// Checks a step, which is the last of the facts, against the model.
-fn check_step(before: State, edit after: State, facts: [Step], suite: Suite) {
-  suspects = model_suspects(facts, suite)
-  listing = suspects.map(n => "\n{n} {owner(n)}").join("")
-  expect send(edit after, "SUSPECTS {suite.name}") == "OK {suspects.size}{listing}"
+// The broker and the model, after the same events.
+type Pair { state: State = State.new(), model: Model = Model {} }
 
-  earlier_suspects = model_suspects(facts[..facts.size - 1], suite)
-  for squad in squad_names {
-    own = suspects.filter(n => owner(n) == squad)
-    var expected = notices_of(before, squad, suite)
-    if own != earlier_suspects.filter(n => owner(n) == squad) {
-      expected.push(
-        if own.is_empty() {
-          "CLEARED {suite.name}"
-        } else {
-          "SUSPECT {suite.name} changes={own.map(n => "{n}").join(",")}"
-        }
-      )
+fn check_notices(before: Pair, after: Pair, suite: Suite) {
+  for squad in Squad.all {
+    var expected = notices_of(before.state, squad.name, suite)
+    notice = notice_for(suite, after.model.share(suite, squad))
+    if notice != notice_for(suite, before.model.share(suite, squad)) { expected.push(notice) }
+    expect notices_of(after.state, squad.name, suite) == expected
+  }
+}
+
+fn report_for(suite: Suite, pair: (Int, Int)) -> Text {
+  "UNRELIABLE {suite.name} pass={pair.0} fail={pair.1}"
+}
+
+fn check_reports(before: Pair, after: Pair, suite: Suite) {
+  earlier = notices_of(before.state, "#unreliable", suite)
+  reports = notices_of(after.state, "#unreliable", suite)
+  contradictions = after.model.contradictions(suite)
+  due = contradictions
+    .filter(((pass, failure)) => after.model.are_neighbors(suite, pass, failure))
+    .map(pair => report_for(suite, pair))
+  expect reports[earlier.size..].sorted() == due.filter(report => not earlier.has(report)).sorted()
+
+  // Naming only neighbors lets no unreliable test off.
+  expect contradictions.is_empty()
+    or contradictions.any(pair => reports.has(report_for(suite, pair)))
+}
+
+fn check_against_model(events: [Event]) {
+  var now = Pair {}
+  for event in events {
+    before = copy now
+    expect send(edit now.state, event.line()) == now.model.note(event)
+    for suite in Suite.all {
+      check_replies(now.state, now.model, suite)
+      check_notices(before, now, suite)
+      check_reports(before, now, suite)
     }
 
-    expect notices_of(after, squad, suite) == expected
-  }
-
-  contradictions = model_contradictions(facts, suite)
-  reports = notices_of(after, "#unreliable", suite)
-  expect Set.of(reports).size == reports.size
-  expect contradictions.is_empty() or reports.any(report => contradictions.has(report))
-  for report in reports[notices_of(before, "#unreliable", suite).size..] {
-    expect contradictions.has(report)
+    failing = Suite.all.filter(suite => now.model.first_failure(suite) is not none)
+    check_pages(now.state, "FAILING", failing.map(suite => "{suite.name}"))
   }
 }
 
-fn check_against_model(steps: [Step]) {
-  var state = State.new()
-  for at, step in steps {
-    before = copy state
-    publish(edit state, [step.line()])
-    for suite in Suite.all { check_step(before, edit state, steps[..at + 1], suite) }
+// ## Drawing events
+
+fn Step.event(self) -> Event {
+  match self {
+    :landed(n, squad, parts) => :landed(n, Landing { squad, parts: Set.of(parts) })
+    :depends(suite, first, second) => :depends(suite, Set.of([first, second]))
+    :ran(suite, n, has_passed) => :ran(suite, n, has_passed)
   }
 }
 
-fn state_from(steps: [Step]) -> State {
+// One squad owns most of the changes, so that it often has more than a notice lists.
+fn draw_landing(edit rng: random.Rng) -> Landing {
+  var parts = Set<Part>()
+  for part in Part.all {
+    if rng.below(5) < 2 { parts.add(part) }
+  }
+
+  Landing { squad: [Squad.web, :web, :web, :web, :pay, :search][rng.below(6)], parts }
+}
+
+// Returns the steps in a world that's `width` times as wide, where every change arrives and none
+// conflicts, in a random order.
+fn with_every_change(steps: [Step], width: Int, seed: u64) -> List<Event> {
+  var rng = random.new(seed), landings = List<Landing>()
+  for _ in 0..last_change * width { landings.push(draw_landing(edit rng)) }
+
+  var events = List.filled_by(landings.size, i => Event.landed(i + 1, landings[i]))
+  for step in steps {
+    events.push(match step {
+      :landed(n, _, _) => :landed(n, landings[n - 1])
+      :depends(_, _, _) => step.event()
+      :ran(suite, n, has_passed) => :ran(suite, n * width - rng.below(width), has_passed)
+    })
+  }
+
+  rng.shuffle(edit events)
+  events
+}
+
+fn state_from(events: [Event]) -> State {
   var state = State.new()
-  for step in steps { publish(edit state, [step.line()]) }
+  for event in events { expect send(edit state, event.line()) == "OK" }
 
   state
 }
 
-// Adds every change to the steps, and shuffles them.
-fn shuffled_with_changes(steps: [Step], seed: u64) -> List<Step> {
-  var all = steps + numbers().map(n => Step.landed(n)), rng = random.new(seed)
-  rng.shuffle(edit all)
-  all
-}
-
-test "suspects and notices match the model after every step" (steps: List<Step>) {
-  check_against_model(steps)
+test "replies and notices match the model after every step" (steps: List<Step>) {
+  check_against_model(steps.map(step => step.event()))
 }
 
 test "they match it when every change arrives at some point" (steps: List<Step>, seed: u64) {
-  check_against_model(shuffled_with_changes(steps, seed))
+  check_against_model(with_every_change(steps, 1, seed))
+}
+
+test "they match it when a squad has more suspects than a notice lists" (
+  steps: List<Step>,
+  seed: u64,
+) {
+  set_time_limit(120s)
+  failures = Suite.all.map(suite => Event.ran(suite, last_change * stretch, false))
+  check_against_model(failures + with_every_change(steps, stretch, seed))
 }
 
 test "the same facts give the same answers in any order, and with repeats" (
   steps: List<Step>,
   seed: u64,
 ) {
-  var first = state_from(shuffled_with_changes(steps, seed))
-  var second = state_from(shuffled_with_changes(steps + steps, ~seed))
+  events = with_every_change(steps, each(1, stretch), seed)
+  var repeated = events + events, rng = random.new(~seed)
+  rng.shuffle(edit repeated)
+  var first = state_from(events), second = state_from(repeated)
   for query in ["FAILING", "STATUS a", "SUSPECTS a", "NEXT a", "STATUS b", "SUSPECTS b", "NEXT b"] {
     expect send(edit first, query) == send(edit second, query)
   }
