@@ -16,6 +16,8 @@ pub fn Changes.new() -> Changes { Changes {} }
 
 // Returns false for a repeat. A change is never edited, since squads may have been told of it.
 pub fn Changes.add(edit self, number: ChangeNumber, change: Change) -> Bool {
+  claim fails == (old self).conflicts_with(number, change)
+  claim if fails { identical(self, old self) }
   claim if succeeds { result == ((old self).at(number) is none) }
   claim if succeeds and result { identical(@at(number), some(change)) }
   claim every other: ChangeNumber {
@@ -75,6 +77,10 @@ pub fn Changes.count_missing(self, span: Span) -> Int {
 
 pub spec fn Changes.at(self, number: ChangeNumber) -> Change? { @rows.row(number) }
 
+pub spec fn Changes.conflicts_with(self, number: ChangeNumber, change: Change) -> Bool {
+  @at(number) is some(published) and published != change
+}
+
 pub spec fn Changes.is_suspect(
   self,
   number: ChangeNumber,
@@ -90,4 +96,13 @@ pub spec fn Changes.is_suspect(
 
 pub spec fn are_in_order(suspects: [Suspect]) -> Bool {
   every i in 0..suspects.size, j in i + 1..suspects.size { suspects[i].number < suspects[j].number }
+}
+
+pub proof fn same_members_give_same_list(first: [Suspect], second: [Suspect]) {
+  require are_in_order(first), are_in_order(second)
+  require every suspect in first { second.has(suspect) }
+  require every suspect in second { first.has(suspect) }
+  claim first == second
+
+  same_members_sorted(first, second, (a, b) => a.number < b.number)
 }

@@ -1,10 +1,10 @@
 // Parses a line into a request. README.md describes the protocol.
 import ./changes { Change }
 import ./channels { Channel, unreliable_channel }
+import ./facts { Fact }
 import ./names { ChangeNumber, Name }
 import ./queries { Query }
 import ./rejection { Rejection }
-import ./state { Fact }
 import ./window { Outcome }
 
 const commands = [

@@ -33,6 +33,17 @@ pub fn Scopes.of(self, test: Name) -> Scope { :only(@components.get(test) else r
 // Adds to a test's components, and returns false if it had them all. If this replaced them, the
 // suspects would depend on which list arrived last.
 pub fn Scopes.add(edit self, test: Name, components: Set<Name>) -> Bool {
+  claim if (old self).is_valid() { fails == (old self).has_too_many(test, components) }
+  claim if fails { identical(self, old self) }
+
+  claim if succeeds and (old self).is_valid() { @is_valid() }
+  claim every other: Name, component: Name {
+    if succeeds {
+      @has(other, component)
+        == ((old self).has(other, component) or (other == test and components.has(component)))
+    }
+  }
+
   claim every other: Name {
     if succeeds and (other != test or not result) { identical(@of(other), (old self).of(other)) }
   }
@@ -43,4 +54,22 @@ pub fn Scopes.add(edit self, test: Name, components: Set<Name>) -> Bool {
   if combined.size > max_components { fail Rejection.many }
   @components.put(test, combined)
   true
+}
+
+// ## What the claims mean
+
+pub spec fn Scopes.has(self, test: Name, component: Name) -> Bool {
+  @components.row(test) is some(components) and components.has(component)
+}
+
+// Whether adding these would give the test over 1,000 components.
+pub spec fn Scopes.has_too_many(self, test: Name, added: Set<Name>) -> Bool {
+  known = @components.row(test) else return added.size > 1_000
+  known.size + added.count(component => not known.has(component)) > 1_000
+}
+
+pub spec fn Scopes.is_valid(self) -> Bool {
+  every test: Name {
+    if @components.row(test) is some(components) { 1 <= components.size <= 1_000 }
+  }
 }

@@ -5,18 +5,13 @@ import server/saved_state
 import server/store
 import ./changes { Change, Changes, Suspect }
 import ./channels { Channels }
+import ./facts { Detail, Fact }
 import ./flips { Flip, Flips }
 import ./names { ChangeNumber, Name }
 import ./results { Results }
 import ./scopes { Scopes }
 import ./squads { Squads }
 import ./window { Outcome }
-
-// What a build machine can publish.
-pub type Fact =
-  | change(number: ChangeNumber, change: Change)
-  | scope(test: Name, components: Set<Name>)
-  | outcome(test: Name, number: ChangeNumber, outcome: Outcome)
 
 pub type State {
   pub readonly changes: Changes = Changes.new(),
@@ -49,12 +44,12 @@ pub fn State.suspects(self, test: Name) -> List<Suspect> {
 
 // Publishing a fact again changes nothing, so a build machine can always retry.
 pub fn State.publish(edit self, fact: Fact) {
-  // A result is always accepted and recorded, and nothing else adds or loses one.
-  claim if fact is :outcome(_, _, _) { succeeds }
-  claim every test: Name, number: ChangeNumber, outcome: Outcome {
-    @results.has(test, number, outcome)
-      == ((old self).results.has(test, number, outcome) or fact == :outcome(test, number, outcome))
-  }
+  // **Acceptance.** A fact is refused for just two reasons, and then nothing changes.
+  claim if (old self).is_consistent() { fails == (old self).must_refuse(fact) }
+  claim if fails { fact is not :outcome(_, _, _) and identical(self, old self) }
+
+  // **Recording.** The broker learns all that the fact says and nothing else, and forgets nothing.
+  claim if succeeds { @has_recorded(old self, fact) }
 
   // **Notices.** Each squad that this puts under suspicion, or clears, has a new notice of that.
   claim @has_announced(old self)
@@ -69,6 +64,10 @@ pub fn State.publish(edit self, fact: Fact) {
 }
 
 fn State.add_change(edit self, number: ChangeNumber, change: Change) {
+  claim fails == (old self).changes.conflicts_with(number, change)
+  claim if fails { identical(self, old self) }
+
+  claim if succeeds { @has_recorded(old self, :change(number, change)) }
   claim @has_announced(old self)
   claim if succeeds and (old self).is_consistent() { @is_consistent() }
 
@@ -92,6 +91,10 @@ fn State.add_change(edit self, number: ChangeNumber, change: Change) {
 }
 
 fn State.add_components(edit self, test: Name, components: Set<Name>) {
+  claim if (old self).is_consistent() { fails == (old self).scopes.has_too_many(test, components) }
+  claim if fails { identical(self, old self) }
+
+  claim if succeeds { @has_recorded(old self, :scope(test, components)) }
   claim @has_announced(old self)
   claim if succeeds and (old self).is_consistent() { @is_consistent() }
 
@@ -109,12 +112,7 @@ fn State.add_components(edit self, test: Name, components: Set<Name>) {
 }
 
 fn State.add_result(edit self, test: Name, number: ChangeNumber, outcome: Outcome) {
-  claim every other: Name, at: ChangeNumber, kind: Outcome {
-    @results.has(other, at, kind)
-      == ((old self).results.has(other, at, kind)
-        or (other == test and at == number and kind == outcome))
-  }
-
+  claim @has_recorded(old self, :outcome(test, number, outcome))
   claim @has_announced(old self)
   claim if (old self).is_consistent() { @is_consistent() }
 
@@ -146,6 +144,30 @@ fn State.update_squads(edit self, test: Name) {
 
 // ## What the claims mean
 
+pub spec fn State.knows(self, detail: Detail) -> Bool {
+  match detail {
+    :owned(number, squad) => @changes.at(number) is some(change) and change.squad == squad
+    :touched(number, component) =>
+      @changes.at(number) is some(change) and change.components.has(component)
+    :needed(test, component) => @scopes.has(test, component)
+    :ran(test, number, outcome) => @results.has(test, number, outcome)
+  }
+}
+
+spec fn State.has_recorded(self, earlier: State, fact: Fact) -> Bool {
+  every detail: Detail {
+    @knows(detail) == (earlier.knows(detail) or fact.gives(detail))
+  }
+}
+
+spec fn State.must_refuse(self, fact: Fact) -> Bool {
+  match fact {
+    :change(number, change) => @changes.conflicts_with(number, change)
+    :scope(test, components) => @scopes.has_too_many(test, components)
+    :outcome(_, _, _) => false
+  }
+}
+
 pub spec fn State.is_suspect(self, test: Name, number: ChangeNumber, squad: Name) -> Bool {
   span = @results.window(test).span() else return false
   @changes.is_suspect(number, squad, span, @scopes.of(test))
@@ -157,9 +179,11 @@ pub spec fn State.has_suspect(self, test: Name, squad: Name) -> Bool {
 
 // Whether every window is right, and the squads under suspicion are just those with a suspect.
 pub spec fn State.is_consistent(self) -> Bool {
-  (every test: Name { @results.has_right_window(test) }) and every test: Name, squad: Name {
-    @squads.is_suspected(test, squad) == @has_suspect(test, squad)
-  }
+  @scopes.is_valid()
+    and (every test: Name { @results.has_right_window(test) })
+    and every test: Name, squad: Name {
+      @squads.is_suspected(test, squad) == @has_suspect(test, squad)
+    }
 }
 
 spec fn State.has_announced(self, earlier: State) -> Bool {

@@ -4,9 +4,18 @@ part of state
 
 pub proof fn starts_consistent() { claim State.new().is_consistent() }
 
-spec fn State.is_relevant(self, test: Name, number: ChangeNumber, squad: Name) -> Bool {
-  change = @changes.at(number) else return false
-  change.squad == squad and @scopes.of(test).meets(change.components)
+// A change is relevant if it touched one of the test's components, or the test has none yet.
+spec fn State.is_relevant(self, test: Name, number: ChangeNumber) -> Bool {
+  (every component: Name { not @knows(:needed(test, component)) }) or any component: Name {
+    @knows(:needed(test, component)) and @knows(:touched(number, component))
+  }
+}
+
+proof fn scope_decides_relevance(state: State, test: Name, number: ChangeNumber) {
+  require state.scopes.is_valid()
+  claim if state.changes.at(number) is some(change) {
+    state.scopes.of(test).meets(change.components) == state.is_relevant(test, number)
+  }
 }
 
 spec fn State.is_after_every_pass(self, test: Name, number: ChangeNumber) -> Bool {
@@ -30,10 +39,13 @@ pub proof fn suspects_are_exact(state: State, test: Name, number: ChangeNumber, 
   }
 
   claim state.is_suspect(test, number, squad)
-    == (state.is_relevant(test, number, squad)
+    == (state.knows(:owned(number, squad))
+      and state.is_relevant(test, number)
       and state.is_after_every_pass(test, number)
       and is_failing
       and not failed_earlier)
+
+  scope_decides_relevance(state, test, number)
 }
 
 // If one change really broke a test, no run of results lets its squad off.
@@ -44,17 +56,20 @@ pub proof fn the_culprit_is_never_cleared(
   squad: Name,
   failure: ChangeNumber,
 ) {
-  require state.is_consistent(), state.is_relevant(test, culprit, squad)
+  require state.is_consistent(),
+    state.knows(:owned(culprit, squad)),
+    state.is_relevant(test, culprit)
   require state.results.has(test, failure, :failed)
   require every at: ChangeNumber {
     not state.results.has(test, at, if at < culprit { :failed } else { :passed })
   }
 
   claim state.squads.is_suspected(test, squad)
+
+  scope_decides_relevance(state, test, culprit)
 }
 
-// The same facts leave the same suspects, however they arrived.
-pub proof fn order_is_ignored(
+proof fn same_details_give_same_suspect(
   first: State,
   second: State,
   test: Name,
@@ -62,10 +77,61 @@ pub proof fn order_is_ignored(
   squad: Name,
 ) {
   require first.is_consistent(), second.is_consistent()
-  require first.is_relevant(test, number, squad) == second.is_relevant(test, number, squad)
-  require every at: ChangeNumber, outcome: Outcome {
+  require every detail: Detail { first.knows(detail) == second.knows(detail) }
+  claim first.is_suspect(test, number, squad) == second.is_suspect(test, number, squad)
+
+  prove every at: ChangeNumber, outcome: Outcome {
     first.results.has(test, at, outcome) == second.results.has(test, at, outcome)
+  } by {
+    prove first.knows(:ran(test, at, outcome)) == second.knows(:ran(test, at, outcome))
   }
 
-  claim first.is_suspect(test, number, squad) == second.is_suspect(test, number, squad)
+  results.same_results_give_same_window(first.results, second.results, test)
+  prove first.knows(:owned(number, squad)) == second.knows(:owned(number, squad))
+  prove first.is_relevant(test, number) == second.is_relevant(test, number)
+  scope_decides_relevance(first, test, number)
+  scope_decides_relevance(second, test, number)
+}
+
+// Fails if any of the facts is refused.
+fn state_after_facts(facts: [Fact]) -> State {
+  claim if succeeds { result.is_consistent() }
+  claim if succeeds {
+    every detail: Detail {
+      result.knows(detail) == facts.any(fact => fact.gives(detail))
+    }
+  }
+
+  var state = State.new()
+  for done, fact in facts {
+    invariant state.is_consistent()
+    invariant every detail: Detail {
+      state.knows(detail) == facts[..done].any(each => each.gives(detail))
+    }
+
+    state.publish(fact)
+  }
+
+  state
+}
+
+// **Any order.** Two brokers that accept the same facts, in any order and with any repeats, have
+// the same suspects. Nothing calls this. It's code because a claim can't call `publish`.
+pub fn order_is_ignored(first: [Fact], second: [Fact], test: Name) -> Bool {
+  proved require first.all(fact => second.has(fact)), second.all(fact => first.has(fact))
+  claim if succeeds { result }
+
+  one = state_after_facts(first)
+  other = state_after_facts(second)
+  prove every detail: Detail { one.knows(detail) == other.knows(detail) }
+  prove every number: ChangeNumber, squad: Name {
+    one.is_suspect(test, number, squad) == other.is_suspect(test, number, squad)
+  } by {
+    same_details_give_same_suspect(one, other, test, number, squad)
+  }
+
+  ones = one.suspects(test)
+  others = other.suspects(test)
+  proof changes.same_members_give_same_list(ones, others)
+  ones == others
 }

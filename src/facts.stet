@@ -1,0 +1,29 @@
+// What a build machine can publish.
+import ./changes { Change }
+import ./names { ChangeNumber, Name }
+import ./window { Outcome }
+
+pub type Fact =
+  | change(number: ChangeNumber, change: Change)
+  | scope(test: Name, components: Set<Name>)
+  | outcome(test: Name, number: ChangeNumber, outcome: Outcome)
+
+// ## What the claims mean
+
+// The smallest thing that a fact can say.
+pub type Detail =
+  | owned(number: ChangeNumber, squad: Name)
+  | touched(number: ChangeNumber, component: Name)
+  | needed(test: Name, component: Name)
+  | ran(test: Name, number: ChangeNumber, outcome: Outcome)
+
+pub spec fn Fact.gives(self, detail: Detail) -> Bool {
+  match detail {
+    :owned(at, squad) => self is :change(number, change) and number == at and change.squad == squad
+    :touched(at, component) =>
+      self is :change(number, change) and number == at and change.components.has(component)
+    :needed(subject, component) =>
+      self is :scope(test, components) and test == subject and components.has(component)
+    :ran(test, number, outcome) => self == :outcome(test, number, outcome)
+  }
+}
