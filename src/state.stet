@@ -27,7 +27,18 @@ pub State is store.Tables
 pub const database = saved_state.Database<State>.new()
 
 pub State is saved_state.Stored {
-  fn rules(_before: State, _after: State, edit _tx: saved_state.Tx) {}
+  // These never run. They're proved of every write to the store, wherever it's made.
+  fn rules(before: State, after: State, edit tx: saved_state.Tx) {
+    if not tx.skips_proof {
+      proved require if before.is_consistent() { after.is_consistent() }
+      proved require after.has_announced(before)
+
+      // Nothing that has been published is lost.
+      proved require every detail: Detail {
+        if before.knows(detail) { after.knows(detail) }
+      }
+    }
+  }
 }
 
 pub fn State.new() -> State { State {} }

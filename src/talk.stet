@@ -5,11 +5,13 @@ import server/auth_throttle
 import server/config
 import server/listener
 import server/rules
+import server/saved_state
 import server/store
+import ./facts { Fact }
 import ./protocol
 import ./queries
 import ./rejection { Rejection }
-import ./state { database }
+import ./state { database, State }
 import ./subscriptions { Subscriptions }
 
 const max_line_size = 64 << 10
@@ -60,6 +62,13 @@ fn read_line_or_news(
 }
 
 fn Session.respond(edit self, line: [u8], socket: net.Conn, tokens: config.Tokens) -> Text {
+  // A fact that isn't refused has been saved as it was read.
+  claim if succeeds {
+    after protocol.parse(_) returned :publish(fact) {
+      any save(saved) returned _ { identical(saved, fact) }
+    }
+  }
+
   match protocol.parse(line) {
     :auth(token) => {
       :valid(_) = auth_throttle.verify_token_text(socket, token, tokens) else fail Rejection.token
@@ -69,11 +78,21 @@ fn Session.respond(edit self, line: [u8], socket: net.Conn, tokens: config.Token
     :query(query) => store.read_state(database.state(), state => queries.answer(state, query))
     :publish(fact) => {
       if not @may_publish { fail Rejection.auth }
-      database.change(rules.no_caller(), (state, _) => state.publish(fact))
+      save(fact)
       "OK"
     }
     :subscribe(channel, position) => "OK {@subscriptions.add(channel, position)}"
   }
+}
+
+// Returns once the fact is on disk.
+fn save(fact: Fact) {
+  claim before State.publish(_, published) { identical(published, fact) }
+  claim if succeeds {
+    State.publish returned _ and saved_state.Database.change returned _
+  }
+
+  database.change(rules.no_caller(), (state, _) => state.publish(fact))
 }
 
 pub fn send_goodbye(socket: net.Conn, reason: listener.EndReason) {
