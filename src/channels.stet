@@ -1,5 +1,7 @@
 // Every notice that has been posted. Each channel numbers its own from 1 and keeps them all, so a
 // subscriber can always carry on from the last one that it saw.
+part proofs/last_words
+
 import server/store
 import ./names { ChangeNumber, Name }
 import ./share { Share }
@@ -39,12 +41,7 @@ pub fn Channels.new() -> Channels { Channels {} }
 pub fn Channels.latest(self, channel: Channel) -> Int { @latest_positions.get(channel) else 0 }
 
 pub fn Channels.post(edit self, channel: Channel, take notice: Notice) {
-  claim @extends(old self)
-  claim every test: Name, is_suspected: Bool {
-    if (old notice).says(test, is_suspected) {
-      @says_after(channel, (old self).latest(channel), test, is_suspected)
-    }
-  }
+  claim @has_posted(old self, channel, old notice)
 
   position = @latest(channel) + 1
   @notices.insert((channel, position), notice)
@@ -58,36 +55,69 @@ pub fn Channels.after(self, channel: Channel, position: Int, limit: Int) -> List
 
 // ## What the claims mean
 
-// Whether the notice says that its squad is suspected for the test, or else that it's cleared.
-pub spec fn Notice.says(self, test: Name, is_suspected: Bool) -> Bool {
+pub spec fn Notice.subject(self) -> Name {
   match self {
-    :suspect(subject, _) => subject == test and is_suspected
-    :cleared(subject) => subject == test and not is_suspected
-    :unreliable(_, _, _) => false
+    :suspect(test, _) | :cleared(test) | :unreliable(test, _, _) => test
   }
 }
 
-// Whether a subscriber who has read up to `position` has such a notice still to come.
-pub spec fn Channels.says_after(
-  self,
-  channel: Channel,
-  position: Int,
-  test: Name,
-  is_suspected: Bool,
-) -> Bool {
+// Whether each channel has a notice at every position from 1 to its latest, and at no other.
+pub spec fn Channels.is_valid(self) -> Bool {
+  (every channel: Channel { @latest(channel) >= 0 }) and every channel: Channel, at: Int {
+    (@notices.row((channel, at)) is not none) == (1 <= at <= @latest(channel))
+  }
+}
+
+// Whether a subscriber who has read up to `position` has this notice still to come.
+pub spec fn Channels.has_after(self, channel: Channel, position: Int, notice: Notice) -> Bool {
   any at: Int {
-    position < at <= @latest(channel)
-      and @notices.row((channel, at)) is some(notice)
-      and notice.says(test, is_suspected)
+    position < at <= @latest(channel) and @notices.row((channel, at)) == notice
   }
 }
 
-// Whether the only difference from `earlier` is that notices have been added.
+pub spec fn Channels.has_new(self, earlier: Channels, channel: Channel, notice: Notice) -> Bool {
+  @has_after(channel, earlier.latest(channel), notice)
+}
+
+// Whether the only difference from `earlier` is that notices have been added, with no gaps.
 pub spec fn Channels.extends(self, earlier: Channels) -> Bool {
   (every channel: Channel { @latest(channel) >= earlier.latest(channel) })
     and every channel: Channel, at: Int {
-      if at <= earlier.latest(channel) {
+      if earlier.latest(channel) < at <= @latest(channel) {
+        @notices.row((channel, at)) is not none
+      } else {
         identical(@notices.row((channel, at)), earlier.notices.row((channel, at)))
       }
     }
+}
+
+// Whether the only difference from `earlier` is this notice.
+pub spec fn Channels.has_posted(self, earlier: Channels, channel: Channel, notice: Notice) -> Bool {
+  @extends(earlier) and every other: Channel, position: Int, each: Notice {
+    if position <= earlier.latest(other) {
+      @has_after(other, position, each)
+        == (earlier.has_after(other, position, each) or (other == channel and each == notice))
+    }
+  }
+}
+
+// Whether no squad has been sent anything since `earlier`.
+pub spec fn Channels.has_only_reported(self, earlier: Channels) -> Bool {
+  @extends(earlier) and every channel: Channel, notice: Notice {
+    if @has_new(earlier, channel, notice) { channel == unreliable_channel }
+  }
+}
+
+// The last of the channel's first `count` notices that's about the test.
+pub spec fn Channels.last_among(self, channel: Channel, test: Name, count: Int) -> Notice? {
+  decreases max(count, 0)
+
+  if not 1 <= count <= @latest(channel) { return none }
+  if @notices.row((channel, count)) is some(notice) and notice.subject() == test { return notice }
+  @last_among(channel, test, count - 1)
+}
+
+// What a subscriber who has read the whole channel last heard about the test.
+pub spec fn Channels.last_word(self, channel: Channel, test: Name) -> Notice? {
+  @last_among(channel, test, @latest(channel))
 }

@@ -58,7 +58,7 @@ pub fn Flips.review(
   scope: Scope,
   history: [(ChangeNumber, Runs)],
 ) {
-  claim channels.extends(old channels)
+  claim channels.has_only_reported(old channels)
 
   for at in 1..history.size {
     @undecided.remove((test, history[at - 1].0))  // It may have had another neighbor until now.
@@ -87,7 +87,7 @@ pub fn Flips.settle(
   number: ChangeNumber,
   change: Change,
 ) {
-  claim channels.extends(old channels)
+  claim channels.has_only_reported(old channels)
 
   for (key, flip) in @undecided.all_by(it => it.later).from(number).to_list() {
     (test, earlier) = key

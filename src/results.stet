@@ -60,14 +60,21 @@ pub fn Results.failing_tests(self, after: Name?, limit: Int) -> List<Name> {
 
 // Returns the failing tests whose span has this change. There are none if it arrives before the
 // results, as it usually does.
-pub fn Results.tests_spanning(self, number: ChangeNumber) -> List<Name> {
+pub fn Results.tests_spanning(self, number: ChangeNumber) -> Set<Name> {
   claim every test: Name {
     result.has(test)
       == (@window(test).span() is some(span) and (span.after else 0) < number <= span.through)
   }
 
   candidates = @windows.all_by(it => it.first_failure).from(number).keys()
-  candidates.filter(test => @window(test).is_after_last_pass(number))
+  prove every test: Name {
+    candidates.has(test)
+      == (@windows.row(test) is some(window)
+        and window.first_failure is some(failure)
+        and failure >= number)
+  }
+
+  Set.of(candidates.filter(test => @window(test).is_after_last_pass(number)))
 }
 
 // Returns false for a repeat.

@@ -2,7 +2,7 @@
 // notice to the squad whenever it does.
 import server/store
 import ./changes { Suspect }
-import ./channels { Channels }
+import ./channels { Channels, Notice }
 import ./names { Name }
 import ./share { Share, shares_of }
 
@@ -18,12 +18,11 @@ pub fn Squads.new() -> Squads { Squads {} }
 pub fn Squads.set_suspects(edit self, edit channels: Channels, test: Name, suspects: [Suspect]) {
   claim @has_announced(old self, channels, old channels)
   claim every other: Name, squad: Name {
-    @is_suspected(other, squad)
-      == if other == test {
-        suspects.any(suspect => suspect.squad == squad)
-      } else {
-        (old self).is_suspected(other, squad)
-      }
+    if other == test {
+      @is_suspected(test, squad) == suspects.any(suspect => suspect.squad == squad)
+    } else {
+      @share(other, squad) == (old self).share(other, squad)
+    }
   }
 
   shares = shares_of(suspects)
@@ -31,9 +30,8 @@ pub fn Squads.set_suspects(edit self, edit channels: Channels, test: Name, suspe
   for done, (_, squad) in keys {
     invariant @has_announced(old self, channels, old channels)
     invariant every other: Name, name: Name {
-      @is_suspected(other, name)
-        == ((old self).is_suspected(other, name)
-          and (other != test or shares.has(name) or not keys[..done].has((test, name))))
+      is_cleared = other == test and not shares.has(name) and keys[..done].has((test, name))
+      @share(other, name) == if is_cleared { none } else { (old self).share(other, name) }
     }
 
     if not shares.has(squad) { @clear(edit channels, test, squad) }
@@ -42,17 +40,8 @@ pub fn Squads.set_suspects(edit self, edit channels: Channels, test: Name, suspe
   for squad, share in shares {
     invariant @has_announced(old self, channels, old channels)
     invariant every other: Name, name: Name {
-      if other != test {
-        @is_suspected(other, name) == (old self).is_suspected(other, name)
-      }
-    }
-
-    invariant every name: Name {
-      if @is_suspected(test, name) { shares.has(name) }
-    }
-
-    invariant every name: Name {
-      if shares.has(name) and not _rest.has(name) { @is_suspected(test, name) }
+      is_done = other == test and not _rest.has(name)
+      @share(other, name) == if is_done { shares.get(name) } else { (old self).share(other, name) }
     }
 
     if @told.get((test, squad)) != share { @suspect(edit channels, test, squad, share) }
@@ -62,9 +51,11 @@ pub fn Squads.set_suspects(edit self, edit channels: Channels, test: Name, suspe
 // Adds one new suspect, without going through the others again.
 pub fn Squads.add_suspect(edit self, edit channels: Channels, test: Name, suspect: Suspect) {
   claim @has_announced(old self, channels, old channels)
+  claim @is_suspected(test, suspect.squad)
   claim every other: Name, squad: Name {
-    @is_suspected(other, squad)
-      == ((old self).is_suspected(other, squad) or (other == test and squad == suspect.squad))
+    if other != test or squad != suspect.squad {
+      @share(other, squad) == (old self).share(other, squad)
+    }
   }
 
   var share = @told.get((test, suspect.squad)) else Share {}
@@ -73,10 +64,10 @@ pub fn Squads.add_suspect(edit self, edit channels: Channels, test: Name, suspec
 }
 
 fn Squads.suspect(edit self, edit channels: Channels, test: Name, squad: Name, share: Share) {
-  claim @has_announced(old self, channels, old channels)
+  claim channels.has_posted(old channels, squad, :suspect(test, share))
   claim every other: Name, name: Name {
-    @is_suspected(other, name)
-      == ((old self).is_suspected(other, name) or (other == test and name == squad))
+    @share(other, name)
+      == if other == test and name == squad { some(share) } else { (old self).share(other, name) }
   }
 
   @told.put((test, squad), share)
@@ -84,10 +75,10 @@ fn Squads.suspect(edit self, edit channels: Channels, test: Name, squad: Name, s
 }
 
 fn Squads.clear(edit self, edit channels: Channels, test: Name, squad: Name) {
-  claim @has_announced(old self, channels, old channels)
+  claim channels.has_posted(old channels, squad, :cleared(test))
   claim every other: Name, name: Name {
-    @is_suspected(other, name)
-      == ((old self).is_suspected(other, name) and (other != test or name != squad))
+    @share(other, name)
+      == if other == test and name == squad { none } else { (old self).share(other, name) }
   }
 
   @told.remove((test, squad))
@@ -96,20 +87,69 @@ fn Squads.clear(edit self, edit channels: Channels, test: Name, squad: Name) {
 
 // ## What the claims mean
 
+pub spec fn Squads.share(self, test: Name, squad: Name) -> Share? { @told.row((test, squad)) }
+
 pub spec fn Squads.is_suspected(self, test: Name, squad: Name) -> Bool {
-  @told.row((test, squad)) is not none
+  @share(test, squad) is not none
 }
 
-// Whether each squad that has been suspected or cleared since `earlier` has a new notice of that.
+// Whether the notice says what has happened to the squad since `earlier`.
+pub spec fn Squads.is_news(self, earlier: Squads, squad: Name, notice: Notice) -> Bool {
+  match notice {
+    :suspect(test, share) => @share(test, squad) == share and earlier.share(test, squad) != share
+    :cleared(test) => earlier.is_suspected(test, squad) and not @is_suspected(test, squad)
+    :unreliable(_, _, _) => false
+  }
+}
+
+// Whether each squad has been sent all of its news since `earlier`, and nothing else.
 pub spec fn Squads.has_announced(
   self,
   earlier: Squads,
   channels: Channels,
   earlier_channels: Channels,
 ) -> Bool {
-  channels.extends(earlier_channels) and every test: Name, squad: Name {
-    if @is_suspected(test, squad) != earlier.is_suspected(test, squad) {
-      channels.says_after(squad, earlier_channels.latest(squad), test, @is_suspected(test, squad))
+  channels.extends(earlier_channels) and every squad: Name, notice: Notice {
+    channels.has_new(earlier_channels, squad, notice) == @is_news(earlier, squad, notice)
+  }
+}
+
+// Whether the last thing that each squad heard about each test is still true.
+pub spec fn Squads.match_last_words(self, channels: Channels) -> Bool {
+  every test: Name, squad: Name {
+    last = channels.last_word(squad, test)
+    if @share(test, squad) is some(share) {
+      last == :suspect(test, share)
+    } else {
+      last is none or last == :cleared(test)
+    }
+  }
+}
+
+pub proof fn announcing_keeps_last_words(
+  before: Squads,
+  after: Squads,
+  earlier_channels: Channels,
+  later_channels: Channels,
+) {
+  require earlier_channels.is_valid(), before.match_last_words(earlier_channels)
+  require after.has_announced(before, later_channels, earlier_channels)
+  claim after.match_last_words(later_channels)
+
+  prove every test: Name, squad: Name {
+    last = later_channels.last_word(squad, test)
+    if after.share(test, squad) is some(share) {
+      last == :suspect(test, share)
+    } else {
+      last is none or last == :cleared(test)
+    }
+  } by {
+    channels.last_word_is_new_or_kept(earlier_channels, later_channels, squad, test)
+    prove later_channels.has_new(earlier_channels, squad, :cleared(test))
+      == after.is_news(before, squad, :cleared(test))
+    prove if after.share(test, squad) is some(share) {
+      later_channels.has_new(earlier_channels, squad, :suspect(test, share))
+        == after.is_news(before, squad, :suspect(test, share))
     }
   }
 }

@@ -4,7 +4,7 @@ part proofs/suspects
 import server/saved_state
 import server/store
 import ./changes { Change, Changes, Suspect }
-import ./channels { Channels }
+import ./channels { Channels, Notice }
 import ./facts { Detail, Fact }
 import ./flips { Flip, Flips }
 import ./names { ChangeNumber, Name }
@@ -62,7 +62,7 @@ pub fn State.publish(edit self, fact: Fact) {
   // **Recording.** The broker learns all that the fact says and nothing else, and forgets nothing.
   claim if succeeds { @has_recorded(old self, fact) }
 
-  // **Notices.** Each squad that this puts under suspicion, or clears, has a new notice of that.
+  // **Notices.** A squad is sent each change in its share of a test's suspects, and nothing else.
   claim @has_announced(old self)
 
   claim if succeeds and (old self).is_consistent() { @is_consistent() }
@@ -72,6 +72,10 @@ pub fn State.publish(edit self, fact: Fact) {
     :scope(test, components) => @add_components(test, components)
     :outcome(test, number, outcome) => @add_result(test, number, outcome)
   }
+
+  prove if (old self).is_consistent() { @squads.match_last_words(@channels) } by {
+    squads.announcing_keeps_last_words((old self).squads, @squads, (old self).channels, @channels)
+  }
 }
 
 fn State.add_change(edit self, number: ChangeNumber, change: Change) {
@@ -80,16 +84,24 @@ fn State.add_change(edit self, number: ChangeNumber, change: Change) {
 
   claim if succeeds { @has_recorded(old self, :change(number, change)) }
   claim @has_announced(old self)
-  claim if succeeds and (old self).is_consistent() { @is_consistent() }
+  claim if succeeds and (old self).has_right_suspects() { @has_right_suspects() }
 
   if not @changes.add(number, change) { return }
   tests = @results.tests_spanning(number)
-  for done, test in tests {
+  for test in tests {
+    invariant @has_announced(old self)
+    invariant every other: Name, squad: Name {
+      if _rest.has(other) {
+        @squads.share(other, squad) == (old self).squads.share(other, squad)
+      }
+    }
+
     invariant every other: Name, squad: Name {
       @squads.is_suspected(other, squad)
         == ((old self).squads.is_suspected(other, squad)
           or (squad == change.squad
-            and tests[..done].has(other)
+            and tests.has(other)
+            and not _rest.has(other)
             and @scopes.of(other).meets(change.components)))
     }
 
@@ -102,12 +114,15 @@ fn State.add_change(edit self, number: ChangeNumber, change: Change) {
 }
 
 fn State.add_components(edit self, test: Name, components: Set<Name>) {
-  claim if (old self).is_consistent() { fails == (old self).scopes.has_too_many(test, components) }
+  claim if (old self).has_right_suspects() {
+    fails == (old self).scopes.has_too_many(test, components)
+  }
+
   claim if fails { identical(self, old self) }
 
   claim if succeeds { @has_recorded(old self, :scope(test, components)) }
   claim @has_announced(old self)
-  claim if succeeds and (old self).is_consistent() { @is_consistent() }
+  claim if succeeds and (old self).has_right_suspects() { @has_right_suspects() }
 
   is_first = @scopes.of(test) is :everything
   if not @scopes.add(test, components) { return }
@@ -125,7 +140,7 @@ fn State.add_components(edit self, test: Name, components: Set<Name>) {
 fn State.add_result(edit self, test: Name, number: ChangeNumber, outcome: Outcome) {
   claim @has_recorded(old self, :outcome(test, number, outcome))
   claim @has_announced(old self)
-  claim if (old self).is_consistent() { @is_consistent() }
+  claim if (old self).has_right_suspects() { @has_right_suspects() }
 
   span_before = @results.window(test).span()
   if not @results.add(test, number, outcome) { return }
@@ -188,8 +203,12 @@ pub spec fn State.has_suspect(self, test: Name, squad: Name) -> Bool {
   any number: ChangeNumber { @is_suspect(test, number, squad) }
 }
 
-// Whether every window is right, and the squads under suspicion are just those with a suspect.
 pub spec fn State.is_consistent(self) -> Bool {
+  @has_right_suspects() and @channels.is_valid() and @squads.match_last_words(@channels)
+}
+
+// Whether every window is right, and the squads under suspicion are just those with a suspect.
+spec fn State.has_right_suspects(self) -> Bool {
   @scopes.is_valid()
     and (every test: Name { @results.has_right_window(test) })
     and every test: Name, squad: Name {

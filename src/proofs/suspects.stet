@@ -69,6 +69,31 @@ pub proof fn the_culprit_is_never_cleared(
   scope_decides_relevance(state, test, culprit)
 }
 
+// **Only the suspected hear.** A squad is only told of a failure while it has a suspect, and is
+// only cleared when it had one and has none left.
+pub proof fn notices_are_true(before: State, after: State, squad: Name, notice: Notice) {
+  require before.is_consistent(), after.is_consistent(), after.has_announced(before)
+  require after.channels.has_new(before.channels, squad, notice)
+  claim match notice {
+    :suspect(test, _) => after.has_suspect(test, squad)
+    :cleared(test) => before.has_suspect(test, squad) and not after.has_suspect(test, squad)
+    :unreliable(_, _, _) => false
+  }
+}
+
+// **Nobody is left misinformed.** A squad's last notice about a test says SUSPECT just if it has a
+// suspect. Otherwise it says CLEARED, or there has never been one.
+pub proof fn the_last_notice_is_true(state: State, test: Name, squad: Name) {
+  require state.is_consistent()
+
+  spec last = state.channels.last_word(squad, test)
+  claim if state.has_suspect(test, squad) {
+    last is some(:suspect(_, _))
+  } else {
+    last is none or last == :cleared(test)
+  }
+}
+
 proof fn same_details_give_same_suspect(
   first: State,
   second: State,
