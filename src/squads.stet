@@ -1,10 +1,10 @@
 // Which squads are under suspicion for each test. Only this module can change that, and it posts a
 // notice to the squad whenever it does.
 import server/store
-import ./changes { Suspect }
+import ./changes { are_in_order, Suspect }
 import ./channels { Channels, Notice }
 import ./names { Name }
-import ./share { Share, shares_of }
+import ./share { is_share_of, Share, shares_of }
 
 // A row is keyed by test and then squad, and is what the squad's latest notice of that test said.
 pub type Squads { told: store.Table<(Name, Name), Share> = store.Table() }
@@ -20,6 +20,9 @@ pub fn Squads.set_suspects(edit self, edit channels: Channels, test: Name, suspe
   claim every other: Name, squad: Name {
     if other == test {
       @is_suspected(test, squad) == suspects.any(suspect => suspect.squad == squad)
+        and if are_in_order(suspects) and @share(test, squad) is some(told) {
+          is_share_of(told, suspects, squad)
+        }
     } else {
       @share(other, squad) == (old self).share(other, squad)
     }
@@ -51,7 +54,7 @@ pub fn Squads.set_suspects(edit self, edit channels: Channels, test: Name, suspe
 // Adds one new suspect, without going through the others again.
 pub fn Squads.add_suspect(edit self, edit channels: Channels, test: Name, suspect: Suspect) {
   claim @has_announced(old self, channels, old channels)
-  claim @is_suspected(test, suspect.squad)
+  claim @has_added(old self, test, suspect)
   claim every other: Name, squad: Name {
     if other != test or squad != suspect.squad {
       @share(other, squad) == (old self).share(other, squad)
@@ -91,6 +94,11 @@ pub spec fn Squads.share(self, test: Name, squad: Name) -> Share? { @told.row((t
 
 pub spec fn Squads.is_suspected(self, test: Name, squad: Name) -> Bool {
   @share(test, squad) is not none
+}
+
+pub spec fn Squads.has_added(self, earlier: Squads, test: Name, suspect: Suspect) -> Bool {
+  @share(test, suspect.squad) is some(share)
+    and share.has_added(earlier.share(test, suspect.squad) else Share {}, suspect.number)
 }
 
 // Whether the notice says what has happened to the squad since `earlier`.

@@ -10,6 +10,7 @@ import ./flips { Flip, Flips }
 import ./names { ChangeNumber, Name }
 import ./results { Results }
 import ./scopes { Scopes }
+import ./share { Numbers, Share }
 import ./squads { Squads }
 import ./window { Outcome }
 
@@ -91,18 +92,12 @@ fn State.add_change(edit self, number: ChangeNumber, change: Change) {
   for test in tests {
     invariant @has_announced(old self)
     invariant every other: Name, squad: Name {
-      if _rest.has(other) {
+      is_done = tests.has(other) and not _rest.has(other)
+      if is_done and squad == change.squad and @scopes.of(other).meets(change.components) {
+        @squads.has_added((old self).squads, other, Suspect { number, squad })
+      } else {
         @squads.share(other, squad) == (old self).squads.share(other, squad)
       }
-    }
-
-    invariant every other: Name, squad: Name {
-      @squads.is_suspected(other, squad)
-        == ((old self).squads.is_suspected(other, squad)
-          or (squad == change.squad
-            and tests.has(other)
-            and not _rest.has(other)
-            and @scopes.of(other).meets(change.components)))
     }
 
     if @scopes.of(test).is_touched_by(change.components) {
@@ -157,12 +152,11 @@ fn State.update_squads(edit self, test: Name) {
   claim @has_announced(old self)
   claim identical(self, State { ..old self, squads: @squads, channels: @channels })
   claim every other: Name, squad: Name {
-    @squads.is_suspected(other, squad)
-      == if other == test {
-        @has_suspect(test, squad)
-      } else {
-        (old self).squads.is_suspected(other, squad)
-      }
+    if other == test {
+      @has_right_share(test, squad)
+    } else {
+      @squads.share(other, squad) == (old self).squads.share(other, squad)
+    }
   }
 
   @squads.set_suspects(edit @channels, test, @suspects(test))
@@ -207,13 +201,24 @@ pub spec fn State.is_consistent(self) -> Bool {
   @has_right_suspects() and @channels.is_valid() and @squads.match_last_words(@channels)
 }
 
-// Whether every window is right, and the squads under suspicion are just those with a suspect.
+// Whether the squad is under suspicion just if it has a suspect, and its share sums them all up.
+spec fn State.has_right_share(self, test: Name, squad: Name) -> Bool {
+  share = @squads.share(test, squad) else return not @has_suspect(test, squad)
+  @has_suspect(test, squad) and @is_summed_up_by(share, test, squad)
+}
+
+spec fn State.is_summed_up_by(self, share: Share, test: Name, squad: Name) -> Bool {
+  any numbers: Numbers {
+    share.sums_up(numbers) and every number: ChangeNumber {
+      numbers.list.has(number) == @is_suspect(test, number, squad)
+    }
+  }
+}
+
 spec fn State.has_right_suspects(self) -> Bool {
   @scopes.is_valid()
     and (every test: Name { @results.has_right_window(test) })
-    and every test: Name, squad: Name {
-      @squads.is_suspected(test, squad) == @has_suspect(test, squad)
-    }
+    and every test: Name, squad: Name { @has_right_share(test, squad) }
 }
 
 spec fn State.has_announced(self, earlier: State) -> Bool {

@@ -75,7 +75,8 @@ pub proof fn notices_are_true(before: State, after: State, squad: Name, notice: 
   require before.is_consistent(), after.is_consistent(), after.has_announced(before)
   require after.channels.has_new(before.channels, squad, notice)
   claim match notice {
-    :suspect(test, _) => after.has_suspect(test, squad)
+    :suspect(test, share) =>
+      after.has_suspect(test, squad) and after.is_summed_up_by(share, test, squad)
     :cleared(test) => before.has_suspect(test, squad) and not after.has_suspect(test, squad)
     :unreliable(_, _, _) => false
   }
@@ -88,7 +89,7 @@ pub proof fn the_last_notice_is_true(state: State, test: Name, squad: Name) {
 
   spec last = state.channels.last_word(squad, test)
   claim if state.has_suspect(test, squad) {
-    last is some(:suspect(_, _))
+    last is some(:suspect(_, share)) and state.is_summed_up_by(share, test, squad)
   } else {
     last is none or last == :cleared(test)
   }
