@@ -44,9 +44,10 @@ pub fn Changes.suspects(
 ) -> List<Suspect> {
   claim are_in_order(result)
   claim every suspect in result { @is_suspect(suspect.number, suspect.squad, span, scope) }
+  claim result.size <= max(limit, 0)
   claim every number: ChangeNumber, squad: Name {
-    if result.size < limit and @is_suspect(number, squad, span, scope) {
-      result.has(Suspect { number, squad })
+    if @is_suspect(number, squad, span, scope) and not result.has(Suspect { number, squad }) {
+      result.size >= limit and every listed in result { listed.number < number }
     }
   }
 

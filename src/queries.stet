@@ -1,6 +1,7 @@
 // Answers the requests that only read.
 import ./bisect
-import ./names { ChangeNumber, Name, Span }
+import ./changes { Suspect }
+import ./names { ChangeNumber, Name }
 import ./state { State }
 
 const max_page_size = 1_000
@@ -13,9 +14,16 @@ pub type Query =
 
 // Returns the reply, without its last newline.
 pub fn answer(state: State, query: Query, page_size: Size = max_page_size) -> Text {
+  // SUSPECTS spells out one page of the test's suspects.
+  claim if query is :suspects(test, after) {
+    any page: List<Suspect> {
+      state.is_page(page, test, after, page_size) and result == spelled(page)
+    }
+  }
+
   match query {
     :status(test) => "OK {status(state, test)}"
-    :suspects(test, after) => listing(page_of_suspects(state, test, after, page_size))
+    :suspects(test, after) => list_suspects(state.suspects(test, after, page_size))
     :next(test) => "OK {number_or_none(bisect.next_to_test(state.suspects(test)))}"
     :failing(after) => listing(state.results.failing_tests(after, page_size).map(test => "{test}"))
   }
@@ -31,14 +39,21 @@ fn status(state: State, test: Name) -> Text {
     + " suspects={state.suspects(test).size} missing={state.changes.count_missing(span)}"
 }
 
-fn page_of_suspects(state: State, test: Name, after: ChangeNumber?, page_size: Size) -> List<Text> {
-  span = state.results.window(test).span() else return []
-  rest = if (after else 0) > (span.after else 0) { Span { ..span, after } } else { span }
-  page = state.changes.suspects(rest, state.scopes.of(test), limit: page_size)
-  page.map(suspect => "{suspect.number} {suspect.squad}")
+fn list_suspects(page: [Suspect]) -> Text {
+  claim result == spelled(page)
+
+  lines = page.map(suspect => "{suspect.number} {suspect.squad}")
+  prove every n in 0..=page.size {
+    lines[..n].flat_map(line => "\n{line}".bytes)
+      == page[..n].flat_map(suspect => "\n{suspect.number} {suspect.squad}".bytes)
+  }
+
+  listing(lines)
 }
 
 fn listing(lines: [Text]) -> Text {
+  claim result == "OK {lines.size}".bytes + lines.flat_map(line => "\n{line}".bytes)
+
   var reply = "OK {lines.size}"
   for line in lines { reply.add("\n{line}") }
 
@@ -47,4 +62,10 @@ fn listing(lines: [Text]) -> Text {
 
 fn number_or_none(number: ChangeNumber?) -> Text {
   if number is some(known) { "{known}" } else { "none" }
+}
+
+// ## What the claims mean
+
+spec fn spelled(page: [Suspect]) -> [u8] {
+  "OK {page.size}".bytes + page.flat_map(suspect => "\n{suspect.number} {suspect.squad}".bytes)
 }

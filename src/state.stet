@@ -7,7 +7,7 @@ import ./changes { Change, Changes, Suspect }
 import ./channels { Channels, Notice }
 import ./facts { Detail, Fact }
 import ./flips { Flip, Flips }
-import ./names { ChangeNumber, Name }
+import ./names { ChangeNumber, Name, Span }
 import ./results { Results }
 import ./scopes { Scopes }
 import ./share { Numbers, Share }
@@ -44,14 +44,18 @@ pub State is saved_state.Stored {
 
 pub fn State.new() -> State { State {} }
 
-pub fn State.suspects(self, test: Name) -> List<Suspect> {
-  claim changes.are_in_order(result)
-  claim every number: ChangeNumber, squad: Name {
-    result.has(Suspect { number, squad }) == @is_suspect(test, number, squad)
-  }
+// Returns the test's suspects after that number, in order, stopping at `limit` of them.
+pub fn State.suspects(
+  self,
+  test: Name,
+  after: ChangeNumber? = none,
+  limit: Int = Int.max_value(),
+) -> List<Suspect> {
+  claim @is_page(result, test, after, limit)
 
   span = @results.window(test).span() else return []
-  @changes.suspects(span, @scopes.of(test))
+  rest = if (after else 0) > (span.after else 0) { Span { ..span, after } } else { span }
+  @changes.suspects(rest, @scopes.of(test), limit)
 }
 
 // Publishing a fact again changes nothing, so a build machine can always retry.
@@ -191,6 +195,29 @@ spec fn State.must_refuse(self, fact: Fact) -> Bool {
 pub spec fn State.is_suspect(self, test: Name, number: ChangeNumber, squad: Name) -> Bool {
   span = @results.window(test).span() else return false
   @changes.is_suspect(number, squad, span, @scopes.of(test))
+}
+
+// Whether the page has only suspects after that number, in order, and only leaves one out if it's
+// full of earlier ones.
+pub spec fn State.is_page(
+  self,
+  page: [Suspect],
+  test: Name,
+  after: ChangeNumber?,
+  limit: Int,
+) -> Bool {
+  changes.are_in_order(page)
+    and page.size <= max(limit, 0)
+    and (every listed in page {
+      listed.number > (after else 0) and @is_suspect(test, listed.number, listed.squad)
+    })
+    and every number: ChangeNumber, squad: Name {
+      if number > (after else 0)
+          and @is_suspect(test, number, squad)
+          and not page.has(Suspect { number, squad }) {
+        page.size >= limit and every listed in page { listed.number < number }
+      }
+    }
 }
 
 pub spec fn State.has_suspect(self, test: Name, squad: Name) -> Bool {
