@@ -7,11 +7,11 @@ import ./names { ChangeNumber }
 pub fn next_to_test(suspects: [Suspect]) -> ChangeNumber? {
   claim (result is none) == (suspects.size < 2)
 
-  // **Progress.** Either outcome leaves no more than half of the suspects, rounded up.
+  // **Progress.** Either outcome leaves at least one suspect, and at most half, rounded up.
   claim if result is some(next) and are_in_order(suspects) {
     if_failed = suspects.count(suspect => suspect.number <= next)
     if_passed = suspects.count(suspect => suspect.number > next)
-    max(if_failed, if_passed) <= (suspects.size + 1) / 2
+    min(if_failed, if_passed) >= 1 and max(if_failed, if_passed) <= (suspects.size + 1) / 2
   }
 
   claim if result is some(next) { suspects.any(suspect => suspect.number == next) }

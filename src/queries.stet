@@ -1,5 +1,4 @@
 // Answers the requests that only read.
-import ./bisect
 import ./changes { Suspect }
 import ./names { ChangeNumber, Name }
 import ./state { State }
@@ -24,7 +23,7 @@ pub fn answer(state: State, query: Query, page_size: Size = max_page_size) -> Te
   match query {
     :status(test) => "OK {status(state, test)}"
     :suspects(test, after) => list_suspects(state.suspects(test, after, page_size))
-    :next(test) => "OK {number_or_none(bisect.next_to_test(state.suspects(test)))}"
+    :next(test) => "OK {number_or_none(state.next_to_test(test))}"
     :failing(after) => listing(state.results.failing_tests(after, page_size).map(test => "{test}"))
   }
 }

@@ -3,6 +3,7 @@ part proofs/suspects
 
 import server/saved_state
 import server/store
+import ./bisect
 import ./changes { Change, Changes, Suspect }
 import ./channels { Channels, Notice }
 import ./facts { Detail, Fact }
@@ -12,7 +13,7 @@ import ./results { Results }
 import ./scopes { Scopes }
 import ./share { Numbers, Share }
 import ./squads { Squads }
-import ./window { Outcome }
+import ./window { Outcome, Window }
 
 pub type State {
   pub readonly changes: Changes = Changes.new(),
@@ -58,6 +59,10 @@ pub fn State.suspects(
   @changes.suspects(rest, @scopes.of(test), limit)
 }
 
+pub fn State.next_to_test(self, test: Name) -> ChangeNumber? {
+  bisect.next_to_test(@suspects(test))
+}
+
 // Publishing a fact again changes nothing, so a build machine can always retry.
 pub fn State.publish(edit self, fact: Fact) {
   // **Acceptance.** A fact is refused for just two reasons, and then nothing changes.
@@ -66,6 +71,8 @@ pub fn State.publish(edit self, fact: Fact) {
 
   // **Recording.** The broker learns all that the fact says and nothing else, and forgets nothing.
   claim if succeeds { @has_recorded(old self, fact) }
+
+  claim if fact is :outcome(_, _, _) { identical((@changes, @scopes), old (@changes, @scopes)) }
 
   // **Notices.** A squad is sent each change in its share of a test's suspects, and nothing else.
   claim @has_announced(old self)

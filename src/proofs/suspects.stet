@@ -161,3 +161,61 @@ pub fn order_is_ignored(first: [Fact], second: [Fact], test: Name) -> Bool {
   proof changes.same_members_give_same_list(ones, others)
   ones == others
 }
+
+proof fn a_result_keeps_one_side(
+  before: State,
+  after: State,
+  test: Name,
+  run: ChangeNumber,
+  outcome: Outcome,
+) {
+  require before.results.has_right_window(test), after.results.has_right_window(test)
+  require after.has_recorded(before, :outcome(test, run, outcome))
+  require identical(after.changes, before.changes), identical(after.scopes, before.scopes)
+  require before.results.window(test).span() is some(span)
+    and (span.after else 0) < run < span.through
+  claim every number: ChangeNumber, squad: Name {
+    after.is_suspect(test, number, squad)
+      == (before.is_suspect(test, number, squad) and (number <= run) == (outcome == :failed))
+  }
+
+  prove every at: ChangeNumber, kind: Outcome {
+    after.results.has(test, at, kind)
+      == (before.results.has(test, at, kind) or (at == run and kind == outcome))
+  } by {
+    prove after.knows(:ran(test, at, kind))
+      == (before.knows(:ran(test, at, kind)) or (at == run and kind == outcome))
+  }
+
+  prove after.results.has(test, run, outcome)
+  prove after.results.window(test) == match outcome {
+    :failed => Window { ..before.results.window(test), first_failure: run }
+    :passed => Window { ..before.results.window(test), last_pass: run }
+  }
+}
+
+// **Progress.** With two or more suspects there's a suggestion. Once its result is published, the
+// suspects are just those on the side that the result points to, which is at least one of them and
+// at most half, rounded up. Nothing calls this either.
+pub fn the_suggestion_narrows(edit state: State, test: Name, outcome: Outcome) -> Bool {
+  proved require state.is_consistent()
+  claim succeeds and result
+
+  spec earlier = state
+  before = state.suspects(test)
+  next = state.next_to_test(test) else return before.size < 2
+  expected = match outcome {
+    :failed => before.filter(suspect => suspect.number <= next)
+    :passed => before.filter(suspect => suspect.number > next)
+  }
+
+  spec last = before[before.size - 1]
+  prove earlier.is_suspect(test, last.number, last.squad) and next < last.number
+  prove any squad: Name { earlier.is_suspect(test, next, squad) }
+
+  state.publish(:outcome(test, next, outcome))
+  proof a_result_keeps_one_side(earlier, state, test, next, outcome)
+  after = state.suspects(test)
+  proof changes.same_members_give_same_list(after, expected)
+  after == expected and 1 <= after.size <= (before.size + 1) / 2
+}
