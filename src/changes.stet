@@ -71,7 +71,18 @@ pub fn Changes.suspects(
 
 // Returns how many of the span's changes haven't been published yet.
 pub fn Changes.count_missing(self, span: Span) -> Int {
-  span.through - (span.after else 0) - @rows.all().after(span.after).through(span.through).count()
+  claim if (span.after else 0) <= span.through {
+    result >= 0 and (result == 0) == @is_complete(span)
+  }
+
+  published = @rows.all().after(span.after).through(span.through)
+  spec rows = published.plan.rows
+  prove every number: ChangeNumber {
+    rows.has(number) == (span.has(number) and @at(number) is not none)
+  }
+
+  proof full_range_has_every_key(rows, span.after else 0, span.through)
+  span.through - (span.after else 0) - published.count()
 }
 
 // ## What the claims mean
@@ -95,6 +106,19 @@ pub spec fn Changes.is_suspect(
     and scope.meets(change.components)
 }
 
+// Whether all of the span's changes have been published. The store can't count past 2^50 rows.
+pub spec fn Changes.is_complete(self, span: Span) -> Bool {
+  span.through - (span.after else 0) <= 1 << 50 and every number: ChangeNumber {
+    if span.has(number) { @at(number) is not none }
+  }
+}
+
+pub spec fn Changes.has_relevant(self, span: Span, scope: Scope) -> Bool {
+  any number: ChangeNumber {
+    span.has(number) and @at(number) is some(change) and scope.meets(change.components)
+  }
+}
+
 pub spec fn are_in_order(suspects: [Suspect]) -> Bool {
   every i in 0..suspects.size, j in i + 1..suspects.size { suspects[i].number < suspects[j].number }
 }
@@ -106,4 +130,29 @@ pub proof fn same_members_give_same_list(first: [Suspect], second: [Suspect]) {
   claim first == second
 
   same_members_sorted(first, second, (a, b) => a.number < b.number)
+}
+
+proof fn full_range_has_every_key(
+  rows: SpecMap<ChangeNumber, Change>,
+  after: Int,
+  through: ChangeNumber,
+) {
+  require after >= 0,
+    every number: ChangeNumber {
+      if rows.has(number) { after < number <= through }
+    }
+
+  decreases through
+  claim if after <= through {
+    rows.size() <= through - after
+      and (rows.size() == through - after) == every number: ChangeNumber {
+        if after < number <= through { rows.has(number) }
+      }
+  }
+
+  if through > max(after, 1) {
+    full_range_has_every_key(rows.without(through), after, through - 1)
+  } else {
+    prove rows.without(through).keys().size == 0
+  }
 }

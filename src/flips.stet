@@ -20,6 +20,8 @@ fn Flip.span(self) -> Span { Span { after: @earlier(), through: @later() } }
 type Verdict = explained | undecided | contradictory
 
 fn Flip.verdict(self, changes: Changes, scope: Scope) -> Verdict {
+  claim result == @true_verdict(changes, scope)
+
   if not changes.suspects(@span(), scope, limit: 1).is_empty() { return :explained }
   if changes.count_missing(@span()) > 0 { :undecided } else { :contradictory }
 }
@@ -103,4 +105,11 @@ pub fn Flips.settle(
 
 pub fn report(edit channels: Channels, test: Name, flip: Flip) {
   channels.post(unreliable_channel, :unreliable(test, flip.pass, flip.failure))
+}
+
+// ## What the claims mean
+
+spec fn Flip.true_verdict(self, changes: Changes, scope: Scope) -> Verdict {
+  if changes.has_relevant(@span(), scope) { return :explained }
+  if changes.is_complete(@span()) { :contradictory } else { :undecided }
 }

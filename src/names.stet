@@ -15,3 +15,7 @@ pub type Name = Text where is_name(it)
 fn is_name(text: Str) -> Bool {
   1 <= text.size <= max_name_size and text[0] != '#' and text.bytes.all(c => c is '!'..='~')
 }
+
+// ## What the claims mean
+
+pub spec fn Span.has(self, number: ChangeNumber) -> Bool { (@after else 0) < number <= @through }

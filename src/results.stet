@@ -39,7 +39,12 @@ pub fn Results.runs_at(self, test: Name, number: ChangeNumber) -> Runs? {
 
 // Returns all of a test's results, in order.
 pub fn Results.history(self, test: Name) -> List<(ChangeNumber, Runs)> {
-  @runs.all().under(test).map(row => (row.key().1, row.value()))
+  claim @is_stretch(test, result)
+  claim every at: ChangeNumber {
+    if @has_run(test, at) { reaches(result, at) }
+  }
+
+  @history_from(test, 1, Int.max_value())
 }
 
 // Returns the result at a change, which has to have one, between its neighbors in the history.
@@ -48,9 +53,51 @@ pub fn Results.history_around(
   test: Name,
   number: ChangeNumber,
 ) -> List<(ChangeNumber, Runs)> {
-  before = @runs.all().under(test).before((test, number)).reversed().limit(1).to_list()
-  from_here = @runs.all().under(test).from((test, number)).limit(2).to_list()
-  (before + from_here).map(((key, runs)) => (key.1, runs))
+  claim if @has_run(test, number) { @is_stretch(test, result) and reaches(result, number) }
+  claim every at: ChangeNumber {
+    if @has_run(test, number) and @has_run(test, at) {
+      (if at < number { result[0].0 < number })
+        and if at > number { result[result.size - 1].0 > number }
+    }
+  }
+
+  @history_from(test, @previous_result(test, number) else number, number)
+}
+
+// Returns the test's results from `first` on, up to and including the first one above `last`.
+fn Results.history_from(
+  self,
+  test: Name,
+  first: ChangeNumber,
+  last: ChangeNumber,
+) -> List<(ChangeNumber, Runs)> {
+  claim @is_stretch(test, result)
+  claim every at: ChangeNumber {
+    if at >= first and @has_run(test, at) {
+      reaches(result, at) or (result.size > 0 and last < result[result.size - 1].0 < at)
+    }
+  }
+
+  var history = List<(ChangeNumber, Runs)>()
+  for row in @runs.all().under(test).from((test, first)) {
+    invariant @is_stretch(test, history)
+    invariant every at: ChangeNumber {
+      if at >= first and @has_run(test, at) {
+        if _rest.rows_left().has((test, at)) {
+          history.size == 0 or history[history.size - 1].0 < at
+        } else {
+          reaches(history, at)
+        }
+      }
+    }
+
+    invariant every (number, _) in history { number >= first }
+
+    history.push((row.key().1, row.value()))
+    if row.key().1 > last { break }
+  }
+
+  history
 }
 
 // Returns a page of the failing tests, in order of name.
@@ -114,6 +161,17 @@ fn Results.next_result(self, test: Name, number: ChangeNumber) -> ChangeNumber? 
   none
 }
 
+// Returns the highest change below `number` at which the test has a result.
+fn Results.previous_result(self, test: Name, number: ChangeNumber) -> ChangeNumber? {
+  claim if result is some(previous) { previous < number and @has_run(test, previous) }
+  claim every at: ChangeNumber {
+    if at < number and @has_run(test, at) { result is some(previous) and at <= previous }
+  }
+
+  for row in @runs.all().under(test).before((test, number)).reversed() { return row.key().1 }
+  none
+}
+
 // ## What the claims mean
 
 pub spec fn Results.has(self, test: Name, number: ChangeNumber, outcome: Outcome) -> Bool {
@@ -122,6 +180,36 @@ pub spec fn Results.has(self, test: Name, number: ChangeNumber, outcome: Outcome
     :passed => runs is :only_passed | :mixed
     :failed => runs is :only_failed | :mixed
   }
+}
+
+pub spec fn Results.recorded(self, test: Name, number: ChangeNumber) -> Runs? {
+  @runs.row((test, number))
+}
+
+pub spec fn Results.has_run(self, test: Name, number: ChangeNumber) -> Bool {
+  @recorded(test, number) is not none
+}
+
+pub spec fn Results.has_none_between(
+  self,
+  test: Name,
+  low: ChangeNumber,
+  high: ChangeNumber,
+) -> Bool {
+  every at: ChangeNumber {
+    if low < at < high { not @has_run(test, at) }
+  }
+}
+
+// Whether these are some of the test's results, in order, with none skipped between them.
+pub spec fn Results.is_stretch(self, test: Name, history: [(ChangeNumber, Runs)]) -> Bool {
+  (every (number, runs) in history { @recorded(test, number) == runs })
+    and (every i in 0..history.size, j in i + 1..history.size { history[i].0 < history[j].0 })
+    and every i in 1..history.size { @has_none_between(test, history[i - 1].0, history[i].0) }
+}
+
+pub spec fn reaches(history: [(ChangeNumber, Runs)], number: ChangeNumber) -> Bool {
+  history.size > 0 and history[0].0 <= number <= history[history.size - 1].0
 }
 
 pub spec fn Results.has_right_window(self, test: Name) -> Bool {
