@@ -1,6 +1,6 @@
 // Every notice that has been posted. Each channel numbers its own from 1 and keeps them all, so a
 // subscriber can always carry on from the last one that it saw.
-part proofs/last_words
+part proofs/notices
 
 import server/store
 import ./names { ChangeNumber, Name }
@@ -93,12 +93,18 @@ pub spec fn Channels.extends(self, earlier: Channels) -> Bool {
 
 // Whether the only difference from `earlier` is this notice.
 pub spec fn Channels.has_posted(self, earlier: Channels, channel: Channel, notice: Notice) -> Bool {
-  @extends(earlier) and every other: Channel, position: Int, each: Notice {
-    if position <= earlier.latest(other) {
-      @has_after(other, position, each)
-        == (earlier.has_after(other, position, each) or (other == channel and each == notice))
+  @extends(earlier)
+    and (every other: Channel { other == channel or @latest(other) == earlier.latest(other) })
+    and every other: Channel, position: Int, each: Notice {
+      if position <= earlier.latest(other) {
+        @has_after(other, position, each)
+          == (earlier.has_after(other, position, each) or (other == channel and each == notice))
+      }
     }
-  }
+}
+
+pub spec fn Channels.has_reported_nothing(self, earlier: Channels) -> Bool {
+  @latest(unreliable_channel) == earlier.latest(unreliable_channel)
 }
 
 // Whether no squad has been sent anything since `earlier`.

@@ -1,10 +1,12 @@
 // Finds contradictory results: a pass and a failure of one test with no relevant change between
 // them. They're posted to the channel for unreliable tests.
+part proofs/verdicts
+
 import server/store
 import ./changes { Change, Changes }
-import ./channels { Channels, unreliable_channel }
+import ./channels { Channels, Notice, unreliable_channel }
 import ./names { ChangeNumber, Name, Span }
-import ./results { Runs }
+import ./results { Results, Runs }
 import ./scopes { Scope, Scopes }
 
 // A pass and a failure of one test, in either order.
@@ -59,10 +61,19 @@ pub fn Flips.review(
   test: Name,
   scope: Scope,
   history: [(ChangeNumber, Runs)],
+  evidence: ProofOnly<Evidence>,
 ) {
+  proved require identical(evidence.changes, changes), identical(evidence.scopes.of(test), scope)
+  proved require evidence.results.is_stretch(test, history)
   claim channels.has_only_reported(old channels)
+  claim evidence.backs_reports(channels, old channels)
+  claim if (old self).is_sound(evidence) { @is_sound(evidence) }
 
   for at in 1..history.size {
+    invariant channels.has_only_reported(old channels)
+    invariant evidence.backs_reports(channels, old channels)
+    invariant if (old self).is_sound(evidence) { @is_sound(evidence) }
+
     @undecided.remove((test, history[at - 1].0))  // It may have had another neighbor until now.
     flip = flip_between(history[at - 1], history[at]) else continue
     match flip.verdict(changes, scope) {
@@ -75,7 +86,30 @@ pub fn Flips.review(
 
 // Call this when a test's scope has grown.
 pub fn Flips.drop_explained(edit self, changes: Changes, test: Name, scope: Scope) {
-  for (key, flip) in @undecided.all().under(test).to_list() {
+  claim every other: Name, earlier: ChangeNumber {
+    @waiting(other, earlier)
+      == if other == test
+          and (old self).waiting(test, earlier) is some(flip)
+          and flip.true_verdict(changes, scope) is :explained {
+            none
+          } else {
+            (old self).waiting(other, earlier)
+          }
+  }
+
+  rows = @undecided.all().under(test).to_list()
+  for done, (key, flip) in rows {
+    invariant every other: Name, earlier: ChangeNumber {
+      @waiting(other, earlier)
+        == if (old self).waiting(other, earlier) is some(each)
+            and rows[..done].has(((other, earlier), each))
+            and each.true_verdict(changes, scope) is :explained {
+              none
+            } else {
+              (old self).waiting(other, earlier)
+            }
+    }
+
     if flip.verdict(changes, scope) is :explained { @undecided.remove(key) }
   }
 }
@@ -90,10 +124,50 @@ pub fn Flips.settle(
   change: Change,
 ) {
   claim channels.has_only_reported(old channels)
+  claim every test: Name, earlier: ChangeNumber {
+    before = (old self).waiting(test, earlier)
+    is_settled =
+      before is some(flip) and flip.news(changes, scopes.of(test), number, change) is not :undecided
+    @waiting(test, earlier) == if is_settled { none } else { before }
+  }
 
-  for (key, flip) in @undecided.all_by(it => it.later).from(number).to_list() {
-    (test, earlier) = key
-    if earlier >= number { continue }
+  claim every notice: Notice {
+    channels.has_new(old channels, unreliable_channel, notice)
+      == (notice is :unreliable(test, pass, failure)
+        and (any earlier: ChangeNumber {
+          (old self).waiting(test, earlier) == Flip { pass, failure }
+        })
+        and Flip { pass, failure }.news(changes, scopes.of(test), number, change) is :contradictory)
+  }
+
+  rows = @undecided.all_by(it => it.later).from(number).to_list()
+  prove every test: Name, earlier: ChangeNumber, flip: Flip {
+    rows.has(((test, earlier), flip))
+      == (@waiting(test, earlier) == flip and flip.later() >= number)
+  }
+
+  for done, (key, flip) in rows {
+    invariant channels.has_only_reported(old channels)
+    invariant every test: Name, earlier: ChangeNumber {
+      before = (old self).waiting(test, earlier)
+      is_settled = before is some(each)
+        and rows[..done].has(((test, earlier), each))
+        and each.news(changes, scopes.of(test), number, change) is not :undecided
+      @waiting(test, earlier) == if is_settled { none } else { before }
+    }
+
+    invariant every notice: Notice {
+      channels.has_new(old channels, unreliable_channel, notice)
+        == (notice is :unreliable(test, pass, failure)
+          and (any earlier: ChangeNumber {
+            rows[..done].has(((test, earlier), Flip { pass, failure }))
+          })
+          and Flip { pass, failure }.news(changes, scopes.of(test), number, change)
+            is :contradictory)
+    }
+
+    (test, _) = key
+    if flip.earlier() >= number { continue }
     if scopes.of(test).is_touched_by(change.components) {
       @undecided.remove(key)
     } else if changes.count_missing(flip.span()) == 0 {
@@ -104,6 +178,12 @@ pub fn Flips.settle(
 }
 
 pub fn report(edit channels: Channels, test: Name, flip: Flip) {
+  claim channels.has_posted(
+    old channels,
+    unreliable_channel,
+    :unreliable(test, flip.pass, flip.failure),
+  )
+
   channels.post(unreliable_channel, :unreliable(test, flip.pass, flip.failure))
 }
 
@@ -112,4 +192,56 @@ pub fn report(edit channels: Channels, test: Name, flip: Flip) {
 spec fn Flip.true_verdict(self, changes: Changes, scope: Scope) -> Verdict {
   if changes.has_relevant(@span(), scope) { return :explained }
   if changes.is_complete(@span()) { :contradictory } else { :undecided }
+}
+
+// What one change settles about a flip that no other explains.
+spec fn Flip.news(
+  self,
+  changes: Changes,
+  scope: Scope,
+  number: ChangeNumber,
+  change: Change,
+) -> Verdict {
+  if not @span().has(number) { return :undecided }
+  if scope.meets(change.components) { return :explained }
+  if changes.is_complete(@span()) { :contradictory } else { :undecided }
+}
+
+// All that has been published.
+pub spec data Evidence { results: Results, changes: Changes, scopes: Scopes }
+
+spec fn Evidence.verdict(self, test: Name, flip: Flip) -> Verdict {
+  flip.true_verdict(@changes, @scopes.of(test))
+}
+
+spec fn Evidence.has_both(self, test: Name, flip: Flip) -> Bool {
+  @results.has(test, flip.pass, :passed) and @results.has(test, flip.failure, :failed)
+}
+
+pub spec fn Evidence.is_contradiction(self, test: Name, flip: Flip) -> Bool {
+  @has_both(test, flip) and @verdict(test, flip) is :contradictory
+}
+
+// Whether each report since `earlier` is of a pass and a failure that contradict each other.
+pub spec fn Evidence.backs_reports(self, channels: Channels, earlier: Channels) -> Bool {
+  every notice: Notice {
+    if channels.has_new(earlier, unreliable_channel, notice) {
+      notice is :unreliable(test, pass, failure) and @is_contradiction(test, Flip { pass, failure })
+    }
+  }
+}
+
+pub spec fn Flips.waiting(self, test: Name, earlier: ChangeNumber) -> Flip? {
+  @undecided.row((test, earlier))
+}
+
+// Whether each waiting flip really happened, and nothing explains it yet.
+pub spec fn Flips.is_sound(self, evidence: Evidence) -> Bool {
+  every test: Name, earlier: ChangeNumber {
+    if @waiting(test, earlier) is some(flip) {
+      earlier == flip.earlier()
+        and evidence.has_both(test, flip)
+        and evidence.verdict(test, flip) is not :explained
+    }
+  }
 }

@@ -1,13 +1,13 @@
 // All that the broker saves, and how each published fact changes it.
-part proofs/suspects
+part proofs/suspects, proofs/reports
 
 import server/saved_state
 import server/store
 import ./bisect
 import ./changes { Change, Changes, Suspect }
-import ./channels { Channels, Notice }
+import ./channels { Channels, Notice, unreliable_channel }
 import ./facts { Detail, Fact }
-import ./flips { Flip, Flips }
+import ./flips { Evidence, Flip, Flips }
 import ./names { ChangeNumber, Name, Span }
 import ./results { Results }
 import ./scopes { Scopes }
@@ -34,6 +34,7 @@ pub State is saved_state.Stored {
     if not tx.skips_proof {
       proved require if before.is_consistent() { after.is_consistent() }
       proved require after.has_announced(before)
+      proved require if before.is_consistent() { after.has_reported_rightly(before) }
 
       // Nothing that has been published is lost.
       proved require every detail: Detail {
@@ -77,6 +78,9 @@ pub fn State.publish(edit self, fact: Fact) {
   // **Notices.** A squad is sent each change in its share of a test's suspects, and nothing else.
   claim @has_announced(old self)
 
+  // **Reports.** Each new report is of a pass and a failure that contradict each other.
+  claim if succeeds and (old self).is_consistent() { @has_reported_rightly(old self) }
+
   claim if succeeds and (old self).is_consistent() { @is_consistent() }
 
   match fact {
@@ -97,11 +101,13 @@ fn State.add_change(edit self, number: ChangeNumber, change: Change) {
   claim if succeeds { @has_recorded(old self, :change(number, change)) }
   claim @has_announced(old self)
   claim if succeeds and (old self).has_right_suspects() { @has_right_suspects() }
+  claim if succeeds and (old self).has_right_flips() { @has_reported_rightly(old self) }
 
   if not @changes.add(number, change) { return }
   tests = @results.tests_spanning(number)
   for test in tests {
     invariant @has_announced(old self)
+    invariant @channels.has_reported_nothing((old self).channels)
     invariant every other: Name, squad: Name {
       is_done = tests.has(other) and not _rest.has(other)
       if is_done and squad == change.squad and @scopes.of(other).meets(change.components) {
@@ -117,6 +123,7 @@ fn State.add_change(edit self, number: ChangeNumber, change: Change) {
   }
 
   @flips.settle(edit @channels, @changes, @scopes, number, change)
+  proof flips.one_change_settles_flips((old self).evidence(), @evidence(), number, change)
 }
 
 fn State.add_components(edit self, test: Name, components: Set<Name>) {
@@ -129,6 +136,7 @@ fn State.add_components(edit self, test: Name, components: Set<Name>) {
   claim if succeeds { @has_recorded(old self, :scope(test, components)) }
   claim @has_announced(old self)
   claim if succeeds and (old self).has_right_suspects() { @has_right_suspects() }
+  claim if succeeds and (old self).has_right_flips() { @has_reported_rightly(old self) }
 
   is_first = @scopes.of(test) is :everything
   if not @scopes.add(test, components) { return }
@@ -137,7 +145,14 @@ fn State.add_components(edit self, test: Name, components: Set<Name>) {
   // The first components narrow the scope, which can leave any flip unexplained. Others widen it.
   scope = @scopes.of(test)
   if is_first {
-    @flips.review(edit @channels, @changes, test, scope, @results.history(test))
+    @flips.review(
+      edit @channels,
+      @changes,
+      test,
+      scope,
+      @results.history(test),
+      proof_only(@evidence()),
+    )
   } else {
     @flips.drop_explained(@changes, test, scope)
   }
@@ -147,20 +162,36 @@ fn State.add_result(edit self, test: Name, number: ChangeNumber, outcome: Outcom
   claim @has_recorded(old self, :outcome(test, number, outcome))
   claim @has_announced(old self)
   claim if (old self).has_right_suspects() { @has_right_suspects() }
+  claim if (old self).has_right_flips() { @has_reported_rightly(old self) }
 
   span_before = @results.window(test).span()
   if not @results.add(test, number, outcome) { return }
   if @results.window(test).span() != span_before { @update_squads(test) }
+  @review_result(test, number)
+}
+
+// Looks for the contradictions that a new result makes.
+fn State.review_result(edit self, test: Name, number: ChangeNumber) {
+  proved require @results.has_run(test, number)
+  claim identical(self, State { ..old self, flips: @flips, channels: @channels })
+  claim @channels.has_only_reported((old self).channels)
+  claim if (old self).has_right_flips() { @has_reported_rightly(old self) }
+
   if @results.runs_at(test, number) == :mixed {
+    prove @evidence().is_contradiction(test, Flip { pass: number, failure: number })
     flips.report(edit @channels, test, Flip { pass: number, failure: number })
   }
 
+  spec halfway = @channels
+  prove @evidence().backs_reports(halfway, (old self).channels)
   nearby = @results.history_around(test, number)
-  @flips.review(edit @channels, @changes, test, @scopes.of(test), nearby)
+  @flips.review(edit @channels, @changes, test, @scopes.of(test), nearby, proof_only(@evidence()))
+  proof channels.new_notices_add_up((old self).channels, halfway, @channels)
 }
 
 fn State.update_squads(edit self, test: Name) {
   claim @has_announced(old self)
+  claim @channels.has_reported_nothing((old self).channels)
   claim identical(self, State { ..old self, squads: @squads, channels: @channels })
   claim every other: Name, squad: Name {
     if other == test {
@@ -232,7 +263,10 @@ pub spec fn State.has_suspect(self, test: Name, squad: Name) -> Bool {
 }
 
 pub spec fn State.is_consistent(self) -> Bool {
-  @has_right_suspects() and @channels.is_valid() and @squads.match_last_words(@channels)
+  @has_right_suspects()
+    and @has_right_flips()
+    and @channels.is_valid()
+    and @squads.match_last_words(@channels)
 }
 
 // Whether the squad is under suspicion just if it has a suspect, and its share sums them all up.
@@ -253,6 +287,16 @@ spec fn State.has_right_suspects(self) -> Bool {
   @scopes.is_valid()
     and (every test: Name { @results.has_right_window(test) })
     and every test: Name, squad: Name { @has_right_share(test, squad) }
+}
+
+spec fn State.evidence(self) -> Evidence {
+  Evidence { results: @results, changes: @changes, scopes: @scopes }
+}
+
+spec fn State.has_right_flips(self) -> Bool { @flips.is_sound(@evidence()) }
+
+spec fn State.has_reported_rightly(self, earlier: State) -> Bool {
+  @has_right_flips() and @evidence().backs_reports(@channels, earlier.channels)
 }
 
 spec fn State.has_announced(self, earlier: State) -> Bool {

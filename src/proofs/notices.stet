@@ -1,4 +1,4 @@
-// How new notices change what a subscriber last heard about a test.
+// Lemmas on what new notices add to a channel.
 part of channels
 
 // The last word is one of the new notices about the test, or else what it was before.
@@ -52,5 +52,14 @@ proof fn last_among_is_new_or_kept(
 
   if count > 0 {
     last_among_is_new_or_kept(before, after, channel, test, count - 1)
+  }
+}
+
+pub proof fn new_notices_add_up(first: Channels, second: Channels, third: Channels) {
+  require second.extends(first), third.extends(second)
+  claim third.extends(first)
+  claim every channel: Channel, notice: Notice {
+    third.has_new(first, channel, notice)
+      == (second.has_new(first, channel, notice) or third.has_new(second, channel, notice))
   }
 }

@@ -1,0 +1,24 @@
+// Lemmas on how a new fact changes the verdicts on flips.
+part of flips
+
+pub proof fn one_change_settles_flips(
+  before: Evidence,
+  after: Evidence,
+  number: ChangeNumber,
+  change: Change,
+) {
+  require identical(before.scopes, after.scopes)
+  require before.changes.at(number) is none, identical(after.changes.at(number), some(change))
+  require every other: ChangeNumber {
+    other == number or identical(after.changes.at(other), before.changes.at(other))
+  }
+
+  claim every test: Name, flip: Flip {
+    after.verdict(test, flip)
+      == if before.verdict(test, flip) is :undecided {
+        flip.news(after.changes, after.scopes.of(test), number, change)
+      } else {
+        before.verdict(test, flip)
+      }
+  }
+}
