@@ -68,12 +68,19 @@ pub fn Flips.review(
   claim channels.has_only_reported(old channels)
   claim evidence.backs_reports(channels, old channels)
   claim if (old self).is_sound(evidence) { @is_sound(evidence) }
+  claim if (old channels).is_valid() {
+    @has_reviewed(old self, evidence, channels, test, history, history.size)
+  }
 
   for at in 1..history.size {
     invariant channels.has_only_reported(old channels)
     invariant evidence.backs_reports(channels, old channels)
     invariant if (old self).is_sound(evidence) { @is_sound(evidence) }
+    invariant if (old channels).is_valid() {
+      @has_reviewed(old self, evidence, channels, test, history, at)
+    }
 
+    proof one_flip_starts_at(evidence, test, history[at - 1], history[at])
     @undecided.remove((test, history[at - 1].0))  // It may have had another neighbor until now.
     flip = flip_between(history[at - 1], history[at]) else continue
     match flip.verdict(changes, scope) {
@@ -244,4 +251,68 @@ pub spec fn Flips.is_sound(self, evidence: Evidence) -> Bool {
         and evidence.verdict(test, flip) is not :explained
     }
   }
+}
+
+// Whether the test only passed at one change and only failed at the other, with no result between.
+pub spec fn Evidence.has_flip(self, test: Name, flip: Flip) -> Bool {
+  @results.recorded(test, flip.pass) == :only_passed
+    and @results.recorded(test, flip.failure) == :only_failed
+    and @results.has_none_between(test, flip.earlier(), flip.later())
+}
+
+pub spec fn is_reported(channels: Channels, test: Name, flip: Flip) -> Bool {
+  channels.has_after(unreliable_channel, 0, :unreliable(test, flip.pass, flip.failure))
+}
+
+pub spec fn Flips.has_handled(
+  self,
+  evidence: Evidence,
+  channels: Channels,
+  test: Name,
+  flip: Flip,
+) -> Bool {
+  match evidence.verdict(test, flip) {
+    :explained => true
+    :undecided => @waiting(test, flip.earlier()) == flip
+    :contradictory => is_reported(channels, test, flip)
+  }
+}
+
+// Whether each flip is handled, and each change with both outcomes is reported.
+pub spec fn Flips.miss_none(self, evidence: Evidence, channels: Channels) -> Bool {
+  (every test: Name, flip: Flip {
+    if evidence.has_flip(test, flip) { @has_handled(evidence, channels, test, flip) }
+  })
+    and every test: Name, number: ChangeNumber {
+      if evidence.results.recorded(test, number) == :mixed {
+        is_reported(channels, test, Flip { pass: number, failure: number })
+      }
+    }
+}
+
+// Whether the flips among the first `count` results are handled, and the others are left alone.
+pub spec fn Flips.has_reviewed(
+  self,
+  before: Flips,
+  evidence: Evidence,
+  channels: Channels,
+  test: Name,
+  history: [(ChangeNumber, Runs)],
+  count: Int,
+) -> Bool {
+  (first, last) = if 1 <= count <= history.size {
+    (Int(history[0].0), Int(history[count - 1].0))
+  } else {
+    (0, 0)
+  }
+
+  (every flip: Flip {
+    if evidence.has_flip(test, flip) and first <= flip.earlier() < last {
+      @has_handled(evidence, channels, test, flip)
+    }
+  })
+    and every other: Name, earlier: ChangeNumber {
+      (other == test and first <= earlier < last)
+        or @waiting(other, earlier) == before.waiting(other, earlier)
+    }
 }

@@ -132,6 +132,12 @@ pub fn Results.add(edit self, test: Name, number: ChangeNumber, outcome: Outcome
       == ((old self).has(other, at, kind) or (other == test and at == number and kind == outcome))
   }
 
+  claim every other: Name, at: ChangeNumber {
+    if other != test or at != number or not result {
+      @recorded(other, at) == (old self).recorded(other, at)
+    }
+  }
+
   // **Windows.** Each test's window is still its last pass and its first failure after that.
   claim every other: Name {
     if (old self).has_right_window(other) { @has_right_window(other) }

@@ -102,6 +102,7 @@ fn State.add_change(edit self, number: ChangeNumber, change: Change) {
   claim @has_announced(old self)
   claim if succeeds and (old self).has_right_suspects() { @has_right_suspects() }
   claim if succeeds and (old self).has_right_flips() { @has_reported_rightly(old self) }
+  claim if succeeds and (old self).misses_no_flip() { @misses_no_flip() }
 
   if not @changes.add(number, change) { return }
   tests = @results.tests_spanning(number)
@@ -122,6 +123,15 @@ fn State.add_change(edit self, number: ChangeNumber, change: Change) {
     }
   }
 
+  prove every test: Name, at: ChangeNumber, squad: Name {
+    @is_suspect(test, at, squad)
+      == ((old self).is_suspect(test, at, squad)
+        or (at == number
+          and squad == change.squad
+          and tests.has(test)
+          and @scopes.of(test).meets(change.components)))
+  }
+
   @flips.settle(edit @channels, @changes, @scopes, number, change)
   proof flips.one_change_settles_flips((old self).evidence(), @evidence(), number, change)
 }
@@ -137,6 +147,7 @@ fn State.add_components(edit self, test: Name, components: Set<Name>) {
   claim @has_announced(old self)
   claim if succeeds and (old self).has_right_suspects() { @has_right_suspects() }
   claim if succeeds and (old self).has_right_flips() { @has_reported_rightly(old self) }
+  claim if succeeds and (old self).misses_no_flip() { @misses_no_flip() }
 
   is_first = @scopes.of(test) is :everything
   if not @scopes.add(test, components) { return }
@@ -163,10 +174,12 @@ fn State.add_result(edit self, test: Name, number: ChangeNumber, outcome: Outcom
   claim @has_announced(old self)
   claim if (old self).has_right_suspects() { @has_right_suspects() }
   claim if (old self).has_right_flips() { @has_reported_rightly(old self) }
+  claim if (old self).misses_no_flip() { @misses_no_flip() }
 
   span_before = @results.window(test).span()
   if not @results.add(test, number, outcome) { return }
   if @results.window(test).span() != span_before { @update_squads(test) }
+  prove if (old self).misses_no_flip() { @misses_only(test, number) }
   @review_result(test, number)
 }
 
@@ -176,6 +189,7 @@ fn State.review_result(edit self, test: Name, number: ChangeNumber) {
   claim identical(self, State { ..old self, flips: @flips, channels: @channels })
   claim @channels.has_only_reported((old self).channels)
   claim if (old self).has_right_flips() { @has_reported_rightly(old self) }
+  claim if (old self).misses_only(test, number) { @misses_no_flip() }
 
   if @results.runs_at(test, number) == :mixed {
     prove @evidence().is_contradiction(test, Flip { pass: number, failure: number })
@@ -265,7 +279,7 @@ pub spec fn State.has_suspect(self, test: Name, squad: Name) -> Bool {
 pub spec fn State.is_consistent(self) -> Bool {
   @has_right_suspects()
     and @has_right_flips()
-    and @channels.is_valid()
+    and @misses_no_flip()
     and @squads.match_last_words(@channels)
 }
 
@@ -294,6 +308,26 @@ spec fn State.evidence(self) -> Evidence {
 }
 
 spec fn State.has_right_flips(self) -> Bool { @flips.is_sound(@evidence()) }
+
+spec fn State.misses_no_flip(self) -> Bool {
+  @channels.is_valid() and @flips.miss_none(@evidence(), @channels)
+}
+
+// Whether all that's left to review is the test's result at this change.
+spec fn State.misses_only(self, test: Name, number: ChangeNumber) -> Bool {
+  @channels.is_valid()
+    and (every other: Name, flip: Flip {
+      if @evidence().has_flip(other, flip)
+          and not (other == test and (flip.pass == number or flip.failure == number)) {
+        @flips.has_handled(@evidence(), @channels, other, flip)
+      }
+    })
+    and every other: Name, at: ChangeNumber {
+      if @results.recorded(other, at) == :mixed and (other != test or at != number) {
+        flips.is_reported(@channels, other, Flip { pass: at, failure: at })
+      }
+    }
+}
 
 spec fn State.has_reported_rightly(self, earlier: State) -> Bool {
   @has_right_flips() and @evidence().backs_reports(@channels, earlier.channels)

@@ -36,3 +36,45 @@ pub proof fn reports_are_true(before: State, after: State, notice: Notice) {
 
   if notice is :unreliable(test, pass, failure) { verdict_is_right(after, test, pass, failure) }
 }
+
+// Whether the channel has a report of the test that names only changes from `low` to `high`.
+spec fn State.has_report_within(self, test: Name, low: Int, high: Int) -> Bool {
+  any flip: Flip {
+    flips.is_reported(@channels, test, flip)
+      and low <= flip.pass <= high
+      and low <= flip.failure <= high
+  }
+}
+
+// **No contradiction is missed.** The channel has a report of it, or of one that lies within it.
+// That leaves out two results that are over 2^50 changes apart, with all of those published.
+pub proof fn contradictions_are_reported(
+  state: State,
+  test: Name,
+  pass: ChangeNumber,
+  failure: ChangeNumber,
+) {
+  require state.is_consistent(), state.contradicts(test, pass, failure)
+  require max(pass, failure) - min(pass, failure) <= 1 << 50
+  decreases max(pass, failure) - min(pass, failure)
+  claim state.has_report_within(test, min(pass, failure), max(pass, failure))
+
+  spec low = min(pass, failure)
+  spec high = max(pass, failure)
+  prove every at: ChangeNumber {
+    if low < at < high and state.results.has_run(test, at) {
+      state.has_report_within(test, low, high)
+    }
+  } by {
+    if state.results.has(test, at, :passed) {
+      contradictions_are_reported(state, test, at, failure)
+    } else {
+      contradictions_are_reported(state, test, pass, at)
+    }
+  }
+
+  verdict_is_right(state, test, pass, failure)
+  prove if state.evidence().has_flip(test, Flip { pass, failure }) {
+    flips.is_reported(state.channels, test, Flip { pass, failure })
+  }
+}

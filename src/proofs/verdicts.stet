@@ -22,3 +22,19 @@ pub proof fn one_change_settles_flips(
       }
   }
 }
+
+proof fn one_flip_starts_at(
+  evidence: Evidence,
+  test: Name,
+  first: (ChangeNumber, Runs),
+  second: (ChangeNumber, Runs),
+) {
+  require evidence.results.recorded(test, first.0) == first.1,
+    evidence.results.recorded(test, second.0) == second.1
+  require first.0 < second.0, evidence.results.has_none_between(test, first.0, second.0)
+  claim every flip: Flip {
+    if evidence.has_flip(test, flip) and first.0 <= flip.earlier() < second.0 {
+      flip_between(first, second) == flip
+    }
+  }
+}
