@@ -50,7 +50,32 @@ pub fn Channels.post(edit self, channel: Channel, take notice: Notice) {
 
 // Returns the notices from `position + 1` on, stopping at `limit` of them.
 pub fn Channels.after(self, channel: Channel, position: Int, limit: Int) -> List<Notice> {
-  @notices.all().under(channel).after((channel, position)).limit(limit).values()
+  // A subscriber that counts them off from its position skips none, and gets none twice.
+  spec is_known = @is_valid() and 0 <= position <= @latest(channel)
+  claim if is_known {
+    result.size == min(max(limit, 0), @latest(channel) - position)
+      and @holds(channel, position, result)
+  }
+
+  var found = List<Notice>()
+  for row in @notices.all().under(channel).after((channel, position)) {
+    invariant found.size <= max(limit, 0)
+    invariant if is_known { @holds(channel, position, found) }
+    invariant every at: Int {
+      if is_known {
+        _rest.rows_left().has((channel, at)) == (position + found.size < at <= @latest(channel))
+      }
+    }
+
+    invariant if is_known and position + found.size < @latest(channel) {
+      _rest.rows_left().has((channel, position + found.size + 1))
+    }
+
+    if found.size >= limit { break }
+    found.push(row.value())
+  }
+
+  found
 }
 
 // ## What the claims mean
@@ -65,6 +90,15 @@ pub spec fn Notice.subject(self) -> Name {
 pub spec fn Channels.is_valid(self) -> Bool {
   (every channel: Channel { @latest(channel) >= 0 }) and every channel: Channel, at: Int {
     (@notices.row((channel, at)) is not none) == (1 <= at <= @latest(channel))
+  }
+}
+
+// Whether these are the notices that come straight after `position`.
+pub spec fn Channels.holds(self, channel: Channel, position: Int, notices: [Notice]) -> Bool {
+  position + notices.size <= @latest(channel) and every at: Int {
+    if position < at <= position + notices.size {
+      @notices.row((channel, at)) == notices[at - position - 1]
+    }
   }
 }
 
