@@ -144,21 +144,24 @@ test "contradictory results reach the subscribers of #unreliable" {
   })
 }
 
+fn long_name(index: Int) -> Text { "t".repeat(197) + index.zero_pad(3) }
+
+// Sends web 700 notices, half of which fill a subscriber's connection, and returns their lines.
+fn fill_connection_with_news() -> List<Text> {
+  publish("machine", ["CHANGE 1 web ui"])
+  requests = List.filled_by(700, i => "FAIL {long_name(i)} 1\n").join("")
+  _ = write_bytes_until("machine", requests, 10s, reply => reply.bytes() == "OK\n".repeat(700))
+  List.filled_by(700, i => "NEWS web {i + 1} SUSPECT {long_name(i)} changes=1")
+}
+
 test "a subscriber that stops reading holds up nobody, and misses nothing" {
   with_server(() => {
-    prefix = "t".repeat(197)
-    publish("machine", ["CHANGE 1 web ui"])
     expect send("slow", "SUBSCRIBE web") == "OK 0"
-
-    // Half of these notices fill the connection.
-    requests = List.filled_by(700, i => "FAIL {prefix}{i.zero_pad(3)} 1\n").join("")
-    _ = write_bytes_until("machine", requests, 10s, reply => reply.bytes() == "OK\n".repeat(700))
-    expect send("other", "STATUS {prefix}699") == "OK failing pass=none fail=1 suspects=1 missing=0"
-
-    expected =
-      List.filled_by(700, i => "NEWS web {i + 1} SUSPECT {prefix}{i.zero_pad(3)} changes=1")
-    expect receive("slow") == expected.join("\n")
-    expect send("late", "SUBSCRIBE web") == "OK 700\n{expected.join("\n")}"
+    news = fill_connection_with_news().join("\n")
+    expect send("other", "STATUS {long_name(699)}")
+      == "OK failing pass=none fail=1 suspects=1 missing=0"
+    expect receive("slow") == news
+    expect send("late", "SUBSCRIBE web") == "OK 700\n{news}"
   })
 }
 
@@ -166,6 +169,37 @@ test "a connection can subscribe to a thousand channels" {
   with_server(() => {
     requests = List.filled_by(1001, i => "SUBSCRIBE s{i}\n").join("")
     expect send("ann", "{requests}SUBSCRIBE s0") == "OK 0\n".repeat(1000) + "ERR many\nOK 0"
+  })
+}
+
+test "subscribing to a channel again moves its position, unless that's refused" {
+  with_server(() => {
+    break_test()
+    expect send("ann", "SUBSCRIBE web 1") == "OK 1"
+    expect send("ann", "SUBSCRIBE web 0") == "OK 1\nNEWS web 1 SUSPECT t changes=1"
+    expect send("ann", "SUBSCRIBE web 2") == "ERR ahead"
+    publish("machine", ["PASS t 1"])
+    expect receive("ann") == "NEWS web 2 CLEARED t"
+  })
+}
+
+test "a connection with no subscription is closed after ten silent minutes" {
+  with_server(() => {
+    sign_in("machine")
+    wait(590s)
+    expect not write_bytes("machine", "", 1s).is_closed()
+    wait(20s)
+    expect write_bytes("machine", "", 1s).is_closed()
+  })
+}
+
+test "a subscriber that reads nothing for a minute is disconnected, and can carry on" {
+  with_server(() => {
+    expect send("slow", "SUBSCRIBE web") == "OK 0"
+    news = fill_connection_with_news()
+    wait(70s)
+    expect write_bytes("slow", "", 1s).is_closed()
+    expect send("back", "SUBSCRIBE web 150") == "OK 700\n{news[150..].join("\n")}"
   })
 }
 
@@ -212,6 +246,52 @@ test "whatever fails, a result and its notices are saved together, and a retry i
     power_loss()
     start([])
     expect send("cy", "SUBSCRIBE web 1") == cleared
+  })
+}
+
+// Returns all that the channel has had, on a connection that isn't used again.
+fn read_channel(channel: Str) -> Text {
+  news = send("once", "SUBSCRIBE {channel}")
+  close("once")
+  news
+}
+
+test "whatever fails, a late change is saved with its notices and its reports, once" {
+  with_server(() => {
+    publish("machine", ["TEST u bank", "PASS u 1", "FAIL u 2", "FAIL t 2"])
+    reply = simulate(() => send("machine", "CHANGE 2 web ui"))
+
+    suspected = "OK 1\nNEWS web 1 SUSPECT t changes=2"
+    reported = "OK 1\nNEWS #unreliable 1 UNRELIABLE u pass=1 fail=2"
+    was_saved = send("reader", "SUSPECTS t") == "OK 1\n2 web"
+    expect was_saved or reply != "OK"
+    expect read_channel("web") == if was_saved { suspected } else { "OK 0" }
+    expect read_channel("#unreliable") == if was_saved { reported } else { "OK 0" }
+
+    publish("retry", ["CHANGE 2 web ui"])
+    power_loss()
+    start([])
+    expect read_channel("web") == suspected and read_channel("#unreliable") == reported
+  })
+}
+
+test "whatever fails, a test's components are saved with their notices and reports, once" {
+  with_server(() => {
+    publish("machine", ["CHANGE 2 web ui", "PASS t 1", "FAIL t 2"])
+    reply = simulate(() => send("machine", "TEST t bank"))
+
+    suspected = "NEWS web 1 SUSPECT t changes=2"
+    cleared = "OK 2\n{suspected}\nNEWS web 2 CLEARED t"
+    reported = "OK 1\nNEWS #unreliable 1 UNRELIABLE t pass=1 fail=2"
+    was_saved = send("reader", "SUSPECTS t") == "OK 0"
+    expect was_saved or reply != "OK"
+    expect read_channel("web") == if was_saved { cleared } else { "OK 1\n{suspected}" }
+    expect read_channel("#unreliable") == if was_saved { reported } else { "OK 0" }
+
+    publish("retry", ["TEST t bank"])
+    power_loss()
+    start([])
+    expect read_channel("web") == cleared and read_channel("#unreliable") == reported
   })
 }
 
