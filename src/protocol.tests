@@ -36,3 +36,22 @@ test "the largest number and the longest name are accepted" {
   expect parse("CHANGE 9223372036854775807 {name}")
     == :publish(:change(Int.max_value(), Change { squad: name, components: Set() }))
 }
+
+fn Fact.line(self) -> Text {
+  match self {
+    :change(number, change) => "CHANGE {number} {change.squad} {spaced(change.components)}"
+    :scope(test, components) => "TEST {test} {spaced(components)}"
+    :outcome(test, number, :passed) => "PASS {test} {number}"
+    :outcome(test, number, :failed) => "FAIL {test} {number}"
+  }
+}
+
+fn spaced(names: Set<Name>) -> Text { names.map(name => "{name}").join(" ") }
+
+test "any fact is read as it was written" (fact: Fact) {
+  if fact is :scope(_, components) and components.is_empty() {
+    expect rejection_of(fact.line()) == :args
+  } else {
+    expect parse(fact.line()) == :publish(fact)
+  }
+}
