@@ -61,25 +61,32 @@ pub fn Results.history_around(
     }
   }
 
-  @history_from(test, @previous_result(test, number) else number, number)
+  previous = @previous_result(test, number) else return @history_from(test, number, 2)
+  nearby = @history_from(test, previous, 3)
+  prove if nearby.size == 3 {
+    previous <= nearby[0].0 < nearby[1].0 < nearby[2].0 and @has_run(test, nearby[1].0)
+  }
+
+  nearby
 }
 
-// Returns the test's results from `first` on, up to and including the first one above `last`.
+// Returns the test's results from `first` on, stopping at `limit` of them.
 fn Results.history_from(
   self,
   test: Name,
   first: ChangeNumber,
-  last: ChangeNumber,
+  limit: Int,
 ) -> List<(ChangeNumber, Runs)> {
   claim @is_stretch(test, result)
+  claim result.size <= max(limit, 0) and every (number, _) in result { number >= first }
   claim every at: ChangeNumber {
     if at >= first and @has_run(test, at) {
-      reaches(result, at) or (result.size > 0 and last < result[result.size - 1].0 < at)
+      reaches(result, at) or (result.size >= limit and every (number, _) in result { number < at })
     }
   }
 
   var history = List<(ChangeNumber, Runs)>()
-  for row in @runs.all().under(test).from((test, first)) {
+  for row in @runs.all().under(test).from((test, first)).limit(limit) {
     invariant @is_stretch(test, history)
     invariant every at: ChangeNumber {
       if at >= first and @has_run(test, at) {
@@ -94,7 +101,6 @@ fn Results.history_from(
     invariant every (number, _) in history { number >= first }
 
     history.push((row.key().1, row.value()))
-    if row.key().1 > last { break }
   }
 
   history
@@ -174,7 +180,10 @@ fn Results.previous_result(self, test: Name, number: ChangeNumber) -> ChangeNumb
     if at < number and @has_run(test, at) { result is some(previous) and at <= previous }
   }
 
-  for row in @runs.all().under(test).before((test, number)).reversed() { return row.key().1 }
+  for row in @runs.all().under(test).before((test, number)).reversed().limit(1) {
+    return row.key().1
+  }
+
   none
 }
 
