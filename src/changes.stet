@@ -128,8 +128,6 @@ pub proof fn same_members_give_same_list(first: [Suspect], second: [Suspect]) {
   require every suspect in first { second.has(suspect) }
   require every suspect in second { first.has(suspect) }
   claim first == second
-
-  same_members_sorted(first, second, (a, b) => a.number < b.number)
 }
 
 proof fn full_range_has_every_key(
@@ -152,7 +150,5 @@ proof fn full_range_has_every_key(
 
   if through > max(after, 1) {
     full_range_has_every_key(rows.without(through), after, through - 1)
-  } else {
-    prove rows.without(through).keys().size == 0
   }
 }

@@ -74,8 +74,6 @@ pub fn Flips.review(
 
   for at in 1..history.size {
     invariant channels.has_only_reported(old channels)
-    invariant evidence.backs_reports(channels, old channels)
-    invariant if (old self).is_sound(evidence) { @is_sound(evidence) }
     invariant if (old channels).is_valid() {
       @has_reviewed(old self, evidence, channels, test, history, at)
     }

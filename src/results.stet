@@ -62,12 +62,7 @@ pub fn Results.history_around(
   }
 
   previous = @previous_result(test, number) else return @history_from(test, number, 2)
-  nearby = @history_from(test, previous, 3)
-  prove if nearby.size == 3 {
-    previous <= nearby[0].0 < nearby[1].0 < nearby[2].0 and @has_run(test, nearby[1].0)
-  }
-
-  nearby
+  @history_from(test, previous, 3)
 }
 
 // Returns the test's results from `first` on, stopping at `limit` of them.

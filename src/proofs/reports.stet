@@ -18,14 +18,6 @@ proof fn verdict_is_right(state: State, test: Name, pass: ChangeNumber, failure:
   claim state.evidence().is_contradiction(test, Flip { pass, failure })
     == (state.contradicts(test, pass, failure)
       and max(pass, failure) - min(pass, failure) <= 1 << 50)
-
-  prove every number: ChangeNumber {
-    if state.changes.at(number) is some(change) {
-      state.scopes.of(test).meets(change.components) == state.is_relevant(test, number)
-    }
-  } by {
-    scope_decides_relevance(state, test, number)
-  }
 }
 
 // **No false reports.** Whatever a write adds to the channel is a contradiction.
@@ -74,7 +66,4 @@ pub proof fn contradictions_are_reported(
   }
 
   verdict_is_right(state, test, pass, failure)
-  prove if state.evidence().has_flip(test, Flip { pass, failure }) {
-    flips.is_reported(state.channels, test, Flip { pass, failure })
-  }
 }

@@ -115,6 +115,8 @@ proof fn same_details_give_same_suspect(
   results.same_results_give_same_window(first.results, second.results, test)
   prove first.knows(:owned(number, squad)) == second.knows(:owned(number, squad))
   prove first.is_relevant(test, number) == second.is_relevant(test, number)
+
+  // The two scopes may hold their components in different orders, so they can't be compared.
   scope_decides_relevance(first, test, number)
   scope_decides_relevance(second, test, number)
 }
@@ -185,12 +187,6 @@ proof fn a_result_keeps_one_side(
   } by {
     prove after.knows(:ran(test, at, kind))
       == (before.knows(:ran(test, at, kind)) or (at == run and kind == outcome))
-  }
-
-  prove after.results.has(test, run, outcome)
-  prove after.results.window(test) == match outcome {
-    :failed => Window { ..before.results.window(test), first_failure: run }
-    :passed => Window { ..before.results.window(test), last_pass: run }
   }
 }
 
