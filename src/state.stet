@@ -123,13 +123,14 @@ fn State.add_change(edit self, number: ChangeNumber, change: Change) {
     }
   }
 
-  prove every test: Name, at: ChangeNumber, squad: Name {
-    @is_suspect(test, at, squad)
-      == ((old self).is_suspect(test, at, squad)
-        or (at == number
-          and squad == change.squad
-          and tests.has(test)
-          and @scopes.of(test).meets(change.components)))
+  prove every test: Name, squad: Name {
+    if (old self).has_right_share(test, squad) { @has_right_share(test, squad) }
+  } by {
+    if squad == change.squad and tests.has(test) and @scopes.of(test).meets(change.components) {
+      a_new_suspect_keeps_its_share_right(old self, self, test, number, squad)
+    } else {
+      the_same_suspects_keep_their_share_right(old self, self, test, squad)
+    }
   }
 
   @flips.settle(edit @channels, @changes, @scopes, number, change)
@@ -276,6 +277,8 @@ pub spec fn State.has_suspect(self, test: Name, squad: Name) -> Bool {
   any number: ChangeNumber { @is_suspect(test, number, squad) }
 }
 
+// Whether all that the broker has worked out agrees with the facts. proofs/ draws the spec's
+// promises from this.
 pub spec fn State.is_consistent(self) -> Bool {
   @has_right_suspects()
     and @has_right_flips()

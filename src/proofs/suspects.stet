@@ -1,5 +1,5 @@
 // The promises of SPEC.md, stated about the published facts and not the windows that summarize
-// them. They hold of every State that's consistent, and State.publish keeps it so.
+// them. They hold of every State that's consistent. A new one is, and every write keeps it so.
 part of state
 
 pub proof fn starts_consistent() { claim State.new().is_consistent() }
@@ -67,6 +67,40 @@ pub proof fn the_culprit_is_never_cleared(
   claim state.squads.is_suspected(test, squad)
 
   scope_decides_relevance(state, test, culprit)
+}
+
+proof fn a_new_suspect_keeps_its_share_right(
+  before: State,
+  after: State,
+  test: Name,
+  number: ChangeNumber,
+  squad: Name,
+) {
+  require before.has_right_share(test, squad), not before.is_suspect(test, number, squad)
+  require after.squads.has_added(before.squads, test, Suspect { number, squad })
+  require every at: ChangeNumber {
+    after.is_suspect(test, at, squad) == (before.is_suspect(test, at, squad) or at == number)
+  }
+
+  claim after.has_right_share(test, squad)
+
+  prove after.is_suspect(test, number, squad)
+  prove Share {}.sums_up(Numbers { list: [] })
+}
+
+proof fn the_same_suspects_keep_their_share_right(
+  before: State,
+  after: State,
+  test: Name,
+  squad: Name,
+) {
+  require before.has_right_share(test, squad)
+  require after.squads.share(test, squad) == before.squads.share(test, squad)
+  require every at: ChangeNumber {
+    after.is_suspect(test, at, squad) == before.is_suspect(test, at, squad)
+  }
+
+  claim after.has_right_share(test, squad)
 }
 
 // **Only the suspected hear.** A squad is only told of a failure while it has a suspect, and is
