@@ -83,9 +83,6 @@ proof fn a_new_suspect_keeps_its_share_right(
   }
 
   claim after.has_right_share(test, squad)
-
-  prove after.is_suspect(test, number, squad)
-  prove Share {}.sums_up(Numbers { list: [] })
 }
 
 proof fn the_same_suspects_keep_their_share_right(
@@ -148,7 +145,6 @@ proof fn same_details_give_same_suspect(
 
   results.same_results_give_same_window(first.results, second.results, test)
   prove first.knows(:owned(number, squad)) == second.knows(:owned(number, squad))
-  prove first.is_relevant(test, number) == second.is_relevant(test, number)
 
   // The two scopes may hold their components in different orders, so they can't be compared.
   scope_decides_relevance(first, test, number)
