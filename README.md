@@ -75,17 +75,34 @@ A rejected request gets `ERR` and a word, and changes nothing. src/rejection.ste
 - `down`: the store failed or is full, and a fact may or may not have been saved. Send it again later.
 
 ## What's proved
-These are about the broker's state, and assume that the store's tables work as documented.
-- A test's suspects are exactly the relevant changes after its last pass, up to and including its first failure after that.
-- Every result is recorded. With the same relevant changes, the same results leave the same suspects in any order.
-- After each fact, the squads under suspicion for a test are exactly those that own one of its suspects. So if a test has failed, and all of its results point to one relevant change, that change's squad is under suspicion.
-- Whenever a squad comes under suspicion or is cleared, a notice of that is added to its channel. No notice is ever edited or removed.
-- Given two or more suspects, the suggestion is one of them, and neither side of it has more than half, rounded up.
+The numbers are those of the rules in NOTES.md. `stet prove --list-claims` prints the claims.
+
+**Publishing**
+- A fact is refused just if it's a `CHANGE` that conflicts with an earlier one, or a `TEST` that would give a test over 1,000 components. Then nothing changes.
+- Any other fact is recorded as it was given, and nothing else is. The server only accepts it once the store has said that it's saved, and no later write removes it (7).
+
+**Suspects**
+- A test's suspects are exactly the relevant changes after its last pass, up to and including its first failure after that (1). So if a test has failed, and all of its results point to one relevant change, that change's squad is under suspicion.
+- The reply to `SUSPECTS` lists them in order from the number that was asked for, with their squads, and only stops early when its page is full.
+- Two brokers that accept the same facts have the same suspects, whatever the order and the repeats (4). Which of two conflicting facts is refused does depend on the order.
+- With two or more suspects, there's a suggestion. Publishing a pass or a failure of it leaves just the suspects on that side, which is at least one and at most half, rounded up (5).
+
+**Notices**
+- A squad is sent `SUSPECT` just when it has suspects and what the notice would say of them has changed. The notice has the earliest ten and the count of them all. It's sent `CLEARED` just when it had a suspect and has none left, and it's sent nothing else (2).
+- A squad's last notice about a test is always true, and one with a suspect always has a notice (3).
+- No notice is ever edited or removed, and reading a channel from a position gives the next ones in order, with none skipped.
+- Each notice in `#unreliable` names a pass and a failure that contradicted each other when it was posted. Every contradiction has such a notice, of itself or of a pair within it, unless its two results are over 2^50 changes apart (6).
+
+### Where the proofs stop
+- They begin with a parsed request. They end with a notice in the store, the text of a `SUSPECTS` reply, or the number that `NEXT` suggests. Sending those to a client is only tested.
+- They need the saved data to be consistent. That's proved of an empty store, and every write that this program can make is proved to keep it so. Nothing checks it at run time, so they don't cover data that was saved by an earlier version or edited by hand.
+- They assume that the store works as documented, which includes that a write is saved whole or not at all, and survives a crash.
+- They don't rule out a panic, or a fact that's too large or slow to save (see Sizes).
 
 ## What's only tested
-- Against a slow model, in random orders: that changes and components are recorded as they were published, the changes that a notice lists, that a squad gets no other notices, and which results are contradictory.
-- On a simulated network and disk: tokens, delivery to subscribers (live, slow and returning), machines that publish at once, and that a fact and its notices survive crashes and disk faults together.
-- By examples: parsing, paging and the wording of replies.
+- Against a slow model, with drawn changes in random orders: the replies to `STATUS`, `NEXT` and `FAILING`, the wording of notices, including `more=`, and that no notice is posted twice. The model checks the suspects, pages and notices that are proved, too.
+- On a simulated network and disk: tokens, timeouts, delivery to subscribers (live, slow and returning), machines that publish at once, and that each kind of fact survives crashes and disk faults together with its notices.
+- By examples and drawn facts: parsing, the errors, and that a page has 1,000 lines.
 - With the built program: 100,000 changes, 20,000 failing tests, 200 subscribers, the longest lines and a kill.
 
 ## Sizes
