@@ -64,6 +64,10 @@ fn read_line_or_news(
 fn Session.respond(edit self, line: [u8], socket: net.Conn, tokens: config.Tokens) -> Text {
   // A fact that isn't refused has been saved as it was read.
   claim if succeeds {
+    any protocol.parse(parsed) returned _ { parsed == line }
+  }
+
+  claim if succeeds {
     after protocol.parse(_) returned :publish(fact) {
       any save(saved) returned _ { identical(saved, fact) }
     }
