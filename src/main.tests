@@ -77,6 +77,16 @@ test "a result that's cut off partway isn't taken for a shorter one" {
   })
 }
 
+test "a fact's OK and its news don't wait for the facts that were sent after it" {
+  with_server(() => {
+    publish("machine", ["CHANGE 1 web ui"])
+    expect send("machine", "SUBSCRIBE web") == "OK 0"
+    set_disk_fault(:slow(2s))
+    requests = List.filled_by(20, i => "FAIL t{i} 1").join("\n")
+    expect send("machine", requests) == "OK\nNEWS web 1 SUSPECT t0 changes=1"
+  })
+}
+
 test "nobody can publish without a token" {
   with_server(() => {
     break_test()
