@@ -37,6 +37,7 @@ fn converse(edit connection: listener.Connection, tokens: config.Tokens) {
   var session = Session {}
   loop {
     session.subscriptions.send_news(edit connection)
+    connection.flush()  // The next request may have arrived already, and may be slow.
     line = read_line_or_news(edit connection, session.subscriptions) else continue
     reply = session.respond(line, connection.socket, tokens) catch Rejection(reason) {
       if reason.is_fatal() { return connection.send("ERR {reason.name}\n") }
