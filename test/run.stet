@@ -2,45 +2,11 @@
 import exec
 import net
 import settings
-import tasks
-import server/listener
+import ./broker { Client, publish_all, sign_in, start_server }
 
-const token: Literal = "token-for-this-script"
 const change_count = 100_000
 const test_count = 20_000
-const machine_count = 50
 const subscriber_count = 200
-
-type Client { connection: listener.Connection, socket: net.Conn }
-
-fn Client.new(port: net.Port) -> Client {
-  socket = net.connect("127.0.0.1", port)
-  Client { connection: listener.wrap_outgoing(socket.id(), 60s), socket }
-}
-
-fn Client.hear(edit self, expected: Str) {
-  line = @connection.read_line(1 << 20).utf8_lossy()
-  if line != expected { panic("expected {expected}, but got {line}") }
-}
-
-fn Client.ask(edit self, request: Str, expected: Str) {
-  @connection.send("{request}\n")
-  @hear(expected)
-}
-
-fn sign_in(port: net.Port) -> Client {
-  var machine = Client(port)
-  machine.ask("AUTH {token}", "OK")
-  machine
-}
-
-// Shares the lines among machines that all publish at once.
-fn publish_all(port: net.Port, lines: [Text]) {
-  _ = tasks.map_index(machine_count, first => {
-    var machine = sign_in(port)
-    for at in first..lines.size by machine_count { machine.ask(lines[at], "OK") }
-  })
-}
 
 fn longest_name(index: Int) -> Text { index.zero_pad(200) }
 
@@ -87,16 +53,6 @@ fn check_every_failure_is_heard(port: net.Port) {
   for i in 0..test_count {
     subscriber.hear("NEWS late {i + 1} SUSPECT {longest_name(i)} changes=200001")
   }
-}
-
-fn start_server(port: net.Port) -> exec.Child {
-  program = Env.get("PROGRAM") else panic("PROGRAM isn't set")
-  command = exec.any_program(program, ["--listen", "127.0.0.1:{port}"])
-  tokens = exec.EnvVar { name: "TOKENS", value: "ci:{token}" }
-  start = exec.Start { output: :pipe, error: :inherit, settings: [tokens] }
-  :started(server) = exec.start(command, start) else panic("the server didn't start")
-  if Exec.stream(server, :output)?.next() is none { panic("the server didn't start") }
-  server
 }
 
 fn main() {

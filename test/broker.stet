@@ -1,0 +1,49 @@
+// Lets a script start the built server and talk to it.
+import exec
+import net
+import tasks
+import server/listener
+
+const token: Literal = "token-for-this-script"
+const machine_count = 50
+
+pub type Client { connection: listener.Connection, socket: net.Conn }
+
+pub fn Client.new(port: net.Port) -> Client {
+  socket = net.connect("127.0.0.1", port)
+  Client { connection: listener.wrap_outgoing(socket.id(), 60s), socket }
+}
+
+pub fn Client.hear(edit self, expected: Str) {
+  line = @connection.read_line(1 << 20).utf8_lossy()
+  if line != expected { panic("expected {expected}, but got {line}") }
+}
+
+pub fn Client.ask(edit self, request: Str, expected: Str) {
+  @connection.send("{request}\n")
+  @hear(expected)
+}
+
+pub fn sign_in(port: net.Port) -> Client {
+  var machine = Client(port)
+  machine.ask("AUTH {token}", "OK")
+  machine
+}
+
+// Shares the lines among machines that all publish at once.
+pub fn publish_all(port: net.Port, lines: [Text]) {
+  _ = tasks.map_index(machine_count, first => {
+    var machine = sign_in(port)
+    for at in first..lines.size by machine_count { machine.ask(lines[at], "OK") }
+  })
+}
+
+pub fn start_server(port: net.Port) -> exec.Child {
+  program = Env.get("PROGRAM") else panic("PROGRAM isn't set")
+  command = exec.any_program(program, ["--listen", "127.0.0.1:{port}"])
+  tokens = exec.EnvVar { name: "TOKENS", value: "ci:{token}" }
+  start = exec.Start { output: :pipe, error: :inherit, settings: [tokens] }
+  :started(server) = exec.start(command, start) else panic("the server didn't start")
+  if Exec.stream(server, :output)?.next() is none { panic("the server didn't start") }
+  server
+}
