@@ -38,9 +38,9 @@ pub fn publish_all(port: net.Port, lines: [Text]) {
   })
 }
 
-pub fn start_server(port: net.Port) -> exec.Child {
+pub fn start_server(port: net.Port, data: Str = "data") -> exec.Child {
   program = Env.get("PROGRAM") else panic("PROGRAM isn't set")
-  command = exec.any_program(program, ["--listen", "127.0.0.1:{port}"])
+  command = exec.any_program(program, ["--listen", "127.0.0.1:{port}", "--data", "./{data}"])
   tokens = exec.EnvVar { name: "TOKENS", value: "ci:{token}" }
   start = exec.Start { output: :pipe, error: :inherit, settings: [tokens] }
   :started(server) = exec.start(command, start) else panic("the server didn't start")
