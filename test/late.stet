@@ -1,16 +1,42 @@
-// Checks that changes cost the built server little more if they arrive after their results.
+// Checks that changes cost the built server little more if they arrive after their results, in
+// whatever order. Each is in the range of just a few tests, so it shouldn't pay for the others.
 import exec
 import net
+import random
 import settings
 import ./broker { publish_all, start_server }
 
 const change_count = 20_000
+const batch_size = 2_000
 
-// Returns how long a new server takes over the batches, which are published one after another.
-fn time_batches(port: net.Port, name: Str, batches: [List<Text>]) -> Duration {
+fn result_line(test: Str, number: Int, has_passed: Bool) -> Text {
+  "{if has_passed { "PASS" } else { "FAIL" }} {test} {number}"
+}
+
+// One test flips at every change. Each of the others passes somewhere, and soon has two more
+// results, which may leave it failing or not, with a contradiction or without.
+fn draw_results(edit rng: random.Rng) -> List<Text> {
+  var earlier = List.filled_by(change_count, i => result_line("t", i + 1, i % 2 == 0))
+  var later = List<Text>()
+  for i in 0..change_count / 2 {
+    first = 1 + rng.below(change_count)
+    earlier.push(result_line("t{i}", first, true))
+    for _ in 0..2 {
+      later.push(result_line("t{i}", first + rng.below(4), rng.below(4) == 0))
+    }
+  }
+
+  earlier + later
+}
+
+// Returns how long a new server takes over the facts, or gives up once that's over the limit.
+fn time_facts(port: net.Port, name: Str, facts: [Text], limit: Duration) -> Duration {
   server = start_server(port, name)
   start = Clock.monotonic()
-  for batch in batches { publish_all(port, batch) }
+  for batch in facts.chunks(batch_size) {
+    publish_all(port, batch)
+    if Clock.monotonic() - start > limit { break }
+  }
 
   elapsed = Clock.monotonic() - start
   _ = exec.stop(server, :kill, 10s)
@@ -19,10 +45,18 @@ fn time_batches(port: net.Port, name: Str, batches: [List<Text>]) -> Duration {
 
 fn main() {
   port = settings.port("PORT") else panic("PORT isn't set")
+  var rng = random.new(1)
+  results = draw_results(edit rng)
   changes = List.filled_by(change_count, i => "CHANGE {i + 1} web ui")
-  results =
-    List.filled_by(change_count, i => "{if i % 2 == 0 { "PASS" } else { "FAIL" }} t {i + 1}")
-  on_time = time_batches(port, "on-time", [changes, results])
-  late = time_batches(port, "late", [results, changes])
-  if late > on_time * 3 + 2s { panic("late changes took {late}, against {on_time}") }
+  var shuffled = copy changes
+  rng.shuffle(edit shuffled)
+
+  on_time = time_facts(port, "on-time", changes + results, forever)
+  limit = on_time * 3 + 2s
+  var too_slow = List<Text>()
+  for (name, late) in [("rising", changes), ("falling", changes.reversed()), ("random", shuffled)] {
+    if time_facts(port, name, results + late, limit) > limit { too_slow.push(name) }
+  }
+
+  if not too_slow.is_empty() { panic("these orders took over {limit}: {too_slow}") }
 }
