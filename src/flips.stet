@@ -8,6 +8,7 @@ import ./channels { Channels, Notice, unreliable_channel }
 import ./names { ChangeNumber, Name, Span }
 import ./results { Results, Runs }
 import ./scopes { Scope, Scopes }
+import ./span_index { KeyRange, SpanKey }
 
 // A pass and a failure of one test, in either order.
 pub data Flip { pass: ChangeNumber, failure: ChangeNumber }
@@ -37,16 +38,21 @@ fn flip_between(first: (ChangeNumber, Runs), second: (ChangeNumber, Runs)) -> Fl
   }
 }
 
-data FlipIndexes { later: store.Index<ChangeNumber> }
+// A test, and the earlier change of one of its flips.
+type FlipKey = (Name, ChangeNumber)
 
-FlipIndexes is store.Indexes<(Name, ChangeNumber), Flip> {
-  fn add_keys(edit self, _key: (Name, ChangeNumber), flip: Flip) { @later.add(flip.later()) }
+data FlipIndexes { lower: store.Index<SpanKey>, upper: store.Index<SpanKey> }
+
+FlipIndexes is store.Indexes<FlipKey, Flip> {
+  fn add_keys(edit self, _key: FlipKey, flip: Flip) {
+    @lower.add(span_index.key_of(flip.span(), :lower))
+    @upper.add(span_index.key_of(flip.span(), :upper))
+  }
 }
 
-// Holds the flips that no published change explains, but that a missing one still might. They're
-// keyed by test and then by their earlier change.
+// Holds the flips that no published change explains, but that a missing one still might.
 pub type Flips {
-  undecided: store.Table<(Name, ChangeNumber), Flip, store.InMemory, FlipIndexes> = store.Table(),
+  undecided: store.Table<FlipKey, Flip, store.InMemory, FlipIndexes> = store.Table(),
 }
 
 pub Flips is store.Tables { may edit }
@@ -145,12 +151,7 @@ pub fn Flips.settle(
         and Flip { pass, failure }.news(changes, scopes.of(test), number, change) is :contradictory)
   }
 
-  rows = @undecided.all_by(it => it.later).from(number).to_list()
-  prove every test: Name, earlier: ChangeNumber, flip: Flip {
-    rows.has(((test, earlier), flip))
-      == (@waiting(test, earlier) == flip and flip.later() >= number)
-  }
-
+  rows = @waiting_for(number)
   for done, (key, flip) in rows {
     invariant channels.has_only_reported(old channels)
     invariant every test: Name, earlier: ChangeNumber {
@@ -172,12 +173,68 @@ pub fn Flips.settle(
     }
 
     (test, _) = key
-    if flip.earlier() >= number { continue }
     if scopes.of(test).is_touched_by(change.components) {
       @undecided.remove(key)
     } else if changes.count_missing(flip.span()) == 0 {
       @undecided.remove(key)
       report(edit channels, test, flip)
+    }
+  }
+}
+
+// Returns the waiting flips whose span has this change.
+fn Flips.waiting_for(self, number: ChangeNumber) -> List<(FlipKey, Flip)> {
+  claim every key: FlipKey, flip: Flip {
+    result.has((key, flip)) == (@undecided.row(key) == flip and flip.span().has(number))
+  }
+
+  var keys = List<FlipKey>()
+  ranges = span_index.ranges_for(number)
+  for done, range in ranges {
+    invariant every key: FlipKey {
+      keys.has(key)
+        == (@undecided.row(key) is some(flip)
+          and ranges[..done].any(each => each.finds(flip.span())))
+    }
+
+    keys.append(@keys_in(range))
+  }
+
+  keys.map(key => (key, @undecided.get(key) else panic("an index only has the table's keys")))
+}
+
+fn Flips.keys_in(self, range: KeyRange) -> List<FlipKey> {
+  claim every key: FlipKey {
+    result.has(key) == (@undecided.row(key) is some(flip) and range.finds(flip.span()))
+  }
+
+  last = (range.pivot, range.bound)
+  match range.end {
+    :lower => {
+      keys = @undecided.all_by(it => it.lower).under(range.pivot).through(last).keys()
+      prove every key: FlipKey {
+        if @undecided.row(key) is some(flip)
+            and span_index.key_of(flip.span(), :lower) is (pivot, bound)
+            and pivot == range.pivot
+            and bound <= range.bound {
+          keys.has(key)
+        }
+      }
+
+      keys
+    }
+    :upper => {
+      keys = @undecided.all_by(it => it.upper).under(range.pivot).through(last).keys()
+      prove every key: FlipKey {
+        if @undecided.row(key) is some(flip)
+            and span_index.key_of(flip.span(), :upper) is (pivot, bound)
+            and pivot == range.pivot
+            and bound <= range.bound {
+          keys.has(key)
+        }
+      }
+
+      keys
     }
   }
 }

@@ -1,18 +1,24 @@
 // Every result that has been published, and the window that they leave for each test.
 import server/store
 import ./names { ChangeNumber, Name }
+import ./span_index { KeyRange, SpanKey }
 import ./window { Outcome, Window }
 
 // What a test has done at one change.
 pub type Runs = only_passed | only_failed | mixed
 
-data WindowIndexes { failing: store.Index<Name>, first_failure: store.Index<ChangeNumber> }
+data WindowIndexes {
+  failing: store.Index<Name>,
+  lower: store.Index<SpanKey>,
+  upper: store.Index<SpanKey>,
+}
 
 WindowIndexes is store.Indexes<Name, Window> {
   fn add_keys(edit self, test: Name, window: Window) {
-    failure = window.first_failure else return
+    span = window.span() else return
     @failing.add(test)
-    @first_failure.add(failure)
+    @lower.add(span_index.key_of(span, :lower))
+    @upper.add(span_index.key_of(span, :upper))
   }
 }
 
@@ -114,15 +120,30 @@ pub fn Results.tests_spanning(self, number: ChangeNumber) -> Set<Name> {
       == (@window(test).span() is some(span) and (span.after else 0) < number <= span.through)
   }
 
-  candidates = @windows.all_by(it => it.first_failure).from(number).keys()
-  prove every test: Name {
-    candidates.has(test)
-      == (@windows.row(test) is some(window)
-        and window.first_failure is some(failure)
-        and failure >= number)
+  var tests = Set<Name>()
+  ranges = span_index.ranges_for(number)
+  for done, range in ranges {
+    invariant every test: Name {
+      tests.has(test)
+        == (@window(test).span() is some(span) and ranges[..done].any(each => each.finds(span)))
+    }
+
+    tests.extend(@tests_in(range))
   }
 
-  Set.of(candidates.filter(test => @window(test).is_after_last_pass(number)))
+  tests
+}
+
+fn Results.tests_in(self, range: KeyRange) -> List<Name> {
+  claim every test: Name {
+    result.has(test) == (@window(test).span() is some(span) and range.finds(span))
+  }
+
+  last = (range.pivot, range.bound)
+  match range.end {
+    :lower => @windows.all_by(it => it.lower).under(range.pivot).through(last).keys()
+    :upper => @windows.all_by(it => it.upper).under(range.pivot).through(last).keys()
+  }
 }
 
 // Returns false for a repeat.

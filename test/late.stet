@@ -55,7 +55,7 @@ fn main() {
   limit = on_time * 3 + 2s
   var too_slow = List<Text>()
   for (name, late) in [("rising", changes), ("falling", changes.reversed()), ("random", shuffled)] {
-    if time_facts(port, name, results + late, limit) > limit { too_slow.push(name) }
+    if time_facts(port, name, copy results + late, limit) > limit { too_slow.push(name) }
   }
 
   if not too_slow.is_empty() { panic("these orders took over {limit}: {too_slow}") }
