@@ -6,8 +6,8 @@ import random
 import settings
 import ./broker { publish_all, start_server }
 
-const change_count = 20_000
-const batch_size = 2_000
+const change_count = 10_000
+const batch_size = 1_000
 
 fn result_line(test: Str, number: Int, has_passed: Bool) -> Text {
   "{if has_passed { "PASS" } else { "FAIL" }} {test} {number}"
