@@ -38,11 +38,12 @@ pub fn publish_all(port: net.Port, lines: [Text]) {
   })
 }
 
-pub fn start_server(port: net.Port, data: Str = "data") -> exec.Child {
+pub fn start_server(port: net.Port, data: Str = "data", memory: Setting = "4G") -> exec.Child {
   program = Env.get("PROGRAM") else panic("PROGRAM isn't set")
   command = exec.any_program(program, ["--listen", "127.0.0.1:{port}", "--data", "./{data}"])
   tokens = exec.EnvVar { name: "TOKENS", value: "ci:{token}" }
-  start = exec.Start { output: :pipe, error: :inherit, settings: [tokens] }
+  limit = exec.EnvVar { name: "STET_MEMORY", value: memory }
+  start = exec.Start { output: :pipe, error: :inherit, settings: [tokens, limit] }
   :started(server) = exec.start(command, start) else panic("the server didn't start")
   if Exec.stream(server, :output)?.next() is none { panic("the server didn't start") }
   server
