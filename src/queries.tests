@@ -1,3 +1,5 @@
+import tasks
+import ./changes { Change }
 import ./helpers { publish, send, shop, state_after }
 
 test "the suspects start after the last pass and include the first failure" {
@@ -60,4 +62,21 @@ test "the failing tests are listed by name, in pages" {
   first = send(edit state, "FAILING")
   expect first.starts_with("OK 1000\na\n") and first.ends_with("\nt997")
   expect send(edit state, "FAILING t997") == "OK 2\nt998\nt999"
+}
+
+// Any number of clients can ask at once, so a query may hold little more than its reply.
+test "no query's memory grows with the number of suspects or failing tests" {
+  var state = State.new()
+  for i in 1..=5_000 {
+    name = i.zero_pad(200)
+    state.publish(:change(i, Change { squad: name, components: Set() }))
+    state.publish(:outcome(name, 1, :failed))
+  }
+
+  state.publish(:outcome("t", 5_000, :failed))
+  limits = tasks.Limits { memory: 200 << 10 }
+  for query in [Query.status("t"), :suspects("t", none), :next("t"), :failing(none)] {
+    expect tasks.isolated(limits: limits, () => answer(state, query, 10))
+      == answer(state, query, 10)
+  }
 }
