@@ -8,6 +8,9 @@ pub data Change { squad: Name, components: Set<Name> }
 
 pub data Suspect { number: ChangeNumber, squad: Name }
 
+// How many suspects were counted, and the number of the last of them.
+pub data Tally { count: Size = 0, last: ChangeNumber? = none }
+
 pub type Changes { rows: store.Table<ChangeNumber, Change> = store.Table() }
 
 pub Changes is store.Tables { may edit }
@@ -69,6 +72,28 @@ pub fn Changes.suspects(
   found
 }
 
+// Counts the suspects in order, stopping at `limit` of them. Unlike a list of them, this takes no
+// more memory for a longer span.
+pub fn Changes.tally(self, span: Span, scope: Scope, limit: Size = Size.max_items()) -> Tally {
+  spec all = @suspects(span, scope)
+  claim result.count == min(limit, all.size) and result.ends_in(all)
+
+  var tally = Tally {}
+  for row in @rows.all().after(span.after).through(span.through) {
+    invariant tally.count <= limit and tally.ends_in(all)
+    invariant every i in 0..all.size { _rest.rows_left().has(all[i].number) == (i >= tally.count) }
+
+    if tally.count == limit { break }
+    if scope.is_touched_by(row.value().components) {
+      prove all.has(Suspect { number: row.key(), squad: row.value().squad })
+      prove tally.count < all.size and all[tally.count].number == row.key()
+      tally = Tally { count: tally.count + 1, last: row.key() }
+    }
+  }
+
+  tally
+}
+
 // Returns how many of the span's changes haven't been published yet.
 pub fn Changes.count_missing(self, span: Span) -> Int {
   claim if (span.after else 0) <= span.through {
@@ -117,6 +142,11 @@ pub spec fn Changes.has_relevant(self, span: Span, scope: Scope) -> Bool {
   any number: ChangeNumber {
     span.has(number) and @at(number) is some(change) and scope.meets(change.components)
   }
+}
+
+pub spec fn Tally.ends_in(self, suspects: [Suspect]) -> Bool {
+  0 <= @count <= suspects.size
+    and if @count == 0 { @last is none } else { @last == suspects[@count - 1].number }
 }
 
 pub spec fn are_in_order(suspects: [Suspect]) -> Bool {

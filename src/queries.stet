@@ -34,8 +34,9 @@ fn status(state: State, test: Name) -> Text {
     return if window.last_pass is some(pass) { "passing pass={pass}" } else { "untested" }
   }
 
+  suspects = state.changes.tally(span, state.scopes.of(test))
   "failing pass={number_or_none(span.after)} fail={span.through}"
-    + " suspects={state.suspects(test).size} missing={state.changes.count_missing(span)}"
+    + " suspects={suspects.count} missing={state.changes.count_missing(span)}"
 }
 
 fn list_suspects(page: [Suspect]) -> Text {

@@ -61,7 +61,7 @@ pub fn State.suspects(
 }
 
 pub fn State.next_to_test(self, test: Name) -> ChangeNumber? {
-  bisect.next_to_test(@suspects(test))
+  bisect.next_to_test(@changes, try @results.window(test).span(), @scopes.of(test))
 }
 
 // Publishing a fact again changes nothing, so a build machine can always retry.
