@@ -14,8 +14,15 @@ pub fn Client.new(port: net.Port) -> Client {
   Client { connection: listener.wrap_outgoing(socket.id(), 60s), socket }
 }
 
+fn Client.read_line(edit self) -> Text { @connection.read_line(1 << 20).utf8_lossy() }
+
+pub fn Client.reply_to(edit self, request: Str) -> Text {
+  @connection.send("{request}\n")
+  @read_line()
+}
+
 pub fn Client.hear(edit self, expected: Str) {
-  line = @connection.read_line(1 << 20).utf8_lossy()
+  line = @read_line()
   if line != expected { panic("expected {expected}, but got {line}") }
 }
 

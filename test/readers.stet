@@ -1,16 +1,15 @@
-// Asks the built server about a long range from many connections at once, with its memory limited
-// to a few times what its data takes.
+// Crowds the built server with clients that only read, with its memory limited to a few times what
+// its data takes.
 import exec
+import net
 import settings
 import tasks
-import ./broker { Client, publish_all, start_server }
+import ./broker { Client, publish_all, sign_in, start_server }
 
 const change_count = 30_000
 const reader_count = 40
 
-fn main() {
-  port = settings.port("PORT") else panic("PORT isn't set")
-  server = start_server(port, memory: "96M")
+fn check_many_ask_at_once(port: net.Port) {
   squad = "s".repeat(200)
   publish_all(port, List.filled_by(change_count, i => "CHANGE {i + 1} {squad} ui"))
   publish_all(port, ["FAIL t {change_count}"])
@@ -24,6 +23,33 @@ fn main() {
   ] {
     tasks.each(edit readers, (_, reader) => reader.ask(request, reply))
   }
+}
 
+// Adds subscribers until one is told that there's no room.
+fn fill_with_subscribers(port: net.Port) -> List<Client> {
+  var subscribers = List<Client>()
+  for _ in 0..500 {
+    var client = Client(port)
+    reply = client.reply_to("SUBSCRIBE web")
+    if reply == "ERR busy" and subscribers.size >= 100 { return subscribers }
+    if reply != "OK 0" { panic("subscriber {subscribers.size + 1} got {reply}") }
+    subscribers.push(client)
+  }
+
+  panic("the server never filled up")
+}
+
+fn check_a_full_server_serves_its_clients(port: net.Port) {
+  var machine = sign_in(port), subscribers = fill_with_subscribers(port)
+  for line in ["CHANGE 50001 web ui", "PASS u 50000", "FAIL u 50001"] { machine.ask(line, "OK") }
+
+  for edit subscriber in subscribers { subscriber.hear("NEWS web 1 SUSPECT u changes=50001") }
+}
+
+fn main() {
+  port = settings.port("PORT") else panic("PORT isn't set")
+  server = start_server(port, memory: "96M")
+  check_many_ask_at_once(port)
+  check_a_full_server_serves_its_clients(port)
   _ = exec.stop(server, :kill, 10s)
 }
