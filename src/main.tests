@@ -239,13 +239,19 @@ test "machines that publish at once leave the same suspects, and every other squ
   })
 }
 
-// This runs many times, each with a different fault inside `simulate`: a crash, a power loss, a
+// A test that calls this runs many times, each with a different fault: a crash, a power loss, a
 // full disk or a failed sync, at each write and sync in turn.
+fn send_with_faults(request: Str) -> Text {
+  reply = simulate(() => send("machine", request))
+  if reply != "OK" { wait(5s) }  // A write can outlast its connection.
+  reply
+}
+
 test "whatever fails, a result and its notices are saved together, and a retry is safe" {
   with_server(() => {
     break_test()
     expect send("ann", "SUBSCRIBE web 1") == "OK 1"
-    reply = simulate(() => send("machine", "PASS t 1"))
+    reply = send_with_faults("PASS t 1")
 
     was_saved = send("reader", "SUSPECTS t") == "OK 1\n2 pay"
     cleared = "OK 2\nNEWS web 2 CLEARED t"
@@ -269,7 +275,7 @@ fn read_channel(channel: Str) -> Text {
 test "whatever fails, a late change is saved with its notices and its reports, once" {
   with_server(() => {
     publish("machine", ["TEST u bank", "PASS u 1", "FAIL u 2", "FAIL t 2"])
-    reply = simulate(() => send("machine", "CHANGE 2 web ui"))
+    reply = send_with_faults("CHANGE 2 web ui")
 
     suspected = "OK 1\nNEWS web 1 SUSPECT t changes=2"
     reported = "OK 1\nNEWS #unreliable 1 UNRELIABLE u pass=1 fail=2"
@@ -288,7 +294,7 @@ test "whatever fails, a late change is saved with its notices and its reports, o
 test "whatever fails, a test's components are saved with their notices and reports, once" {
   with_server(() => {
     publish("machine", ["CHANGE 2 web ui", "PASS t 1", "FAIL t 2"])
-    reply = simulate(() => send("machine", "TEST t bank"))
+    reply = send_with_faults("TEST t bank")
 
     suspected = "NEWS web 1 SUSPECT t changes=2"
     cleared = "OK 2\n{suspected}\nNEWS web 2 CLEARED t"
