@@ -84,7 +84,7 @@ The numbers are those of the rules in NOTES.md. `stet prove --list-claims` print
 **Suspects**
 - A test's suspects are exactly the relevant changes after its last pass, up to and including its first failure after that (1). So if a test has failed, and all of its results point to one relevant change, that change's squad is under suspicion.
 - The reply to `SUSPECTS` lists them in order from the number that was asked for, with their squads, and only stops early when its page is full.
-- Two brokers that accept the same facts have the same suspects, whatever the order and the repeats (4). Which of two conflicting facts is refused does depend on the order.
+- Two brokers that accept the same facts have the same suspects, whatever the order and the repeats (4). Which fact is refused, for a conflict or for too many components, does depend on the order.
 - With two or more suspects, there's a suggestion. Publishing a pass or a failure of it leaves just the suspects on that side, which is at least one and at most half, rounded up (5).
 
 **Notices**
@@ -101,11 +101,14 @@ The numbers are those of the rules in NOTES.md. `stet prove --list-claims` print
 
 ## What's only tested
 - Against a slow model, with drawn changes in random orders: the replies to `STATUS`, `NEXT` and `FAILING`, the wording of notices, including `more=`, and that no notice is posted twice. The model checks the suspects, pages and notices that are proved, too.
-- On a simulated network and disk: tokens, timeouts, delivery to subscribers (live, slow and returning), machines that publish at once, and that each kind of fact survives crashes and disk faults together with its notices.
+- On a simulated network and disk: tokens, timeouts, delivery to subscribers (live, slow and returning), that an `OK` doesn't wait for later requests, machines that publish at once, and that each kind of fact survives crashes and disk faults together with its notices.
 - By examples and drawn facts: parsing, the errors, and that a page has 1,000 lines.
-- With the built program: 100,000 changes, 20,000 failing tests, 200 subscribers, the longest lines and a kill.
+- With the built program: 100,000 changes, 20,000 failing tests, 200 subscribers, the longest lines, a kill, the cost of late changes, many readers in little memory, and `ERR busy`.
 
 ## Sizes
 Nothing is ever deleted. Results and notices are kept on disk, and changes and tests in memory, where a million changes took about 300 MB.
 
-Facts are applied one at a time, so a slow one delays the rest. Finding a test's suspects reads its whole range, which took half a second for a million changes. A late change notifies for all the failing tests that it could have broken in one write, which took four seconds for 250,000. A fact that needs over 256 MiB of writes or ten seconds isn't saved.
+Facts are applied one at a time, so a slow one delays the rest.
+- **A long range.** Finding a test's suspects reads its whole range, which took half a second for a million changes. `STATUS` and `NEXT` do that, and so does each result that moves the range. So 20,000 passes that arrived one by one below a failure took 40 seconds in all.
+- **A late change** does work for each test whose range it's in. It notifies for all of them in one write, which took four seconds for 250,000. A fact that needs over 256 MiB of writes or ten seconds isn't saved, however often it's sent. With the longest names, 300,000 tests fitted and 450,000 didn't.
+- **Many channels.** A connection with 1,000 channels takes about 400 KB, and up to a millisecond each time that it has news. With five of those listening, one machine published 900 facts a second, and with 200 it published five.
