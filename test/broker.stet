@@ -37,6 +37,20 @@ pub fn sign_in(port: net.Port) -> Client {
   machine
 }
 
+// Adds subscribers until one is told that there's no room, which has to be within `most` of them.
+pub fn fill_with_subscribers(port: net.Port, most: Int) -> List<Client> {
+  var subscribers = List<Client>()
+  for _ in 0..most {
+    var client = Client(port)
+    reply = client.reply_to("SUBSCRIBE web")
+    if reply == "ERR busy" and subscribers.size >= 100 { return subscribers }
+    if reply != "OK 0" { panic("subscriber {subscribers.size + 1} got {reply}") }
+    subscribers.push(client)
+  }
+
+  panic("the server never filled up")
+}
+
 // Shares the lines among machines that all publish at once.
 pub fn publish_all(port: net.Port, lines: [Text]) {
   _ = tasks.map_index(machine_count, first => {
@@ -45,12 +59,17 @@ pub fn publish_all(port: net.Port, lines: [Text]) {
   })
 }
 
-pub fn start_server(port: net.Port, data: Str = "data", memory: Setting = "4G") -> exec.Child {
+pub fn start_server(
+  port: net.Port,
+  data: Str = "data",
+  memory: Setting = "4G",
+  limits: List<exec.ResourceLimit> = [],
+) -> exec.Child {
   program = Env.get("PROGRAM") else panic("PROGRAM isn't set")
   command = exec.any_program(program, ["--listen", "127.0.0.1:{port}", "--data", "./{data}"])
   tokens = exec.EnvVar { name: "TOKENS", value: "ci:{token}" }
   limit = exec.EnvVar { name: "STET_MEMORY", value: memory }
-  start = exec.Start { output: :pipe, error: :inherit, settings: [tokens, limit] }
+  start = exec.Start { output: :pipe, error: :inherit, settings: [tokens, limit], limits }
   :started(server) = exec.start(command, start) else panic("the server didn't start")
   if Exec.stream(server, :output)?.next() is none { panic("the server didn't start") }
   server

@@ -4,7 +4,7 @@ import exec
 import net
 import settings
 import tasks
-import ./broker { Client, publish_all, sign_in, start_server }
+import ./broker { Client, fill_with_subscribers, publish_all, sign_in, start_server }
 
 const change_count = 30_000
 const reader_count = 40
@@ -25,22 +25,8 @@ fn check_many_ask_at_once(port: net.Port) {
   }
 }
 
-// Adds subscribers until one is told that there's no room.
-fn fill_with_subscribers(port: net.Port) -> List<Client> {
-  var subscribers = List<Client>()
-  for _ in 0..500 {
-    var client = Client(port)
-    reply = client.reply_to("SUBSCRIBE web")
-    if reply == "ERR busy" and subscribers.size >= 100 { return subscribers }
-    if reply != "OK 0" { panic("subscriber {subscribers.size + 1} got {reply}") }
-    subscribers.push(client)
-  }
-
-  panic("the server never filled up")
-}
-
 fn check_a_full_server_serves_its_clients(port: net.Port) {
-  var machine = sign_in(port), subscribers = fill_with_subscribers(port)
+  var machine = sign_in(port), subscribers = fill_with_subscribers(port, 500)
   for line in ["CHANGE 50001 web ui", "PASS u 50000", "FAIL u 50001"] { machine.ask(line, "OK") }
 
   for edit subscriber in subscribers { subscriber.hear("NEWS web 1 SUSPECT u changes=50001") }
