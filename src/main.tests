@@ -8,10 +8,9 @@ import server/scenarios {
 with scenarios
 
 const token = "token-for-these-tests"
+const settings = ["TOKENS=ci:{token}", "--listen", "127.0.0.1:8090"]
 
-fn with_server(scenario: fn()) {
-  scenarios.run(main, settings: ["TOKENS=ci:{token}", "--listen", "127.0.0.1:8090"], scenario)
-}
+fn with_server(scenario: fn()) { scenarios.run(main, settings: settings, scenario) }
 
 // Sends a request on the named connection, which stays open, and returns what comes back.
 fn send(connection: Str, request: Str) -> Text {
@@ -322,5 +321,91 @@ test "a result that can't be saved is refused, and nobody hears of it" {
     set_disk_fault(:ok)
     publish("retry", ["PASS t 1"])
     expect receive("ann") == "NEWS web 2 CLEARED t"
+  })
+}
+
+// ## Room for build machines
+
+// Runs a broker that has only this many connections.
+fn with_small_server(connections: Int, scenario: fn()) {
+  scenarios.run(() => {
+    run(listener.Options { ..talk.options, max_connections: connections })
+    0
+  }, settings: settings, scenario)
+}
+
+// Each kind of line that leaves a connection open without signing it in.
+table Reading | line: Str         | reply: Str {
+  subscribes  | "SUBSCRIBE web"   | "OK 0"
+  is_ahead    | "SUBSCRIBE web 9" | "ERR ahead"
+  asks        | "STATUS t"        | "OK untested"
+  publishes   | "PASS t 1"        | "ERR auth"
+  misspells   | "STATUS"          | "ERR args"
+  lacks_token | "AUTH"            | "ERR args"
+}
+
+// Each way for a connection to end.
+type Leaving = hangs_up | guesses | babbles | rambles
+
+type Act = reads(Reading) | signs_in | leaves(Leaving)
+
+fn leave(connection: Str, how: Leaving) {
+  match how {
+    :hangs_up => {}
+    :guesses => expect send(connection, "AUTH guess") == "ERR token"
+    :babbles => expect send(connection, "HELLO") == "ERR command"
+    :rambles => expect send(connection, "x".repeat(65_537)) == "ERR long"
+  }
+
+  close(connection)
+}
+
+fn expect_busy(connection: Str, request: Str) {
+  reply = write_bytes(connection, "{request}\nAUTH {token}\n", 1s)
+  expect reply.bytes() == "ERR busy\n" and reply.is_closed()
+  close(connection)
+}
+
+type Regular = Int where 0 <= it < 4
+
+// Of 12 connections, readers may have 10. Eight stay throughout, and four clients come and go.
+test "whatever readers do, they get nine tenths of the connections and machines get the rest" (
+  acts: List<(Regular, Act)>,
+  filler: Reading,
+) {
+  with_small_server(12, () => {
+    var readers = Set<Text>(), machines = Set<Text>()
+    for i in 0..8 {
+      expect send("r{i}", filler.line) == filler.reply
+      readers.add("r{i}")
+    }
+
+    for (regular, act) in acts {
+      name = "c{regular}"
+      is_connected = readers.has(name) or machines.has(name)
+      match act {
+        :reads(:publishes) if machines.has(name) => expect send(name, "PASS u 1") == "OK"
+        :reads(reading) if is_connected or readers.size < 10 => {
+          expect send(name, reading.line) == reading.reply
+          if not is_connected { readers.add(name) }
+        }
+        :reads(reading) => expect_busy(name, reading.line)
+        :signs_in => {
+          sign_in(name)
+          readers.swap_remove(name)
+          machines.add(name)
+        }
+        :leaves(how) => if is_connected {
+          leave(name, how)
+          readers.swap_remove(name)
+          machines.swap_remove(name)
+        }
+      }
+    }
+
+    for name in machines { close(name) }
+    for i in readers.size..10 { expect send("late{i}", filler.line) == filler.reply }
+    expect_busy("extra", filler.line)
+    for name in ["m1", "m2"] { publish(name, ["FAIL t 1"]) }
   })
 }
