@@ -9,6 +9,8 @@ A broker that sends a test's failure to the squads whose changes could have caus
 
 `TOKENS` lists the build machines' tokens, as `name:token` pairs with commas between them. Anyone who can connect can read and subscribe, and nothing is encrypted, so keep it on a private network.
 
+The broker takes as many connections as its memory and open files allow, which is 704 with 1,024 files. A *reader* is a connection that has made a request and hasn't signed in. Readers can hold nine tenths of the connections, rounded down, so 633 of those 704, and the rest are kept for build machines. While they hold that many, a connection whose first request isn't `AUTH` gets `ERR busy`. A reader that leaves or signs in frees its place. This protects machines from a dashboard that leaks connections, but it's no defense against a deliberate flood.
+
 Connect with any line-based TCP client. Here one connection both publishes and subscribes, and `>` marks what it sends.
 
     > SUBSCRIBE pay
@@ -71,7 +73,7 @@ A channel is a squad's name, or `#unreliable`. Its notices arrive between replie
 ### Errors
 A rejected request gets `ERR` and a word, and changes nothing. src/rejection.stet explains most of the words. The connection closes after `command`, `token` and these three:
 - `long`: the line was too long.
-- `busy`: the broker has no room for another connection.
+- `busy`: the broker has no room for another connection, or for another reader.
 - `down`: the store failed or is full, and a fact may or may not have been saved. Send it again later.
 
 ## What's proved
@@ -93,6 +95,9 @@ The numbers are those of the rules in NOTES.md. `stet prove --list-claims` print
 - No notice is ever edited or removed, and reading a channel from a position gives the next ones in order, with none skipped.
 - Each notice in `#unreliable` names a pass and a failure that contradicted each other when it was posted. Every contradiction has such a notice, of itself or of a pair within it, unless its two results are over 2^50 changes apart (6).
 
+**Connections**
+- A connection that's still open after a request has signed in or has a reader's place. A place is refused just if it would leave machines under a tenth of the connections (8). Finding how many connections there are, freeing a place and closing a refused connection are only tested.
+
 ### Where the proofs stop
 - They begin with a parsed request. They end with a notice in the store, the text of a `SUSPECTS` reply, or the number that `NEXT` suggests. Sending those to a client is only tested.
 - They need the saved data to be consistent. That's proved of an empty store, and every write that this program can make is proved to keep it so. Nothing checks it at run time, so they don't cover data that was saved by an earlier version or edited by hand.
@@ -101,9 +106,9 @@ The numbers are those of the rules in NOTES.md. `stet prove --list-claims` print
 
 ## What's only tested
 - Against a slow model, with drawn changes in random orders: the replies to `STATUS`, `NEXT` and `FAILING`, the wording of notices, including `more=`, and that no notice is posted twice. The model checks the suspects, pages and notices that are proved, too.
-- On a simulated network and disk: tokens, timeouts, delivery to subscribers (live, slow and returning), that an `OK` doesn't wait for later requests, machines that publish at once, and that each kind of fact survives crashes and disk faults together with its notices.
+- On a simulated network and disk: tokens, timeouts, the room that any mix of readers leaves for machines, delivery to subscribers (live, slow and returning), that an `OK` doesn't wait for later requests, machines that publish at once, and that each kind of fact survives crashes and disk faults together with its notices.
 - By examples and drawn facts: parsing, the errors, and that a page has 1,000 lines.
-- With the built program: 100,000 changes, 20,000 failing tests, 200 subscribers, the longest lines, a kill, the cost of late changes, many readers in little memory, and `ERR busy`.
+- With the built program: 100,000 changes, 20,000 failing tests, 200 subscribers, the longest lines, a kill, the cost of late changes, many readers in little memory, and machines that sign in once subscribers have filled a broker with 1,024 files.
 
 ## Sizes
 Nothing is ever deleted. Results and notices are kept on disk, and changes and tests in memory, where a million changes took about 300 MB.

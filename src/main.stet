@@ -10,6 +10,7 @@ import server/config
 import server/listener
 import server/saved_state
 import server/saved_state_disk
+import ./readers { Readers, Room }
 import ./state { database }
 import ./talk
 
@@ -39,7 +40,9 @@ fn run(limits: listener.Options) {
   tokens = config.tokens_from_env("TOKENS")
   data: Path = options.data?.path() else "data"
   with saved_state.Store = saved_state_disk.open_in(database, data, store_options) {
-    database.upkeep().run(() => serve(options.listen, tokens, limits))
+    with Readers = Room.new(limits.effective_max_connections()) {
+      database.upkeep().run(() => serve(options.listen, tokens, limits))
+    }
   }
 }
 

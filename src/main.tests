@@ -409,3 +409,33 @@ test "whatever readers do, they get nine tenths of the connections and machines 
     for name in ["m1", "m2"] { publish(name, ["FAIL t 1"]) }
   })
 }
+
+test "when clients race for the last places, readers get no more and machines get in" {
+  with_small_server(20, () => {
+    for i in 0..17 { expect send("r{i}", "SUBSCRIBE web") == "OK 0" }
+
+    lines = ["SUBSCRIBE web", "SUBSCRIBE pay", "AUTH {token}"]
+    replies = simulate(only: [], () => tasks.map(lines, line => send(line, line)))
+    expect replies.sorted() == ["ERR busy", "OK", "OK 0"]
+  })
+}
+
+test "a connection isn't a reader until its first request, and a silent reader's place is freed" {
+  with_small_server(3, () => {
+    expect receive("early") == ""
+    expect send("ann", "SUBSCRIBE web") == "OK 0" and send("bo", "STATUS t") == "OK untested"
+    expect_busy("early", "STATUS t")
+    expect_busy("stranger", "HELLO")
+    wait(11m)
+    expect send("cy", "STATUS t") == "OK untested"
+  })
+}
+
+test "machines can have every connection, and one more is told that the broker is busy" {
+  with_small_server(3, () => {
+    for i in 0..3 { sign_in("m{i}") }
+
+    expect_busy("extra", "AUTH {token}")
+    expect send("m0", "PASS t 1") == "OK"
+  })
+}

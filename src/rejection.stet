@@ -9,7 +9,8 @@ pub type Rejection =
   | conflict  // That change was already published, with another squad or other components.
   | ahead     // The channel has no notice at that position yet.
   | many      // The request would go over a limit on how many of something there may be.
+  | busy      // There's no room for another reader.
 
 // Whether the connection ends after this. The client may be guessing tokens or speaking another
-// protocol, so its later lines mustn't run as commands.
-pub fn Rejection.is_fatal(self) -> Bool { self is :command | :token }
+// protocol, so its later lines mustn't run as commands. Or it's using room that it can't have.
+pub fn Rejection.is_fatal(self) -> Bool { self is :command | :token | :busy }

@@ -10,6 +10,7 @@ import server/store
 import ./facts { Fact }
 import ./protocol
 import ./queries
+import ./readers { Place, Readers }
 import ./rejection { Rejection }
 import ./state { database, State }
 import ./subscriptions { Subscriptions }
@@ -24,7 +25,10 @@ pub const options: listener.Options = listener.Options {
   memory_per_connection: 4 * max_line_size,
 }
 
-type Session { may_publish: Bool = false, subscriptions: Subscriptions = Subscriptions.new() }
+// A newcomer has made no request yet, and a machine has signed in.
+type Role = newcomer | reader(Place) | machine
+
+type Session { role: Role = :newcomer, subscriptions: Subscriptions = Subscriptions.new() }
 
 pub fn handle_connection(edit connection: listener.Connection, tokens: config.Tokens) {
   converse(edit connection, tokens) catch error.Error(failure) {
@@ -63,6 +67,11 @@ fn read_line_or_news(
 }
 
 fn Session.respond(edit self, line: [u8], socket: net.Conn, tokens: config.Tokens) -> Text {
+  // A connection that stays open has signed in or holds a reader's place.
+  claim if succeeds or (fails Rejection(reason) and not reason.is_fatal()) {
+    @role is not :newcomer
+  }
+
   // A fact that isn't refused has been saved as it was read.
   claim if succeeds {
     any protocol.parse(parsed) returned _ { parsed == line }
@@ -74,19 +83,31 @@ fn Session.respond(edit self, line: [u8], socket: net.Conn, tokens: config.Token
     }
   }
 
-  match protocol.parse(line) {
+  request = protocol.parse(line) catch reason {
+    @seat_newcomer_as_reader(socket)
+    fail reason
+  }
+
+  if request is not :auth(_) { @seat_newcomer_as_reader(socket) }
+  match request {
     :auth(token) => {
       :valid(_) = auth_throttle.verify_token_text(socket, token, tokens) else fail Rejection.token
-      @may_publish = true
+      @role = :machine
       "OK"
     }
     :query(query) => store.read_state(database.state(), state => queries.answer(state, query))
     :publish(fact) => {
-      if not @may_publish { fail Rejection.auth }
+      if @role is not :machine { fail Rejection.auth }
       save(fact)
       "OK"
     }
     :subscribe(channel, position) => "OK {@subscriptions.add(channel, position)}"
+  }
+}
+
+fn Session.seat_newcomer_as_reader(edit self, socket: net.Conn) {
+  if @role is :newcomer {
+    @role = :reader(Readers.admit(socket.id()) else fail Rejection.busy)
   }
 }
 
