@@ -1,4 +1,4 @@
-// Every result that has been published, and the window that they leave for each test.
+// Every result that stands, and the window that they leave for each test.
 import server/store
 import ./names { ChangeNumber, Name }
 import ./span_index { KeyRange, SpanKey }
@@ -35,6 +35,12 @@ table with_outcome(runs: Runs?, outcome: Outcome) -> Runs {
   none or some(:only_passed) | :passed => :only_passed
   none or some(:only_failed) | :failed => :only_failed
   _                          | _       => :mixed
+}
+
+table without_outcome(runs: Runs?, outcome: Outcome) -> Runs? {
+  some(:only_passed) or some(:mixed) | :failed => some(:only_passed)
+  some(:only_failed) or some(:mixed) | :passed => some(:only_failed)
+  _                                  | _       => none
 }
 
 pub fn Results.window(self, test: Name) -> Window { @windows.get(test) else Window {} }
@@ -178,14 +184,39 @@ pub fn Results.add(edit self, test: Name, number: ChangeNumber, outcome: Outcome
   true
 }
 
-// Returns the lowest change above `number` at which the test has a result.
-fn Results.next_result(self, test: Name, number: ChangeNumber) -> ChangeNumber? {
-  claim if result is some(next) { next > number and @runs.row((test, next)) is not none }
-  claim every at: ChangeNumber {
-    if at > number and @runs.row((test, at)) is not none { result is some(next) and next <= at }
+// Returns false if there's no such result.
+pub fn Results.remove(edit self, test: Name, number: ChangeNumber, outcome: Outcome) -> Bool {
+  runs = @runs_at(test, number)
+  remaining = without_outcome(runs, outcome)
+  if remaining == runs { return false }
+  if remaining is some(other) {
+    @runs.put((test, number), other)
+  } else {
+    @runs.remove((test, number))
   }
 
-  for row in @runs.all().under(test).after((test, number)) { return row.key().1 }
+  var last_pass = @window(test).last_pass
+  if outcome is :passed and last_pass == number { last_pass = @previous_pass(test, number) }
+
+  // Any result above the last pass is a failure.
+  @windows.put(test, Window { last_pass, first_failure: @next_result(test, last_pass) })
+  true
+}
+
+// Returns the lowest change at which the test has a result, above `number` if that's given.
+fn Results.next_result(self, test: Name, number: ChangeNumber?) -> ChangeNumber? {
+  claim if result is some(next) {
+    next > (number else 0) and @runs.row((test, next)) is not none
+  }
+
+  claim every at: ChangeNumber {
+    if at > (number else 0) and @runs.row((test, at)) is not none {
+      result is some(next) and next <= at
+    }
+  }
+
+  after = number.map(at => (test, at))
+  for row in @runs.all().under(test).after(after) { return row.key().1 }
   none
 }
 
@@ -198,6 +229,16 @@ fn Results.previous_result(self, test: Name, number: ChangeNumber) -> ChangeNumb
 
   for row in @runs.all().under(test).before((test, number)).reversed().limit(1) {
     return row.key().1
+  }
+
+  none
+}
+
+// Returns the highest change below `number` at which the test passed. It reads each failure
+// between.
+fn Results.previous_pass(self, test: Name, number: ChangeNumber) -> ChangeNumber? {
+  for row in @runs.all().under(test).before((test, number)).reversed() {
+    if row.value() is not :only_failed { return row.key().1 }
   }
 
   none

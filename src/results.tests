@@ -27,3 +27,25 @@ test "a pass counts even if the test also failed at that change" {
 test "other tests' results don't count, however alike their names are" {
   expect status_after(["FAIL t2 5", "FAIL u 6", "FAIL s 7", "PASS t 1"]) == "OK passing pass=1"
 }
+
+type Few = Int where 1 <= it <= 4
+
+test "removing results leaves the window and the history of those that stand" (
+  added: List<(Few, Outcome)>,
+  removed: List<(Few, Outcome)>,
+) {
+  var results = Results.new(), standing = Set.of(added)
+  for neighbor in ["s", "u"] { _ = results.add(neighbor, 2, :passed) }
+
+  for (number, outcome) in added { _ = results.add("t", number, outcome) }
+
+  for (number, outcome) in removed {
+    expect results.remove("t", number, outcome) == standing.has((number, outcome))
+    standing.swap_remove((number, outcome))
+
+    var fresh = Results.new()
+    for (at, kind) in standing { _ = fresh.add("t", at, kind) }
+
+    expect results.window("t") == fresh.window("t") and results.history("t") == fresh.history("t")
+  }
+}
