@@ -7,6 +7,15 @@ pub type Fact =
   | change(number: ChangeNumber, change: Change)
   | scope(test: Name, components: Set<Name>)
   | outcome(test: Name, number: ChangeNumber, outcome: Outcome)
+  | retraction(test: Name, number: ChangeNumber, outcome: Outcome)
+
+// What became of a fact that wasn't refused. Only a retraction can find no such result.
+pub type Receipt = accepted | no_such_result
+
+pub table Receipt.reply(self) -> Str {
+  :accepted       => "OK"
+  :no_such_result => "OK none"
+}
 
 // ## What the claims mean
 

@@ -95,6 +95,11 @@ pub fn Flips.review(
   }
 }
 
+// Drops the waiting flip that starts at this change, if there is one.
+pub fn Flips.forget(edit self, test: Name, earlier: ChangeNumber) {
+  @undecided.remove((test, earlier))
+}
+
 // Call this when a test's scope has grown.
 pub fn Flips.drop_explained(edit self, changes: Changes, test: Name, scope: Scope) {
   claim every other: Name, earlier: ChangeNumber {

@@ -14,10 +14,7 @@ pub fn send(edit state: State, line: Str) -> Text {
 fn respond(edit state: State, line: Str) -> Text {
   match protocol.parse(line) {
     :query(query) => queries.answer(state, query)
-    :publish(fact) => {
-      state.publish(fact)
-      "OK"
-    }
+    :publish(fact) => state.publish(fact).reply()
     :auth(_) | :subscribe(_, _) => panic("that needs a connection")
   }
 }

@@ -1,7 +1,7 @@
 // These tests run the real main on a simulated network, disk and clock.
 import tasks
 import server/scenarios {
-  checkpoint, close, power_loss, send_sigterm, set_disk_fault, start, wait, write_bytes,
+  checkpoint, close, kill, power_loss, send_sigterm, set_disk_fault, start, wait, write_bytes,
   write_bytes_until,
 }
 
@@ -89,7 +89,7 @@ test "a fact's OK and its news don't wait for the facts that were sent after it"
 test "nobody can publish without a token" {
   with_server(() => {
     break_test()
-    for line in ["PASS t 2", "FAIL t 1", "TEST t ui", "CHANGE 3 web ui"] {
+    for line in ["PASS t 2", "FAIL t 1", "TEST t ui", "CHANGE 3 web ui", "RETRACT FAIL t 2"] {
       expect send("stranger", line) == "ERR auth"
     }
 
@@ -321,6 +321,115 @@ test "a result that can't be saved is refused, and nobody hears of it" {
     set_disk_fault(:ok)
     publish("retry", ["PASS t 1"])
     expect receive("ann") == "NEWS web 2 CLEARED t"
+  })
+}
+
+// ## Retractions
+
+const k_is_failing = "OK failing pass=100 fail=102 suspects=2 missing=0"
+
+// Sends each request on the connection "ci", and expects its reply and all of its news.
+fn check_talk(exchanges: [(Str, Str)]) {
+  for (request, expected) in exchanges { expect send("ci", request) == expected }
+}
+
+fn retract_a_mistyped_pass() {
+  check_talk([
+    ("TEST k x", "OK"),
+    ("PASS k 100", "OK"),
+    ("CHANGE 101 a x", "OK"),
+    ("CHANGE 102 b x", "OK"),
+    ("FAIL k 102", "OK\nNEWS a 1 SUSPECT k changes=101\nNEWS b 1 SUSPECT k changes=102"),
+    ("PASS k 1020", "OK\nNEWS a 2 CLEARED k\nNEWS b 2 CLEARED k"),
+    ("PASS k 1020", "OK"),
+    ("RETRACT PASS k 1020", "OK\nNEWS a 3 SUSPECT k changes=101\nNEWS b 3 SUSPECT k changes=102"),
+    ("STATUS k", k_is_failing),
+    ("NEXT k", "OK 101"),
+  ])
+}
+
+fn retract_nothing() {
+  check_talk([
+    ("RETRACT PASS k 1020", "OK none"),
+    ("RETRACT FAIL k 100", "OK none"),
+    ("RETRACT PASS k", "ERR args"),
+    ("RETRACT TEST k 100", "ERR args"),
+    ("RETRACT PASS k 0", "ERR number"),
+  ])
+  expect send("stranger", "RETRACT PASS k 100") == "ERR auth"
+  expect send("ci", "STATUS k") == k_is_failing
+}
+
+fn retract_a_pass_beside_a_failure() {
+  report = "NEWS #unreliable 1 UNRELIABLE k pass=102 fail=102"
+  check_talk([
+    ("PASS k 102", "OK\nNEWS a 4 CLEARED k\nNEWS b 4 CLEARED k\n{report}"),
+    ("RETRACT PASS k 102", "OK\nNEWS a 5 SUSPECT k changes=101\nNEWS b 5 SUSPECT k changes=102"),
+    ("STATUS k", k_is_failing),
+  ])
+  expect read_channel("#unreliable") == "OK 1\n{report}"
+}
+
+fn retract_a_failure_and_send_it_again() {
+  check_talk([
+    ("TEST m y", "OK"),
+    ("FAIL m 2000", "OK"),
+    ("CHANGE 103 b y", "OK\nNEWS b 6 SUSPECT m changes=103"),
+    ("RETRACT FAIL m 2000", "OK\nNEWS b 7 CLEARED m"),
+    ("STATUS m", "OK untested"),
+    ("FAILING", "OK 1\nk"),
+    ("CHANGE 104 b y", "OK"),
+    ("FAIL m 2000", "OK\nNEWS b 8 SUSPECT m changes=103,104"),
+  ])
+}
+
+fn uncover_a_contradiction() {
+  check_talk([
+    ("TEST u z", "OK"),
+    ("PASS u 101", "OK"),
+    ("PASS u 102", "OK"),
+    ("FAIL u 103", "OK\nNEWS #unreliable 2 UNRELIABLE u pass=102 fail=103"),
+    ("RETRACT PASS u 102", "OK\nNEWS #unreliable 3 UNRELIABLE u pass=101 fail=103"),
+    ("STATUS u", "OK failing pass=101 fail=103 suspects=0 missing=0"),
+  ])
+}
+
+fn retract_before_a_missing_change() {
+  publish("ci", [
+    "TEST v z",
+    "PASS v 2000",
+    "FAIL v 2001",
+    "RETRACT FAIL v 2001",
+    "CHANGE 2001 a w",
+  ])
+  expect send("ci", "STATUS v") == "OK passing pass=2000"
+}
+
+// Connects "ci" to the squads a and b from this position, and to #unreliable.
+fn sign_in_and_subscribe(position: Int) {
+  sign_in("ci")
+  for squad in ["a", "b"] {
+    expect send("ci", "SUBSCRIBE {squad} {position}") == "OK {position}"
+  }
+
+  expect send("ci", "SUBSCRIBE #unreliable") == "OK 0"
+}
+
+test "wrong results can be taken back, and stay so after a kill" {
+  with_server(() => {
+    sign_in_and_subscribe(0)
+    retract_a_mistyped_pass()
+    kill()
+    close("ci")
+    start([])
+    sign_in_and_subscribe(3)
+    check_talk([("STATUS k", k_is_failing), ("NEXT k", "OK 101")])
+
+    retract_nothing()
+    retract_a_pass_beside_a_failure()
+    retract_a_failure_and_send_it_again()
+    uncover_a_contradiction()
+    retract_before_a_missing_change()
   })
 }
 

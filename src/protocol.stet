@@ -8,7 +8,8 @@ import ./rejection { Rejection }
 import ./window { Outcome }
 
 const commands = [
-  "AUTH", "CHANGE", "TEST", "PASS", "FAIL", "STATUS", "SUSPECTS", "NEXT", "FAILING", "SUBSCRIBE",
+  "AUTH", "CHANGE", "TEST", "PASS", "FAIL", "RETRACT", "STATUS", "SUSPECTS", "NEXT", "FAILING",
+  "SUBSCRIBE",
 ]
 
 pub type Request =
@@ -29,6 +30,8 @@ pub fn parse(line: [u8]) -> Request {
     ["TEST", test, _, ..] => :publish(:scope(parse_name(test), parse_names(words[2..])))
     ["PASS", test, number] => :publish(parse_result(test, number, :passed))
     ["FAIL", test, number] => :publish(parse_result(test, number, :failed))
+    ["RETRACT", "PASS", test, number] => :publish(parse_retraction(test, number, :passed))
+    ["RETRACT", "FAIL", test, number] => :publish(parse_retraction(test, number, :failed))
     ["STATUS", test] => :query(:status(parse_name(test)))
     ["SUSPECTS", test] => :query(:suspects(parse_name(test), none))
     ["SUSPECTS", test, after] => :query(:suspects(parse_name(test), parse_change_number(after)))
@@ -44,6 +47,10 @@ pub fn parse(line: [u8]) -> Request {
 
 fn parse_result(test: Str, number: Str, outcome: Outcome) -> Fact {
   :outcome(parse_name(test), parse_change_number(number), outcome)
+}
+
+fn parse_retraction(test: Str, number: Str, outcome: Outcome) -> Fact {
+  :retraction(parse_name(test), parse_change_number(number), outcome)
 }
 
 fn parse_number(word: Str) -> Int { word.parse_digits(10) else fail Rejection.number }

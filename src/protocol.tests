@@ -10,6 +10,14 @@ test "a malformed request is told why" {
     ("CHANGE 1", :args),
     ("PASS t", :args),
     ("FAIL t 1 2", :args),
+    ("RETRACT", :args),
+    ("RETRACT PASS k", :args),
+    ("RETRACT FAIL k 1 2", :args),
+    ("RETRACT TEST k 100", :args),
+    ("RETRACT CHANGE 1 web", :args),
+    ("RETRACT pass k 100", :args),
+    ("RETRACT PASS k 0", :number),
+    ("RETRACT FAIL #k 1", :name),
     ("STATUS", :args),
     ("AUTH", :args),
     ("SUBSCRIBE", :args),
@@ -43,6 +51,8 @@ fn Fact.line(self) -> Text {
     :scope(test, components) => "TEST {test} {spaced(components)}"
     :outcome(test, number, :passed) => "PASS {test} {number}"
     :outcome(test, number, :failed) => "FAIL {test} {number}"
+    :retraction(test, number, :passed) => "RETRACT PASS {test} {number}"
+    :retraction(test, number, :failed) => "RETRACT FAIL {test} {number}"
   }
 }
 

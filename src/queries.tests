@@ -69,11 +69,11 @@ test "no query's memory grows with the number of suspects or failing tests" {
   var state = State.new()
   for i in 1..=5_000 {
     name = i.zero_pad(200)
-    state.publish(:change(i, Change { squad: name, components: Set() }))
-    state.publish(:outcome(name, 1, :failed))
+    _ = state.publish(:change(i, Change { squad: name, components: Set() }))
+    _ = state.publish(:outcome(name, 1, :failed))
   }
 
-  state.publish(:outcome("t", 5_000, :failed))
+  _ = state.publish(:outcome("t", 5_000, :failed))
   limits = tasks.Limits { memory: 200 << 10 }
   for query in [Query.status("t"), :suspects("t", none), :next("t"), :failing(none)] {
     expect tasks.isolated(limits: limits, () => answer(state, query, 10))

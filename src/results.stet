@@ -59,7 +59,7 @@ pub fn Results.history(self, test: Name) -> List<(ChangeNumber, Runs)> {
   @history_from(test, 1, Int.max_value())
 }
 
-// Returns the result at a change, which has to have one, between its neighbors in the history.
+// Returns a change's neighbors in the history, with its own result between them if it has one.
 pub fn Results.history_around(
   self,
   test: Name,
@@ -73,8 +73,14 @@ pub fn Results.history_around(
     }
   }
 
-  previous = @previous_result(test, number) else return @history_from(test, number, 2)
-  @history_from(test, previous, 3)
+  var history = if @previous_result(test, number) is some(previous) {
+    @history_from(test, previous, 3)
+  } else {
+    @history_from(test, number, 2)
+  }
+
+  history.truncate(history.count(((at, _)) => at <= number) + 1)
+  history
 }
 
 // Returns the test's results from `first` on, stopping at `limit` of them.
@@ -221,7 +227,7 @@ fn Results.next_result(self, test: Name, number: ChangeNumber?) -> ChangeNumber?
 }
 
 // Returns the highest change below `number` at which the test has a result.
-fn Results.previous_result(self, test: Name, number: ChangeNumber) -> ChangeNumber? {
+pub fn Results.previous_result(self, test: Name, number: ChangeNumber) -> ChangeNumber? {
   claim if result is some(previous) { previous < number and @has_run(test, previous) }
   claim every at: ChangeNumber {
     if at < number and @has_run(test, at) { result is some(previous) and at <= previous }

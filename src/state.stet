@@ -6,7 +6,7 @@ import server/store
 import ./bisect
 import ./changes { Change, Changes, Suspect }
 import ./channels { Channels, Notice, unreliable_channel }
-import ./facts { Detail, Fact }
+import ./facts { Detail, Fact, Receipt }
 import ./flips { Evidence, Flip, Flips }
 import ./names { ChangeNumber, Name, Span }
 import ./results { Results }
@@ -64,8 +64,8 @@ pub fn State.next_to_test(self, test: Name) -> ChangeNumber? {
   bisect.next_to_test(@changes, try @results.window(test).span(), @scopes.of(test))
 }
 
-// Publishing a fact again changes nothing, so a build machine can always retry.
-pub fn State.publish(edit self, fact: Fact) {
+// Publishing a fact twice in a row does no more than once, so a build machine can retry.
+pub fn State.publish(edit self, fact: Fact) -> Receipt {
   // **Acceptance.** A fact is refused for just two reasons, and then nothing changes.
   claim if (old self).is_consistent() { fails == (old self).must_refuse(fact) }
   claim if fails { fact is not :outcome(_, _, _) and identical(self, old self) }
@@ -87,11 +87,16 @@ pub fn State.publish(edit self, fact: Fact) {
     :change(number, change) => @add_change(number, change)
     :scope(test, components) => @add_components(test, components)
     :outcome(test, number, outcome) => @add_result(test, number, outcome)
+    :retraction(test, number, outcome) => if not @retract(test, number, outcome) {
+      return :no_such_result
+    }
   }
 
   prove if (old self).is_consistent() { @squads.match_last_words(@channels) } by {
     squads.announcing_keeps_last_words((old self).squads, @squads, (old self).channels, @channels)
   }
+
+  :accepted
 }
 
 fn State.add_change(edit self, number: ChangeNumber, change: Change) {
@@ -184,9 +189,21 @@ fn State.add_result(edit self, test: Name, number: ChangeNumber, outcome: Outcom
   @review_result(test, number)
 }
 
-// Looks for the contradictions that a new result makes.
+// Returns false if there's no such result.
+fn State.retract(edit self, test: Name, number: ChangeNumber, outcome: Outcome) -> Bool {
+  span_before = @results.window(test).span()
+  if not @results.remove(test, number, outcome) { return false }
+  if @results.window(test).span() != span_before { @update_squads(test) }
+
+  // Flips are between neighbors, so only these two can name the result.
+  @flips.forget(test, number)
+  if @results.previous_result(test, number) is some(previous) { @flips.forget(test, previous) }
+  @review_result(test, number)
+  true
+}
+
+// Looks for the contradictions that are made by adding or removing a result at this change.
 fn State.review_result(edit self, test: Name, number: ChangeNumber) {
-  proved require @results.has_run(test, number)
   claim identical(self, State { ..old self, flips: @flips, channels: @channels })
   claim @channels.has_only_reported((old self).channels)
   claim if (old self).has_right_flips() { @has_reported_rightly(old self) }
@@ -241,7 +258,7 @@ spec fn State.must_refuse(self, fact: Fact) -> Bool {
   match fact {
     :change(number, change) => @changes.conflicts_with(number, change)
     :scope(test, components) => @scopes.has_too_many(test, components)
-    :outcome(_, _, _) => false
+    :outcome(_, _, _) | :retraction(_, _, _) => false
   }
 }
 

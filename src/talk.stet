@@ -7,7 +7,7 @@ import server/listener
 import server/rules
 import server/saved_state
 import server/store
-import ./facts { Fact }
+import ./facts { Fact, Receipt }
 import ./protocol
 import ./queries
 import ./readers { Place, Readers }
@@ -98,8 +98,7 @@ fn Session.respond(edit self, line: [u8], socket: net.Conn, tokens: config.Token
     :query(query) => store.read_state(database.state(), state => queries.answer(state, query))
     :publish(fact) => {
       if @role is not :machine { fail Rejection.auth }
-      save(fact)
-      "OK"
+      save(fact).reply()
     }
     :subscribe(channel, position) => "OK {@subscriptions.add(channel, position)}"
   }
@@ -112,7 +111,7 @@ fn Session.seat_newcomer_as_reader(edit self, socket: net.Conn) {
 }
 
 // Returns once the fact is on disk.
-fn save(fact: Fact) {
+fn save(fact: Fact) -> Receipt {
   claim before State.publish(_, published) { identical(published, fact) }
   claim if succeeds {
     State.publish returned _ and saved_state.Database.change returned _

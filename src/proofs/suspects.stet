@@ -167,7 +167,7 @@ fn state_after_facts(facts: [Fact]) -> State {
       state.knows(detail) == facts[..done].any(each => each.gives(detail))
     }
 
-    state.publish(fact)
+    _ = state.publish(fact)
   }
 
   state
@@ -239,7 +239,7 @@ pub fn the_suggestion_narrows(edit state: State, test: Name, outcome: Outcome) -
   prove earlier.is_suspect(test, last.number, last.squad) and next < last.number
   prove any squad: Name { earlier.is_suspect(test, next, squad) }
 
-  state.publish(:outcome(test, next, outcome))
+  _ = state.publish(:outcome(test, next, outcome))
   proof a_result_keeps_one_side(earlier, state, test, next, outcome)
   after = state.suspects(test)
   proof changes.same_members_give_same_list(after, expected)
