@@ -51,3 +51,24 @@ test "a test's late components show up its earlier contradictions" {
   publish(edit state, ["TEST login session"])
   expect heard(state, "#unreliable") == ["UNRELIABLE login pass=1 fail=3"]
 }
+
+test "a waiting flip is dropped when either of its results is retracted" {
+  var state = state_after(["TEST t cart", "PASS t 1", "FAIL t 2"])
+  publish(edit state, [each("RETRACT PASS t 1", "RETRACT FAIL t 2"), "CHANGE 2 pay bank"])
+  expect heard(state, "#unreliable") == []
+}
+
+test "a flip that a retraction uncovers waits for its missing changes" {
+  var state = state_after(["TEST t cart", "PASS t 1", "FAIL t 2", "FAIL t 3", "RETRACT FAIL t 2"])
+  publish(edit state, ["CHANGE 2 pay bank", "CHANGE 3 pay bank"])
+  expect heard(state, "#unreliable") == ["UNRELIABLE t pass=1 fail=3"]
+}
+
+test "a retraction reports what it uncovers again, and not the pairs on either side" {
+  var state = state_after(["TEST t cart", "FAIL t 1", "PASS t 2", "FAIL t 4", "PASS t 5"])
+  for number in 2..=5 { publish(edit state, ["CHANGE {number} pay bank"]) }
+
+  publish(edit state, ["PASS t 3", "RETRACT PASS t 3"])
+  expect heard(state, "#unreliable")[3..]
+    == ["UNRELIABLE t pass=3 fail=4", "UNRELIABLE t pass=2 fail=4"]
+}

@@ -433,6 +433,50 @@ test "wrong results can be taken back, and stay so after a kill" {
   })
 }
 
+test "whatever fails, a retraction is saved together with its notices, once" {
+  with_server(() => {
+    publish("machine", ["CHANGE 1 web ui", "PASS t 1020", "FAIL t 1"])
+    reply = send_with_faults("RETRACT PASS t 1020")
+
+    suspected = "OK 1\nNEWS web 1 SUSPECT t changes=1"
+    was_saved = send("reader", "SUSPECTS t") == "OK 1\n1 web"
+    expect was_saved or reply != "OK"
+    expect read_channel("web") == if was_saved { suspected } else { "OK 0" }
+
+    sign_in("retry")
+    expect send("retry", "RETRACT PASS t 1020") == if was_saved { "OK none" } else { "OK" }
+    power_loss()
+    start([])
+    expect read_channel("web") == suspected
+    expect send("after", "STATUS t") == "OK failing pass=none fail=1 suspects=1 missing=0"
+  })
+}
+
+test "when machines retract one result at once, just one of them removes it" {
+  with_server(() => {
+    publish("machine", ["CHANGE 1 web ui", "FAIL t 1"])
+    for i in 0..3 { sign_in("m{i}") }
+
+    replies = simulate(only: [], () => tasks.map_index(3, i => send("m{i}", "RETRACT FAIL t 1")))
+    expect replies.sorted() == ["OK", "OK none", "OK none"]
+    expect read_channel("web") == "OK 2\nNEWS web 1 SUSPECT t changes=1\nNEWS web 2 CLEARED t"
+  })
+}
+
+test "OK none isn't sent until another machine's retraction of that result is on disk" {
+  with_server(() => {
+    publish("first", ["FAIL t 1"])
+    sign_in("second")
+    set_disk_fault(:slow(2s))
+    expect write_bytes("first", "RETRACT FAIL t 1\n", 100ms).bytes() == ""
+    expect send("second", "RETRACT FAIL t 1") == "OK none"
+    power_loss()
+    set_disk_fault(:ok)
+    start([])
+    expect send("after", "STATUS t") == "OK untested"
+  })
+}
+
 // ## Room for build machines
 
 // Runs a broker that has only this many connections.

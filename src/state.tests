@@ -28,8 +28,12 @@ type Step =
 
 data Landing { squad: Squad, parts: Set<Part> }
 
-// A Step, at any change number.
-type Event = landed(Int, Landing) | depends(Suite, Set<Part>) | ran(Suite, Int, has_passed: Bool)
+// A Step at any change number, or a retraction.
+type Event =
+  | landed(Int, Landing)
+  | depends(Suite, Set<Part>)
+  | ran(Suite, Int, has_passed: Bool)
+  | retracted(Suite, Int, has_passed: Bool)
 
 fn words(parts: Set<Part>) -> Text { parts.map(part => "{part.name}").join(" ") }
 
@@ -38,6 +42,7 @@ fn Event.line(self) -> Text {
     :landed(n, landing) => "CHANGE {n} {landing.squad.name} {words(landing.parts)}"
     :depends(suite, parts) => "TEST {suite.name} {words(parts)}"
     :ran(suite, n, has_passed) => "{if has_passed { "PASS" } else { "FAIL" }} {suite.name} {n}"
+    :retracted(suite, n, has_passed) => "RETRACT {Event.ran(suite, n, has_passed).line()}"
   }
 }
 
@@ -55,6 +60,10 @@ fn Model.note(edit self, event: Event) -> Str {
     }
     :depends(suite, parts) => for part in parts { @needs.add((suite, part)) }
     :ran(suite, n, has_passed) => @runs.add((suite, n, has_passed))
+    :retracted(suite, n, has_passed) => {
+      if not @runs.has((suite, n, has_passed)) { return "OK none" }
+      @runs.swap_remove((suite, n, has_passed))
+    }
   }
 
   "OK"
@@ -180,16 +189,23 @@ fn report_for(suite: Suite, pair: (Int, Int)) -> Text {
   "UNRELIABLE {suite.name} pass={pair.0} fail={pair.1}"
 }
 
+fn Model.due_reports(self, suite: Suite) -> List<Text> {
+  @contradictions(suite)
+    .filter(((pass, failure)) => @are_neighbors(suite, pass, failure))
+    .map(pair => report_for(suite, pair))
+}
+
+// A report is posted each time that it becomes due, and then it stays.
 fn check_reports(before: Pair, after: Pair, suite: Suite) {
   earlier = notices_of(before.state, "#unreliable", suite)
   reports = notices_of(after.state, "#unreliable", suite)
-  contradictions = after.model.contradictions(suite)
-  due = contradictions
-    .filter(((pass, failure)) => after.model.are_neighbors(suite, pass, failure))
-    .map(pair => report_for(suite, pair))
-  expect reports[earlier.size..].sorted() == due.filter(report => not earlier.has(report)).sorted()
+  already_due = before.model.due_reports(suite)
+  newly_due = after.model.due_reports(suite).filter(report => not already_due.has(report))
+  expect reports[..earlier.size] == earlier
+  expect reports[earlier.size..].sorted() == newly_due.sorted()
 
   // Naming only neighbors lets no unreliable test off.
+  contradictions = after.model.contradictions(suite)
   expect contradictions.is_empty()
     or contradictions.any(pair => reports.has(report_for(suite, pair)))
 }
@@ -249,6 +265,32 @@ fn with_every_change(steps: [Step], width: Int, seed: u64) -> List<Event> {
   events
 }
 
+// Mixes in retractions of results that came earlier, and of their opposites. It also sends some of
+// both again, so that results come back and changes get both outcomes.
+fn with_retractions(events: [Event], seed: u64) -> List<Event> {
+  var rng = random.new(~seed), mixed = List<Event>(), sent = List<(Suite, Int, Bool)>()
+  for event in events {
+    mixed.push(event)
+    if event is :ran(suite, n, has_passed) { sent.push((suite, n, has_passed)) }
+    while rng.below(5) < 2 {
+      (suite, n, has_passed) = rng.choice(sent) else break
+      outcome = has_passed == (rng.below(3) > 0)
+      mixed.push(
+        if rng.below(3) > 0 { :retracted(suite, n, outcome) } else { :ran(suite, n, outcome) }
+      )
+    }
+  }
+
+  mixed
+}
+
+fn expect_same_answers(first: State, second: State) {
+  var one = copy first, other = copy second
+  for query in ["FAILING", "STATUS a", "SUSPECTS a", "NEXT a", "STATUS b", "SUSPECTS b", "NEXT b"] {
+    expect send(edit one, query) == send(edit other, query)
+  }
+}
+
 fn state_from(events: [Event]) -> State {
   var state = State.new()
   for event in events { expect send(edit state, event.line()) == "OK" }
@@ -280,8 +322,31 @@ test "the same facts give the same answers in any order, and with repeats" (
   events = with_every_change(steps, each(1, stretch), seed)
   var repeated = events + events, rng = random.new(~seed)
   rng.shuffle(edit repeated)
-  var first = state_from(events), second = state_from(repeated)
-  for query in ["FAILING", "STATUS a", "SUSPECTS a", "NEXT a", "STATUS b", "SUSPECTS b", "NEXT b"] {
-    expect send(edit first, query) == send(edit second, query)
+  expect_same_answers(state_from(events), state_from(repeated))
+}
+
+test "they match the model when results are retracted" (steps: List<Step>, seed: u64) {
+  set_time_limit(120s)
+  events = if each(false, true) {
+    steps.map(step => step.event())
+  } else {
+    with_every_change(steps, 1, seed)
   }
+
+  check_against_model(with_retractions(events, seed))
+}
+
+test "after any retractions, the answers are those of a broker that got only what stands" (
+  steps: List<Step>,
+  seed: u64,
+) {
+  events = with_retractions(with_every_change(steps, each(1, stretch), seed), seed)
+  var now = Pair {}
+  for event in events {
+    expect send(edit now.state, event.line()) == now.model.note(event)
+  }
+
+  others = events.filter(event => event is :landed(_, _) | :depends(_, _))
+  standing = now.model.runs.map(run => Event.ran(run.0, run.1, run.2))
+  expect_same_answers(now.state, state_from(others + standing))
 }
