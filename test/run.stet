@@ -6,6 +6,7 @@ import ./broker { Client, publish_all, sign_in, start_server }
 
 const change_count = 100_000
 const test_count = 20_000
+const failure_count = 50_000
 const subscriber_count = 200
 
 fn longest_name(index: Int) -> Text { index.zero_pad(200) }
@@ -32,11 +33,22 @@ fn check_long_range(port: net.Port) {
   machine.ask("STATUS long", "OK failing pass=none fail=100000 suspects=100000 missing=0")
   machine.ask("NEXT long", "OK 50000")
   machine.ask("PASS long {change_count + 1}", "OK")
+  machine.ask("RETRACT PASS long {change_count + 1}", "OK")
+  machine.ask("RETRACT FAIL long {change_count}", "OK")
   for i, edit subscriber in subscribers {
     listed = List.filled_by(10, nth => "{1 + i + nth * subscriber_count}").join(",")
     subscriber.hear("NEWS s{i} 1 SUSPECT long changes={listed} more=490")
     subscriber.hear("NEWS s{i} 2 CLEARED long")
+    subscriber.hear("NEWS s{i} 3 SUSPECT long changes={listed} more=490")
+    subscriber.hear("NEWS s{i} 4 CLEARED long")
   }
+}
+
+// A mistyped pass hides a long run of failures, which all lie between it and the real last pass.
+fn retract_over_long_history(port: net.Port) {
+  publish_all(port, ["PASS hidden 300000", "PASS hidden {Int.max_value()}"])
+  publish_all(port, List.filled_by(failure_count, i => "FAIL hidden {300_001 + i}"))
+  publish_all(port, ["RETRACT PASS hidden {Int.max_value()}"])
 }
 
 // One change arrives after every test has failed because of it.
@@ -61,9 +73,12 @@ fn main() {
   check_longest_lines(port)
   check_long_range(port)
   break_every_test(port)
+  retract_over_long_history(port)
   _ = exec.stop(server, :kill, 10s)
 
   restarted = start_server(port)
   check_every_failure_is_heard(port)
+  var reader = Client(port)
+  reader.ask("STATUS hidden", "OK failing pass=300000 fail=300001 suspects=0 missing=1")
   if exec.stop(restarted, :term, 10s) is not :exited(0) { panic("the server didn't stop cleanly") }
 }
