@@ -350,3 +350,14 @@ test "after any retractions, the answers are those of a broker that got only wha
   standing = now.model.runs.map(run => Event.ran(run.0, run.1, run.2))
   expect_same_answers(now.state, state_from(others + standing))
 }
+
+// Flips wait longest when the components come first and the changes last.
+test "they match the model when results are retracted before their changes arrive" (
+  runs: List<(Number, Bool)>,
+  seed: u64,
+) {
+  results = runs.map(((n, has_passed)) => Event.ran(:a, n, has_passed))
+  changes = with_every_change([], 1, seed)
+  scope = Event.depends(:a, Set.of([Part.cart]))
+  check_against_model(with_retractions([scope] + results + changes, seed))
+}
