@@ -36,3 +36,14 @@ pub spec fn Fact.gives(self, detail: Detail) -> Bool {
     :ran(test, number, outcome) => self == :outcome(test, number, outcome)
   }
 }
+
+pub spec fn Fact.retracts(self, detail: Detail) -> Bool {
+  self is :retraction(test, number, outcome) and detail == :ran(test, number, outcome)
+}
+
+// Whether one of the facts gives the detail, and no later one retracts it.
+pub spec fn stands(facts: [Fact], detail: Detail) -> Bool {
+  any i in 0..facts.size {
+    facts[i].gives(detail) and every j in i + 1..facts.size { not facts[j].retracts(detail) }
+  }
+}

@@ -74,12 +74,14 @@ pub fn Flips.review(
   claim channels.has_only_reported(old channels)
   claim evidence.backs_reports(channels, old channels)
   claim if (old self).is_sound(evidence) { @is_sound(evidence) }
+  claim @has_renewed(old self, evidence, test, history, history.size)
   claim if (old channels).is_valid() {
     @has_reviewed(old self, evidence, channels, test, history, history.size)
   }
 
   for at in 1..history.size {
     invariant channels.has_only_reported(old channels)
+    invariant @has_renewed(old self, evidence, test, history, at)
     invariant if (old channels).is_valid() {
       @has_reviewed(old self, evidence, channels, test, history, at)
     }
@@ -256,6 +258,8 @@ pub fn report(edit channels: Channels, test: Name, flip: Flip) {
 
 // ## What the claims mean
 
+pub spec fn Flip.reaches(self, number: ChangeNumber) -> Bool { @earlier() <= number <= @later() }
+
 spec fn Flip.true_verdict(self, changes: Changes, scope: Scope) -> Verdict {
   if changes.has_relevant(@span(), scope) { return :explained }
   if changes.is_complete(@span()) { :contradictory } else { :undecided }
@@ -313,6 +317,13 @@ pub spec fn Flips.is_sound(self, evidence: Evidence) -> Bool {
   }
 }
 
+// Whether a waiting flip of the test has this change strictly between its two.
+pub spec fn Flips.straddle(self, test: Name, number: ChangeNumber) -> Bool {
+  any earlier: ChangeNumber {
+    @waiting(test, earlier) is some(flip) and flip.earlier() < number < flip.later()
+  }
+}
+
 // Whether the test only passed at one change and only failed at the other, with no result between.
 pub spec fn Evidence.has_flip(self, test: Name, flip: Flip) -> Bool {
   @results.recorded(test, flip.pass) == :only_passed
@@ -348,6 +359,27 @@ pub spec fn Flips.miss_none(self, evidence: Evidence, channels: Channels) -> Boo
         is_reported(channels, test, Flip { pass: number, failure: number })
       }
     }
+}
+
+// Whether each waiting flip is between neighbors, apart from those left from `before` that don't
+// start at one of the first `count - 1` results.
+pub spec fn Flips.has_renewed(
+  self,
+  before: Flips,
+  evidence: Evidence,
+  test: Name,
+  history: [(ChangeNumber, Runs)],
+  count: Int,
+) -> Bool {
+  every other: Name, earlier: ChangeNumber {
+    is_reviewed = other == test
+      and evidence.results.has_run(test, earlier)
+      and 1 <= count <= history.size
+      and history[0].0 <= earlier < history[count - 1].0
+    if @waiting(other, earlier) is some(flip) {
+      evidence.has_flip(other, flip) or (before.waiting(other, earlier) == flip and not is_reviewed)
+    }
+  }
 }
 
 // Whether the flips among the first `count` results are handled, and the others are left alone.

@@ -17,6 +17,15 @@ import ./talk
 // One late change is saved together with a notice for each failing test that it could have broken.
 const store_options = saved_state.Options { max_change_bytes: 256 << 20 }
 
+// Every write goes through talk.save, whose claims say what it may remove. The other routes only
+// read, or are the store's own upkeep.
+claim never uses saved_state.Store except [
+  talk.save,
+  saved_state.Database.state,
+  saved_state.Database.watch,
+  saved_state.Database.attend,
+]
+
 data Options is cli.Cli {
   listen: net.Address,  // where clients connect
   data: cli.File?,      // the folder that holds what has been published (data by default)

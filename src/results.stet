@@ -65,10 +65,12 @@ pub fn Results.history_around(
   test: Name,
   number: ChangeNumber,
 ) -> List<(ChangeNumber, Runs)> {
-  claim if @has_run(test, number) { @is_stretch(test, result) and reaches(result, number) }
+  claim @is_stretch(test, result)
+  claim if @has_run(test, number) { reaches(result, number) }
   claim every at: ChangeNumber {
-    if @has_run(test, number) and @has_run(test, at) {
-      (if at < number { result[0].0 < number })
+    if @has_run(test, at) {
+      result.size > 0
+        and (if at < number { result[0].0 < number })
         and if at > number { result[result.size - 1].0 > number }
     }
   }
@@ -192,6 +194,26 @@ pub fn Results.add(edit self, test: Name, number: ChangeNumber, outcome: Outcome
 
 // Returns false if there's no such result.
 pub fn Results.remove(edit self, test: Name, number: ChangeNumber, outcome: Outcome) -> Bool {
+  claim result == (old self).has(test, number, outcome)
+  claim if not result { identical(self, old self) }
+
+  // The result is removed, and no other is added or lost.
+  claim every other: Name, at: ChangeNumber, kind: Outcome {
+    @has(other, at, kind)
+      == ((old self).has(other, at, kind)
+        and not (other == test and at == number and kind == outcome))
+  }
+
+  claim every other: Name, at: ChangeNumber {
+    if other != test or at != number { @recorded(other, at) == (old self).recorded(other, at) }
+  }
+
+  claim every other: Name {
+    if (old self).has_right_window(other) { @has_right_window(other) }
+  }
+
+  claim every other: Name { other == test or @window(other) == (old self).window(other) }
+
   runs = @runs_at(test, number)
   remaining = without_outcome(runs, outcome)
   if remaining == runs { return false }
@@ -243,7 +265,16 @@ pub fn Results.previous_result(self, test: Name, number: ChangeNumber) -> Change
 // Returns the highest change below `number` at which the test passed. It reads each failure
 // between.
 fn Results.previous_pass(self, test: Name, number: ChangeNumber) -> ChangeNumber? {
+  claim if result is some(pass) { pass < number and @has(test, pass, :passed) }
+  claim every at: ChangeNumber {
+    if at < number and @has(test, at, :passed) { result is some(pass) and at <= pass }
+  }
+
   for row in @runs.all().under(test).before((test, number)).reversed() {
+    invariant every at: ChangeNumber {
+      if at < number and @has(test, at, :passed) { _rest.rows_left().has((test, at)) }
+    }
+
     if row.value() is not :only_failed { return row.key().1 }
   }
 

@@ -6,7 +6,7 @@ import server/store
 import ./bisect
 import ./changes { Change, Changes, Suspect }
 import ./channels { Channels, Notice, unreliable_channel }
-import ./facts { Detail, Fact, Receipt }
+import ./facts { Detail, Fact, Receipt, stands }
 import ./flips { Evidence, Flip, Flips }
 import ./names { ChangeNumber, Name, Span }
 import ./results { Results }
@@ -36,10 +36,8 @@ pub State is saved_state.Stored {
       proved require after.has_announced(before)
       proved require if before.is_consistent() { after.has_reported_rightly(before) }
 
-      // Nothing that has been published is lost.
-      proved require every detail: Detail {
-        if before.knows(detail) { after.knows(detail) }
-      }
+      // Nothing is lost but one result at most. talk.save says which.
+      proved require after.has_lost_one_result_at_most(before)
     }
   }
 }
@@ -68,10 +66,20 @@ pub fn State.next_to_test(self, test: Name) -> ChangeNumber? {
 pub fn State.publish(edit self, fact: Fact) -> Receipt {
   // **Acceptance.** A fact is refused for just two reasons, and then nothing changes.
   claim if (old self).is_consistent() { fails == (old self).must_refuse(fact) }
-  claim if fails { fact is not :outcome(_, _, _) and identical(self, old self) }
+  claim if fails {
+    fact is :change(_, _) | :scope(_, _) and identical(self, old self)
+  }
 
-  // **Recording.** The broker learns all that the fact says and nothing else, and forgets nothing.
+  // **Recording.** The broker learns all that the fact says and nothing else, and forgets just the
+  // result that it retracts. If there's no such result, it says so and nothing changes.
   claim if succeeds { @has_recorded(old self, fact) }
+  claim if succeeds {
+    (result is :no_such_result)
+      == (fact is :retraction(test, number, outcome)
+        and not (old self).knows(:ran(test, number, outcome)))
+  }
+
+  claim if succeeds and result is :no_such_result { identical(self, old self) }
 
   claim if fact is :outcome(_, _, _) { identical((@changes, @scopes), old (@changes, @scopes)) }
 
@@ -191,6 +199,15 @@ fn State.add_result(edit self, test: Name, number: ChangeNumber, outcome: Outcom
 
 // Returns false if there's no such result.
 fn State.retract(edit self, test: Name, number: ChangeNumber, outcome: Outcome) -> Bool {
+  claim result == (old self).knows(:ran(test, number, outcome))
+  claim if not result { identical(self, old self) }
+
+  claim @has_recorded(old self, :retraction(test, number, outcome))
+  claim @has_announced(old self)
+  claim if (old self).has_right_suspects() { @has_right_suspects() }
+  claim if (old self).has_right_flips() { @has_reported_rightly(old self) }
+  claim if (old self).misses_no_flip() { @misses_no_flip() }
+
   span_before = @results.window(test).span()
   if not @results.remove(test, number, outcome) { return false }
   if @results.window(test).span() != span_before { @update_squads(test) }
@@ -198,6 +215,8 @@ fn State.retract(edit self, test: Name, number: ChangeNumber, outcome: Outcome) 
   // Flips are between neighbors, so only these two can name the result.
   @flips.forget(test, number)
   if @results.previous_result(test, number) is some(previous) { @flips.forget(test, previous) }
+  prove if (old self).has_right_flips() { @has_right_flips_but_for(test, number) }
+  prove if (old self).misses_no_flip() { @misses_only(test, number) }
   @review_result(test, number)
   true
 }
@@ -206,7 +225,7 @@ fn State.retract(edit self, test: Name, number: ChangeNumber, outcome: Outcome) 
 fn State.review_result(edit self, test: Name, number: ChangeNumber) {
   claim identical(self, State { ..old self, flips: @flips, channels: @channels })
   claim @channels.has_only_reported((old self).channels)
-  claim if (old self).has_right_flips() { @has_reported_rightly(old self) }
+  claim if (old self).has_right_flips_but_for(test, number) { @has_reported_rightly(old self) }
   claim if (old self).misses_only(test, number) { @misses_no_flip() }
 
   if @results.runs_at(test, number) == :mixed {
@@ -250,7 +269,19 @@ pub spec fn State.knows(self, detail: Detail) -> Bool {
 
 spec fn State.has_recorded(self, earlier: State, fact: Fact) -> Bool {
   every detail: Detail {
-    @knows(detail) == (earlier.knows(detail) or fact.gives(detail))
+    @knows(detail) == ((earlier.knows(detail) and not fact.retracts(detail)) or fact.gives(detail))
+  }
+}
+
+pub spec fn State.has_lost(self, earlier: State, detail: Detail) -> Bool {
+  earlier.knows(detail) and not @knows(detail)
+}
+
+spec fn State.has_lost_one_result_at_most(self, earlier: State) -> Bool {
+  every lost: Detail, other: Detail {
+    if @has_lost(earlier, lost) and @has_lost(earlier, other) {
+      lost is :ran(_, _, _) and other == lost
+    }
   }
 }
 
@@ -327,18 +358,31 @@ spec fn State.evidence(self) -> Evidence {
   Evidence { results: @results, changes: @changes, scopes: @scopes }
 }
 
-spec fn State.has_right_flips(self) -> Bool { @flips.is_sound(@evidence()) }
+// Whether each waiting flip really happened, and is between neighbors.
+spec fn State.has_right_flips(self) -> Bool {
+  @flips.is_sound(@evidence()) and every test: Name, at: ChangeNumber {
+    if @results.has_run(test, at) { not @flips.straddle(test, at) }
+  }
+}
+
+// The same, but the test's result at this change may have come between two of them.
+spec fn State.has_right_flips_but_for(self, test: Name, number: ChangeNumber) -> Bool {
+  @flips.is_sound(@evidence()) and every other: Name, at: ChangeNumber {
+    if @results.has_run(other, at) and (other != test or at != number) {
+      not @flips.straddle(other, at)
+    }
+  }
+}
 
 spec fn State.misses_no_flip(self) -> Bool {
   @channels.is_valid() and @flips.miss_none(@evidence(), @channels)
 }
 
-// Whether all that's left to review is the test's result at this change.
+// Whether all that's left to review is the test's history around this change.
 spec fn State.misses_only(self, test: Name, number: ChangeNumber) -> Bool {
   @channels.is_valid()
     and (every other: Name, flip: Flip {
-      if @evidence().has_flip(other, flip)
-          and not (other == test and (flip.pass == number or flip.failure == number)) {
+      if @evidence().has_flip(other, flip) and not (other == test and flip.reaches(number)) {
         @flips.has_handled(@evidence(), @channels, other, flip)
       }
     })

@@ -7,7 +7,7 @@ import server/listener
 import server/rules
 import server/saved_state
 import server/store
-import ./facts { Fact, Receipt }
+import ./facts { Detail, Fact, Receipt }
 import ./protocol
 import ./queries
 import ./readers { Place, Readers }
@@ -117,7 +117,14 @@ fn save(fact: Fact) -> Receipt {
     State.publish returned _ and saved_state.Database.change returned _
   }
 
-  database.change(rules.no_caller(), (state, _) => state.publish(fact))
+  database.change(rules.no_caller(), (state, _) => {
+    // **Nothing is lost,** except the one result that a retraction names.
+    claim every detail: Detail {
+      if state.has_lost(old state, detail) { fact.retracts(detail) }
+    }
+
+    state.publish(fact)
+  })
 }
 
 pub fn send_goodbye(socket: net.Conn, reason: listener.EndReason) {

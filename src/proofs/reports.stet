@@ -29,10 +29,13 @@ pub proof fn reports_are_true(before: State, after: State, notice: Notice) {
   if notice is :unreliable(test, pass, failure) { verdict_is_right(after, test, pass, failure) }
 }
 
-// Whether the channel has a report of the test that names only changes from `low` to `high`.
+// Whether the channel has a report of the test that names only standing results, at changes from
+// `low` to `high`.
 spec fn State.has_report_within(self, test: Name, low: Int, high: Int) -> Bool {
   any flip: Flip {
     flips.is_reported(@channels, test, flip)
+      and @knows(:ran(test, flip.pass, :passed))
+      and @knows(:ran(test, flip.failure, :failed))
       and low <= flip.pass <= high
       and low <= flip.failure <= high
   }

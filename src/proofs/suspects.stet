@@ -155,17 +155,13 @@ proof fn same_details_give_same_suspect(
 fn state_after_facts(facts: [Fact]) -> State {
   claim if succeeds { result.is_consistent() }
   claim if succeeds {
-    every detail: Detail {
-      result.knows(detail) == facts.any(fact => fact.gives(detail))
-    }
+    every detail: Detail { result.knows(detail) == stands(facts, detail) }
   }
 
   var state = State.new()
   for done, fact in facts {
     invariant state.is_consistent()
-    invariant every detail: Detail {
-      state.knows(detail) == facts[..done].any(each => each.gives(detail))
-    }
+    invariant every detail: Detail { state.knows(detail) == stands(facts[..done], detail) }
 
     _ = state.publish(fact)
   }
@@ -173,10 +169,11 @@ fn state_after_facts(facts: [Fact]) -> State {
   state
 }
 
-// **Any order.** Two brokers that accept the same facts, in any order and with any repeats, have
-// the same suspects. Nothing calls this. It's code because a claim can't call `publish`.
-pub fn order_is_ignored(first: [Fact], second: [Fact], test: Name) -> Bool {
-  proved require first.all(fact => second.has(fact)), second.all(fact => first.has(fact))
+// **Only what stands.** Two brokers have the same suspects if the same details stand, whatever else
+// either was sent and then retracted. Nothing calls this. It's code because a claim can't call
+// `publish`.
+pub fn only_what_stands_counts(first: [Fact], second: [Fact], test: Name) -> Bool {
+  proved require every detail: Detail { stands(first, detail) == stands(second, detail) }
   claim if succeeds { result }
 
   one = state_after_facts(first)
@@ -192,6 +189,14 @@ pub fn order_is_ignored(first: [Fact], second: [Fact], test: Name) -> Bool {
   others = other.suspects(test)
   proof changes.same_members_give_same_list(ones, others)
   ones == others
+}
+
+// **Any order.** Without retractions, the same facts leave the same details standing, in any order
+// and with any repeats.
+pub proof fn order_is_ignored(first: [Fact], second: [Fact], detail: Detail) {
+  require first.all(fact => second.has(fact)), second.all(fact => first.has(fact))
+  require first.all(fact => fact is not :retraction(_, _, _))
+  claim stands(first, detail) == stands(second, detail)
 }
 
 proof fn a_result_keeps_one_side(
