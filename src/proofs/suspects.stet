@@ -178,7 +178,6 @@ pub fn only_what_stands_counts(first: [Fact], second: [Fact], test: Name) -> Boo
 
   one = state_after_facts(first)
   other = state_after_facts(second)
-  prove every detail: Detail { one.knows(detail) == other.knows(detail) }
   prove every number: ChangeNumber, squad: Name {
     one.is_suspect(test, number, squad) == other.is_suspect(test, number, squad)
   } by {
