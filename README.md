@@ -46,20 +46,25 @@ A request is one line of words, of up to 64 KiB. Replies come in the order of th
 
 | Request | Meaning | Reply |
 |-|-|-|
-| `AUTH token` | Allows the next four on this connection | `OK` |
+| `AUTH token` | Allows the next five on this connection | `OK` |
 | `CHANGE number squad component…` | A squad's change touched these components | `OK` |
 | `TEST test component…` | A test depends on these, as well as any that were given before | `OK` |
 | `PASS test number` | The test passed at that change | `OK` |
 | `FAIL test number` | The test failed at that change | `OK` |
+| `RETRACT PASS test number`, `RETRACT FAIL test number` | Takes that result back | `OK`, or `OK none` if there's no such result |
 | `STATUS test` | | `OK untested`, `OK passing pass=N` or `OK failing pass=N fail=N suspects=N missing=N` |
 | `SUSPECTS test [after]` | Its suspects, after that number | `OK n`, then n lines of `number squad` |
 | `NEXT test` | The change that would halve its suspects | `OK number`, or `OK none` with fewer than two |
 | `FAILING [after]` | The failing tests, after that name | `OK n`, then n names |
 | `SUBSCRIBE channel [position]` | Sends the channel's notices after that position, or from its first | `OK` and the latest position |
 
-A change is *relevant* to a test if they share a component, or if the test has had no `TEST` yet. So send that first. `pass=none` means that the test has never passed, and `missing` counts the changes in its range that haven't been published. A listing has at most 1,000 lines, and `after` gets the next page.
+A change is *relevant* to a test if they share a component, or if the test has had no `TEST` yet. So send a test's whole list of components in one `TEST`, before its results.
 
-A published fact gets its `OK` once it's on disk. It's always safe to send one again.
+`pass=none` means that the test has never passed, and `missing` counts the changes in its range that haven't been published. A listing has at most 1,000 lines, and `after` gets the next page.
+
+A published fact gets its `OK` once it's on disk. It's safe to send one again, but a retraction acts only on what has arrived. So a result that's sent after its retraction counts anew, even if it's only a retry, and a `RETRACT` that's sent again after that removes it again.
+
+`RETRACT` removes one result, however often it was sent, and the opposite result at that change stands. Replies then come from the results that stand, and squads are suspected or cleared to match. Earlier notices stay, even in `#unreliable`. Changes and components can't be retracted.
 
 ### Notices
 A channel is a squad's name, or `#unreliable`. Its notices arrive between replies, as `NEWS channel position notice`. They're all kept, so a subscriber that reconnects with the last position that it saw misses nothing.
@@ -77,26 +82,27 @@ A rejected request gets `ERR` and a word, and changes nothing. src/rejection.ste
 - `down`: the store failed or is full, and a fact may or may not have been saved. Send it again later.
 
 ## What's proved
-The numbers are those of the rules in NOTES.md. `stet prove --list-claims` prints the claims.
+The numbers are those of the rules in NOTES.md, and a result here is one that stands. `stet prove --list-claims` prints the claims.
 
 **Publishing**
 - A fact is refused just if it's a `CHANGE` that conflicts with an earlier one, or a `TEST` that would give a test over 1,000 components. Then nothing changes.
-- Any other fact is recorded as it was given, and nothing else is. The server only accepts it once the store has said that it's saved, and no later write removes it (7).
+- Any other fact is recorded as it was given, and nothing else is. The server only accepts it once the store has said that it's saved, and no later write removes it, except a `RETRACT` of that very result (7).
+- A retraction removes the result that it names, and nothing else. If there's no such result, nothing changes.
 
 **Suspects**
 - A test's suspects are exactly the relevant changes after its last pass, up to and including its first failure after that (1). So if a test has failed, and all of its results point to one relevant change, that change's squad is under suspicion.
 - The reply to `SUSPECTS` lists them in order from the number that was asked for, with their squads, and only stops early when its page is full.
-- Two brokers that accept the same facts have the same suspects, whatever the order and the repeats (4). Which fact is refused, for a conflict or for too many components, does depend on the order.
+- Two brokers have the same suspects if the same changes, components and results stand, whatever the order, the repeats and the retractions (4). Which fact is refused, for a conflict or for too many components, does depend on the order.
 - With two or more suspects, there's a suggestion. Publishing a pass or a failure of it leaves just the suspects on that side, which is at least one and at most half, rounded up (5).
 
 **Notices**
 - A squad is sent `SUSPECT` just when it has suspects and what the notice would say of them has changed. The notice has the earliest ten and the count of them all. It's sent `CLEARED` just when it had a suspect and has none left, and it's sent nothing else (2).
 - A squad's last notice about a test is always true, and one with a suspect always has a notice (3).
 - No notice is ever edited or removed, and reading a channel from a position gives the next ones in order, with none skipped.
-- Each notice in `#unreliable` names a pass and a failure that contradicted each other when it was posted. Every contradiction has such a notice, of itself or of a pair within it, unless its two results are over 2^50 changes apart (6).
+- Each notice in `#unreliable` names a pass and a failure that stood and contradicted each other when it was posted. Every contradiction has such a notice, of itself or of a standing pair within it, unless its two results are over 2^50 changes apart (6).
 
 **Connections**
-- A connection that's still open after a request has signed in or has a reader's place. A place is refused just if it would leave machines under a tenth of the connections (8). Finding how many connections there are, freeing a place and closing a refused connection are only tested.
+- After any request that doesn't end it, a connection has signed in or has a reader's place. A place is refused just if it would leave machines under a tenth of the connections (8). Finding how many connections there are, freeing a place and closing a refused connection are only tested.
 
 ### Where the proofs stop
 - They begin with a parsed request. They end with a notice in the store, the text of a `SUSPECTS` reply, or the number that `NEXT` suggests. Sending those to a client is only tested.
@@ -105,15 +111,16 @@ The numbers are those of the rules in NOTES.md. `stet prove --list-claims` print
 - They don't rule out a panic, or a fact that's too large or slow to save (see Sizes).
 
 ## What's only tested
-- Against a slow model, with drawn changes in random orders: the replies to `STATUS`, `NEXT` and `FAILING`, the wording of notices, including `more=`, and that no notice is posted twice. The model checks the suspects, pages and notices that are proved, too.
-- On a simulated network and disk: tokens, timeouts, the room that any mix of readers leaves for machines, delivery to subscribers (live, slow and returning), that an `OK` doesn't wait for later requests, machines that publish at once, and that each kind of fact survives crashes and disk faults together with its notices.
+- Against a slow model, with drawn changes, results and retractions in random orders: the replies to `RETRACT`, `STATUS`, `NEXT` and `FAILING`, the wording of notices, including `more=`, that no fact posts a notice twice, and that a contradiction is reported again just when a retraction or a resent result brings it back. The model checks the suspects, pages and notices that are proved, too.
+- On a simulated network and disk: tokens, timeouts, the room that any mix of readers leaves for machines, delivery to subscribers (live, slow and returning), that an `OK` doesn't wait for later requests, machines that publish or retract at once, and that each kind of fact survives crashes and disk faults together with its notices.
 - By examples and drawn facts: parsing, the errors, and that a page has 1,000 lines.
-- With the built program: 100,000 changes, 20,000 failing tests, 200 subscribers, the longest lines, a kill, the cost of late changes, many readers in little memory, and machines that sign in once subscribers have filled a broker with 1,024 files.
+- With the built program: 100,000 changes, 20,000 failing tests, 200 subscribers, the longest lines, retractions over a long range and a long history, a kill, the cost of late changes, many readers in little memory, and machines that sign in once subscribers have filled a broker with 1,024 files.
 
 ## Sizes
-Nothing is ever deleted. Results and notices are kept on disk, and changes and tests in memory, where a million changes took about 300 MB.
+Nothing but a retracted result is ever deleted. Results and notices are kept on disk, and changes and tests in memory, where a million changes took about 300 MB.
 
 Facts are applied one at a time, so a slow one delays the rest.
-- **A long range.** Finding a test's suspects reads its whole range, which took half a second for a million changes. `STATUS` and `NEXT` do that, and so does each result that moves the range. So 20,000 passes that arrived one by one below a failure took 40 seconds in all.
+- **A long range.** Finding a test's suspects reads its whole range, which took half a second for a million changes. `STATUS` and `NEXT` do that, and so does each result or retraction that moves the range. So 20,000 passes that arrived one by one below a failure took 40 seconds in all.
+- **Retracting a test's last pass** reads each failure back to the pass before it, which took a tenth of a second for a million.
 - **A late change** does work for each test whose range it's in. It notifies for all of them in one write, which took four seconds for 250,000. A fact that needs over 256 MiB of writes or ten seconds isn't saved, however often it's sent. With the longest names, 300,000 tests fitted and 450,000 didn't.
 - **Many channels.** A connection with 1,000 channels takes about 400 KB, and up to a millisecond each time that it has news. With five of those listening, one machine published 900 facts a second, and with 200 it published five.

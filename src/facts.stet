@@ -1,4 +1,4 @@
-// What a build machine can publish.
+// What a build machine can publish, which includes taking a result back.
 import ./changes { Change }
 import ./names { ChangeNumber, Name }
 import ./window { Outcome }

@@ -278,7 +278,7 @@ spec fn Flip.news(
   if changes.is_complete(@span()) { :contradictory } else { :undecided }
 }
 
-// All that has been published.
+// All that has been published and still stands.
 pub spec data Evidence { results: Results, changes: Changes, scopes: Scopes }
 
 spec fn Evidence.verdict(self, test: Name, flip: Flip) -> Verdict {
