@@ -4,7 +4,7 @@
 There are none.
 
 ## Rules that must always hold
-A result *stands* from when it arrives until a `RETRACT` names it. A *reader* is a connection that has made a request and hasn't signed in.
+A result *stands* from when it arrives until a `RETRACT` names it. A *reader* is a connection that has made a request and hasn't signed in. A change is the *culprit* of a test when it's that test's only suspect, the test has a pass that stands, and no change in its range is missing.
 
 1. A test's suspects are exactly the relevant changes after its last pass, up to and including its first failure after that pass. Only the results that stand count.
 2. A squad hears of a failure if one of its changes is a suspect, and not otherwise.
@@ -14,6 +14,9 @@ A result *stands* from when it arrives until a `RETRACT` names it. A *reader* is
 6. Contradictory results reach the channel for unreliable tests, and no other results do. A retracted result is in no new report.
 7. Nothing that the broker answered with OK is lost, except the one result that a `RETRACT` names.
 8. However many readers are connected, they leave at least a tenth of the broker's connections for build machines.
+9. A squad's last brief is always true, agrees with the listings, and differs from the one before it, even after a crash. One fact gives a squad one brief at most, and a squad that has never had a suspect gets none.
+10. If one relevant change really broke a test, its results are true and its components come in one `TEST`, then no other change is ever called its culprit, in whatever order the facts arrive.
+11. The same standing facts give the same listings, whatever their order, repeats and retractions.
 
 ## Other rules
 - Names are case-sensitive, and a squad or a channel exists as soon as it's named.
@@ -26,11 +29,13 @@ A result *stands* from when it arrives until a `RETRACT` names it. A *reader* is
 - A test can have 1,000 components, and can't lose one.
 - A pass counts even if the test also failed at that change. So it clears that change, and only `#unreliable` hears of the failure.
 - A failure with no suspects goes to no squad, and shows in `FAILING`.
+- A test with a gap in its range that never fills has no culprit. A test with no components has one only if its range is a single change.
+- On data from before there were briefs, a squad with a suspect gets one brief, of how things stand. A squad whose suspects had all been cleared gets none.
 - The notices that one change causes for different tests come in no particular order.
 - Only neighboring results are reported as contradictory, so which pairs are named can depend on the order of arrival.
 - A retraction withdraws no notice. A contradiction that it uncovers between neighbors is reported, even if it was reported before.
 - The costs under Sizes in README.md are accepted. A long range is read again for each result that moves it, a late change that's too large to save is refused every time, and subscribers with many channels slow publishing.
 - Any first line but a well-formed `AUTH` makes a connection a reader, even if it's rejected. So with no room for a reader, `AUTH` without a token gets `ERR busy` too.
-- A connection can subscribe to 1,000 channels. Subscribing to one again moves its position, and a position beyond the channel's latest is refused.
+- A connection can subscribe to 1,000 channels, including those for briefs. Subscribing to one again moves its position, and a position beyond the channel's latest is refused.
 - A connection with no subscription is closed after ten silent minutes. A subscriber that reads nothing for a minute while notices are waiting is disconnected.
 - A blank line isn't a command, so it closes the connection. A last line with no line ending is dropped.
