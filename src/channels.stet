@@ -3,6 +3,7 @@
 part proofs/notices
 
 import server/store
+import ./brief { Brief }
 import ./names { ChangeNumber, Name }
 import ./share { Share }
 
@@ -11,10 +12,15 @@ pub type Channel = Text
 
 pub const unreliable_channel: Channel = "#unreliable"
 
+pub const brief_prefix = "#brief:"
+
+pub fn brief_channel(squad: Name) -> Channel { "{brief_prefix}{squad}" }
+
 pub type Notice =
   | suspect(test: Name, share: Share)
   | cleared(test: Name)
   | unreliable(test: Name, pass: ChangeNumber, failure: ChangeNumber)
+  | brief(Brief)
 
 pub fn Notice.line(self) -> Text {
   match self {
@@ -25,6 +31,7 @@ pub fn Notice.line(self) -> Text {
     }
     :cleared(test) => "CLEARED {test}"
     :unreliable(test, pass, failure) => "UNRELIABLE {test} pass={pass} fail={failure}"
+    :brief(brief) => brief.line()
   }
 }
 
@@ -80,9 +87,10 @@ pub fn Channels.after(self, channel: Channel, position: Int, limit: Int) -> List
 
 // ## What the claims mean
 
-pub spec fn Notice.subject(self) -> Name {
+pub spec fn Notice.subject(self) -> Name? {
   match self {
     :suspect(test, _) | :cleared(test) | :unreliable(test, _, _) => test
+    :brief(_) => none
   }
 }
 

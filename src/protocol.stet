@@ -1,6 +1,6 @@
 // Parses a line into a request. README.md describes the protocol.
 import ./changes { Change }
-import ./channels { Channel, unreliable_channel }
+import ./channels { brief_channel, brief_prefix, Channel, unreliable_channel }
 import ./facts { Fact }
 import ./names { ChangeNumber, Name }
 import ./queries { Query }
@@ -64,5 +64,6 @@ fn parse_name(word: Str) -> Name { Name.of(word) else fail Rejection.name }
 fn parse_names(words: [Str]) -> Set<Name> { Set.of(words.map(word => parse_name(word))) }
 
 fn parse_channel(word: Str) -> Channel {
+  if word.strip_prefix(brief_prefix) is some(squad) { return brief_channel(parse_name(squad)) }
   if word == unreliable_channel { unreliable_channel } else { parse_name(word) }
 }

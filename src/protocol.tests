@@ -23,6 +23,10 @@ test "a malformed request is told why" {
     ("SUBSCRIBE", :args),
     ("SUBSCRIBE web -1", :number),
     ("SUBSCRIBE #news", :name),
+    ("SUBSCRIBE #brief:", :name),
+    ("SUBSCRIBE #brief:#unreliable", :name),
+    ("SUBSCRIBE #brief:#brief:a", :name),
+    ("SUBSCRIBE #brief:{"x".repeat(201)}", :name),
     ("NEXT", :args),
     ("FAILING a b", :args),
     ("TEST t", :args),

@@ -4,12 +4,13 @@
 // overall. So those are all that's kept of each test, and a long range costs no more to enter or
 // withdraw than a short one.
 import server/store
+import ./brief { Highest, max_listed }
 import ./changes { Suspect }
 import ./counts { Counts }
 import ./names { ChangeNumber, Name }
 
-// A brief lists ten changes, and says whether there's another.
-const max_kept = 11
+// One more than a brief lists, since it also says whether there's another.
+const max_kept = max_listed + 1
 
 pub type Roster {
   // By test and then squad, highest first. No list is empty.
@@ -24,15 +25,27 @@ pub Roster is store.Tables { may edit }
 
 pub fn Roster.new() -> Roster { Roster {} }
 
-// Returns the squad's highest changes across all tests, highest first.
-pub fn Roster.highest(self, squad: Name) -> List<ChangeNumber> {
+// Returns the squad's highest changes across all tests.
+pub fn Roster.highest(self, squad: Name) -> Highest {
   var numbers = List<ChangeNumber>()
   for row in @members.all().under(squad).reversed() {
-    if numbers.size == max_kept { break }
+    if numbers.size == max_listed { return Highest { numbers, has_more: true } }
     numbers.push(row.key().1)
   }
 
-  numbers
+  Highest { numbers }
+}
+
+// Returns the test's change, if it has exactly one.
+pub fn Roster.only(self, test: Name) -> Suspect? {
+  var found: Suspect? = none
+  for row in @lists.all().under(test) {
+    list = row.value()
+    if found is not none or list.size > 1 { return none }
+    found = Suspect { number: list[0], squad: row.key().1 }
+  }
+
+  found
 }
 
 // Replaces all of a test's changes, which have to be in order. Each squad whose highest may be

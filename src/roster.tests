@@ -13,14 +13,14 @@ fn suspect_at(number: ChangeNumber) -> Suspect {
   Suspect { number, squad: if number % 4 == 0 { "pay" } else { "web" } }
 }
 
-fn expected_highest(held: Set<(Suite, Number)>, squad: Name) -> List<ChangeNumber> {
+fn expected_highest(held: Set<(Suite, Number)>, squad: Name) -> Highest {
   var numbers = List<ChangeNumber>()
   for number in reverse 50..80 {
     is_held = Suite.all.any(suite => held.has((suite, number)))
     if is_held and suspect_at(number).squad == squad { numbers.push(number) }
   }
 
-  numbers.first_items(11)
+  Highest { numbers: numbers.first_items(10), has_more: numbers.size > 10 }
 }
 
 test "a squad's highest are the highest of all its tests' changes" (edits: List<Edit>) {

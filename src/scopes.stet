@@ -30,6 +30,13 @@ pub fn Scopes.new() -> Scopes { Scopes {} }
 
 pub fn Scopes.of(self, test: Name) -> Scope { :only(@components.get(test) else return :everything) }
 
+// Whether a change to these components is relevant to the test. Unlike `of`, this copies nothing.
+pub fn Scopes.is_touched(self, test: Name, touched: Set<Name>) -> Bool {
+  claim result == @of(test).meets(touched)
+
+  @components.read(test, components => components.has_any(touched)) else true
+}
+
 // Adds to a test's components, and returns false if it had them all. If this replaced them, the
 // suspects would depend on which list arrived last.
 pub fn Scopes.add(edit self, test: Name, components: Set<Name>) -> Bool {

@@ -110,7 +110,7 @@ pub spec fn Squads.is_news(self, earlier: Squads, squad: Name, notice: Notice) -
   match notice {
     :suspect(test, share) => @share(test, squad) == share and earlier.share(test, squad) != share
     :cleared(test) => earlier.is_suspected(test, squad) and not @is_suspected(test, squad)
-    :unreliable(_, _, _) => false
+    :unreliable(_, _, _) | :brief(_) => false
   }
 }
 

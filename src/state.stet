@@ -4,12 +4,15 @@ part proofs/suspects, proofs/reports
 import server/saved_state
 import server/store
 import ./bisect
+import ./brief { Brief }
+import ./briefs { Briefs }
 import ./changes { Change, Changes, Suspect }
 import ./channels { Channels, Notice, unreliable_channel }
 import ./facts { Detail, Fact, Receipt, stands }
 import ./flips { Evidence, Flip, Flips }
 import ./names { ChangeNumber, Name, Span }
 import ./results { Results }
+import ./roster { Roster }
 import ./scopes { Scopes }
 import ./share { Numbers, Share }
 import ./squads { Squads }
@@ -22,6 +25,9 @@ pub type State {
   pub readonly channels: Channels = Channels.new(),
   squads: Squads = Squads.new(),
   flips: Flips = Flips.new(),
+  suspected: Roster = Roster.new(),
+  culprits: Roster = Roster.new(),
+  briefs: Briefs = Briefs.new(),
 }
 
 pub State is store.Tables
@@ -119,27 +125,26 @@ fn State.add_change(edit self, number: ChangeNumber, change: Change) {
 
   if not @changes.add(number, change) { return }
   tests = @results.tests_spanning(number)
-  for test in tests {
+  suspect = Suspect { number, squad: change.squad }
+  suspecting = tests.filter(test => @scopes.is_touched(test, change.components))
+  for test in suspecting {
     invariant @has_announced(old self)
     invariant @channels.has_reported_nothing((old self).channels)
     invariant every other: Name, squad: Name {
-      is_done = tests.has(other) and not _rest.has(other)
-      if is_done and squad == change.squad and @scopes.of(other).meets(change.components) {
-        @squads.has_added((old self).squads, other, Suspect { number, squad })
+      if suspecting.has(other) and not _rest.has(other) and squad == change.squad {
+        @squads.has_added((old self).squads, other, suspect)
       } else {
         @squads.share(other, squad) == (old self).squads.share(other, squad)
       }
     }
 
-    if @scopes.of(test).is_touched_by(change.components) {
-      @squads.add_suspect(edit @channels, test, Suspect { number, squad: change.squad })
-    }
+    @squads.add_suspect(edit @channels, test, suspect)
   }
 
   prove every test: Name, squad: Name {
     if (old self).has_right_share(test, squad) { @has_right_share(test, squad) }
   } by {
-    if squad == change.squad and tests.has(test) and @scopes.of(test).meets(change.components) {
+    if squad == change.squad and suspecting.has(test) {
       a_new_suspect_keeps_its_share_right(old self, self, test, number, squad)
     } else {
       the_same_suspects_keep_their_share_right(old self, self, test, squad)
@@ -148,6 +153,7 @@ fn State.add_change(edit self, number: ChangeNumber, change: Change) {
 
   @flips.settle(edit @channels, @changes, @scopes, number, change)
   proof flips.one_change_settles_flips((old self).evidence(), @evidence(), number, change)
+  @send_briefs(@enter_change(suspect, tests, suspecting))
 }
 
 fn State.add_components(edit self, test: Name, components: Set<Name>) {
@@ -252,7 +258,48 @@ fn State.update_squads(edit self, test: Name) {
     }
   }
 
-  @squads.set_suspects(edit @channels, test, @suspects(test))
+  suspects = @suspects(test)
+  @squads.set_suspects(edit @channels, test, suspects)
+  @send_briefs(@enter_test(test, suspects))
+}
+
+// Enters all of a test's suspects in the rosters, and returns the squads that this may affect.
+fn State.enter_test(edit self, test: Name, suspects: [Suspect]) -> Set<Name> {
+  var affected = Set<Name>()
+  @suspected.set(test, suspects, edit affected)
+  @culprits.set(test, if @culprit(test) is not none { suspects } else { [] }, edit affected)
+  affected
+}
+
+// Enters a new change in the rosters, and returns the squads that this may affect. It's in the
+// range of all these tests, and a suspect of those in `suspecting`. Even where it's no suspect, it
+// may fill the last gap, and so show that another squad's change is the culprit.
+fn State.enter_change(
+  edit self,
+  suspect: Suspect,
+  tests: Set<Name>,
+  suspecting: Set<Name>,
+) -> Set<Name> {
+  var affected = Set<Name>()
+  for test in suspecting { @suspected.add(test, suspect, edit affected) }
+  for test in tests {
+    if @culprit(test) is some(culprit) { @culprits.add(test, culprit, edit affected) }
+  }
+
+  affected
+}
+
+fn State.culprit(self, test: Name) -> Suspect? {
+  span = try @results.window(test).span()
+  if span.after is none or @changes.count_missing(span) > 0 { return none }
+  @suspected.only(test)
+}
+
+fn State.send_briefs(edit self, squads: Set<Name>) {
+  for squad in squads {
+    brief = Brief { suspects: @suspected.highest(squad), culprits: @culprits.highest(squad) }
+    @briefs.update(edit @channels, squad, brief)
+  }
 }
 
 // ## What the claims mean

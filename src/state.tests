@@ -117,6 +117,28 @@ fn notice_for(suite: Suite, share: [Int]) -> Text {
   "SUSPECT {suite.name} changes={share.first_items(10).map(n => "{n}").join(",")}{more}"
 }
 
+fn Model.is_culprit(self, suite: Suite, n: Int) -> Bool {
+  @suspects(suite) == [n] and @last_pass(suite) > 0 and @range(suite).all(at => @landings.has(at))
+}
+
+fn Model.broke(self, n: Int) -> Int { Suite.all.count(suite => @is_culprit(suite, n)) }
+
+// Returns the squad's changes that are a suspect of any test, lowest first.
+fn Model.blamed(self, squad: Squad) -> List<Int> {
+  Set.of(Suite.all.flat_map(suite => @share(suite, squad))).keys().sorted()
+}
+
+fn briefly(numbers: [Int]) -> Text {
+  var items = numbers.last_items(10).reversed().map(n => "{n}")
+  if numbers.size > 10 { items.push("more") }
+  if items.is_empty() { "none" } else { items.join(",") }
+}
+
+fn Model.brief(self, squad: Squad) -> Text {
+  suspects = @blamed(squad)
+  "BRIEF suspects={briefly(suspects)} culprits={briefly(suspects.filter(n => @broke(n) > 0))}"
+}
+
 // Returns each pass and failure that have no relevant or missing change between them.
 fn Model.contradictions(self, suite: Suite) -> List<(Int, Int)> {
   var found = List<(Int, Int)>()
@@ -185,6 +207,13 @@ fn check_notices(before: Pair, after: Pair, suite: Suite) {
   }
 }
 
+fn check_briefs(before: Pair, after: Pair, squad: Squad) {
+  var expected = heard(before.state, "#brief:{squad.name}")
+  brief = after.model.brief(squad)
+  if brief != before.model.brief(squad) { expected.push(brief) }
+  expect heard(after.state, "#brief:{squad.name}") == expected
+}
+
 fn report_for(suite: Suite, pair: (Int, Int)) -> Text {
   "UNRELIABLE {suite.name} pass={pair.0} fail={pair.1}"
 }
@@ -220,6 +249,8 @@ fn check_against_model(events: [Event]) {
       check_notices(before, now, suite)
       check_reports(before, now, suite)
     }
+
+    for squad in Squad.all { check_briefs(before, now, squad) }
 
     failing = Suite.all.filter(suite => now.model.first_failure(suite) is not none)
     check_pages(now.state, "FAILING", failing.map(suite => "{suite.name}"))

@@ -109,7 +109,7 @@ pub proof fn notices_are_true(before: State, after: State, squad: Name, notice: 
     :suspect(test, share) =>
       after.has_suspect(test, squad) and after.is_summed_up_by(share, test, squad)
     :cleared(test) => before.has_suspect(test, squad) and not after.has_suspect(test, squad)
-    :unreliable(_, _, _) => false
+    :unreliable(_, _, _) | :brief(_) => false
   }
 }
 
