@@ -17,6 +17,8 @@ pub Changes is store.Tables { may edit }
 
 pub fn Changes.new() -> Changes { Changes {} }
 
+pub fn Changes.get(self, number: ChangeNumber) -> Change? { @rows.get(number) }
+
 // Returns false for a repeat. A change is never edited, since squads may have been told of it.
 pub fn Changes.add(edit self, number: ChangeNumber, change: Change) -> Bool {
   claim fails == (old self).conflicts_with(number, change)

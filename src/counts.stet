@@ -15,6 +15,20 @@ pub fn Counts.of(self, number: ChangeNumber) -> Int {
   @blocks.read(number / block_size, block => block[number % block_size]) else 0
 }
 
+// Returns the changes after that number whose count isn't zero, in order, stopping at `limit`.
+pub fn Counts.after(self, after: ChangeNumber?, limit: Int) -> List<(ChangeNumber, Int)> {
+  var found = List<(ChangeNumber, Int)>()
+  for row in @blocks.all().from((after else 0) / block_size) {
+    first = row.key() * block_size
+    for at, count in row.value() {
+      if found.size >= limit { return found }
+      if count != 0 and first + at > (after else 0) { found.push((first + at, count)) }
+    }
+  }
+
+  found
+}
+
 // Returns the new count.
 pub fn Counts.add(edit self, number: ChangeNumber, amount: Int) -> Int {
   (key, at) = (number / block_size, number % block_size)

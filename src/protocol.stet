@@ -9,7 +9,7 @@ import ./window { Outcome }
 
 const commands = [
   "AUTH", "CHANGE", "TEST", "PASS", "FAIL", "RETRACT", "STATUS", "SUSPECTS", "NEXT", "FAILING",
-  "SUBSCRIBE",
+  "WHY", "CULPRITS", "SUBSCRIBE",
 ]
 
 pub type Request =
@@ -38,6 +38,10 @@ pub fn parse(line: [u8]) -> Request {
     ["NEXT", test] => :query(:next(parse_name(test)))
     ["FAILING"] => :query(:failing(none))
     ["FAILING", after] => :query(:failing(parse_name(after)))
+    ["WHY", number] => :query(:why(parse_change_number(number), none))
+    ["WHY", number, after] => :query(:why(parse_change_number(number), parse_name(after)))
+    ["CULPRITS"] => :query(:culprits(none))
+    ["CULPRITS", after] => :query(:culprits(parse_change_number(after)))
     ["SUBSCRIBE", channel] => :subscribe(parse_channel(channel), 0)
     ["SUBSCRIBE", channel, position] => :subscribe(parse_channel(channel), parse_number(position))
     [command, ..] if commands.has(command) => fail Rejection.args

@@ -29,6 +29,12 @@ test "a malformed request is told why" {
     ("SUBSCRIBE #brief:{"x".repeat(201)}", :name),
     ("NEXT", :args),
     ("FAILING a b", :args),
+    ("WHY", :args),
+    ("WHY 1 a b", :args),
+    ("WHY 0", :number),
+    ("WHY 1 #a", :name),
+    ("CULPRITS 1 2", :args),
+    ("CULPRITS 0", :number),
     ("TEST t", :args),
     ("SUSPECTS t 1 2", :args),
     ("FAIL 1 t", :number),

@@ -10,6 +10,8 @@ pub type Query =
   | suspects(test: Name, after: ChangeNumber?)
   | next(test: Name)
   | failing(after: Name?)
+  | why(number: ChangeNumber, after: Name?)
+  | culprits(after: ChangeNumber?)
 
 // Returns the reply, without its last newline.
 pub fn answer(state: State, query: Query, page_size: Size = max_page_size) -> Text {
@@ -25,6 +27,8 @@ pub fn answer(state: State, query: Query, page_size: Size = max_page_size) -> Te
     :suspects(test, after) => list_suspects(state.suspects(test, after, page_size))
     :next(test) => "OK {number_or_none(state.next_to_test(test))}"
     :failing(after) => listing(state.results.failing_tests(after, page_size).map(test => "{test}"))
+    :why(number, after) => listing(why_lines(state, number, after, page_size))
+    :culprits(after) => listing(culprit_lines(state, after, page_size))
   }
 }
 
@@ -37,6 +41,24 @@ fn status(state: State, test: Name) -> Text {
   suspects = state.changes.tally(span, state.scopes.of(test))
   "failing pass={number_or_none(span.after)} fail={span.through}"
     + " suspects={suspects.count} missing={state.changes.count_missing(span)}"
+}
+
+fn why_lines(state: State, number: ChangeNumber, after: Name?, limit: Size) -> List<Text> {
+  change = state.changes.get(number) else return []
+  tests = state.results.failing_tests_where(after, limit, (test, span) => {
+    (span.after else 0) < number <= span.through
+      and state.scopes.is_touched(test, change.components)
+  })
+
+  // A test with a culprit has no other suspect.
+  tests.map(test => "{test} {if state.culprits.has_test(test) { "culprit" } else { "suspect" }}")
+}
+
+fn culprit_lines(state: State, after: ChangeNumber?, limit: Size) -> List<Text> {
+  state.culprits.counts.after(after, limit).map(((number, broke)) => {
+    change = state.changes.get(number) else panic("a culprit has been published")
+    "{number} {change.squad} broke={broke}"
+  })
 }
 
 fn list_suspects(page: [Suspect]) -> Text {

@@ -64,6 +64,18 @@ test "the failing tests are listed by name, in pages" {
   expect send(edit state, "FAILING t997") == "OK 2\nt998\nt999"
 }
 
+test "the culprits are listed by number, in pages" {
+  var state = State.new()
+  for n in 2..=1003 {
+    publish(edit state, ["CHANGE {n} s{n % 3}", "PASS t{n} {n - 1}", "FAIL t{n} {n}"])
+  }
+
+  first = send(edit state, "CULPRITS")
+  expect first.starts_with("OK 1000\n2 s2 broke=1\n") and first.ends_with("\n1001 s2 broke=1")
+  expect send(edit state, "CULPRITS 1001") == "OK 2\n1002 s0 broke=1\n1003 s1 broke=1"
+  expect send(edit state, "CULPRITS {Int.max_value()}") == "OK 0"
+}
+
 // Any number of clients can ask at once, so a query may hold little more than its reply.
 test "no query's memory grows with the number of suspects or failing tests" {
   var state = State.new()
@@ -75,7 +87,14 @@ test "no query's memory grows with the number of suspects or failing tests" {
 
   _ = state.publish(:outcome("t", 5_000, :failed))
   limits = tasks.Limits { memory: 200 << 10 }
-  for query in [Query.status("t"), :suspects("t", none), :next("t"), :failing(none)] {
+  for query in [
+    Query.status("t"),
+    :suspects("t", none),
+    :next("t"),
+    :failing(none),
+    :why(1, none),
+    :culprits(none),
+  ] {
     expect tasks.isolated(limits: limits, () => answer(state, query, 10))
       == answer(state, query, 10)
   }

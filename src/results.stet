@@ -1,6 +1,6 @@
 // Every result that stands, and the window that they leave for each test.
 import server/store
-import ./names { ChangeNumber, Name }
+import ./names { ChangeNumber, Name, Span }
 import ./span_index { KeyRange, SpanKey }
 import ./window { Outcome, Window }
 
@@ -124,6 +124,22 @@ fn Results.history_from(
 // Returns a page of the failing tests, in order of name.
 pub fn Results.failing_tests(self, after: Name?, limit: Int) -> List<Name> {
   @windows.all_by(it => it.failing).after(after).limit(limit).keys()
+}
+
+// Returns a page of those that `is_wanted` is true of, given each one's span.
+pub fn Results.failing_tests_where(
+  self,
+  after: Name?,
+  limit: Int,
+  is_wanted: fn(Name, Span) -> Bool,
+) -> List<Name> {
+  var found = List<Name>()
+  for row in @windows.all_by(it => it.failing).after(after) {
+    if found.size >= limit { break }
+    if row.value().span() is some(span) and is_wanted(row.key(), span) { found.push(row.key()) }
+  }
+
+  found
 }
 
 // Returns the failing tests whose span has this change. There are none if it arrives before the

@@ -16,7 +16,7 @@ pub type Roster {
   // By test and then squad, highest first. No list is empty.
   lists: store.Table<(Name, Name), List<ChangeNumber>> = store.Table(),
   // How many of the lists have each change.
-  counts: Counts = Counts.new(),
+  pub readonly counts: Counts = Counts.new(),
   // The changes that are in any list, by squad.
   members: store.Table<(Name, ChangeNumber), Bool> = store.Table(),
 }
@@ -35,6 +35,8 @@ pub fn Roster.highest(self, squad: Name) -> Highest {
 
   Highest { numbers }
 }
+
+pub fn Roster.has_test(self, test: Name) -> Bool { @lists.count_under(test) > 0 }
 
 // Returns the test's change, if it has exactly one.
 pub fn Roster.only(self, test: Name) -> Suspect? {

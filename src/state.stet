@@ -25,8 +25,8 @@ pub type State {
   pub readonly channels: Channels = Channels.new(),
   squads: Squads = Squads.new(),
   flips: Flips = Flips.new(),
-  suspected: Roster = Roster.new(),
-  culprits: Roster = Roster.new(),
+  pub readonly suspected: Roster = Roster.new(),
+  pub readonly culprits: Roster = Roster.new(),
   briefs: Briefs = Briefs.new(),
 }
 

@@ -191,6 +191,25 @@ fn check_replies(state: State, model: Model, suite: Suite) {
   }
 }
 
+fn check_listings(state: State, model: Model) {
+  suspects = Suite.all.map(suite => model.suspects(suite))
+  var culprits = List<Text>()
+  for n in 1..=(model.landings.keys().max() else 0) + 1 {
+    var reasons = List<Text>()
+    for i, suite in Suite.all {
+      if not suspects[i].has(n) { continue }
+      reasons.push("{suite.name} {if model.is_culprit(suite, n) { "culprit" } else { "suspect" }}")
+    }
+
+    check_pages(state, "WHY {n}", reasons)
+    if not reasons.is_empty() and model.broke(n) > 0 {
+      culprits.push("{n} {model.landings[n].squad.name} broke={model.broke(n)}")
+    }
+  }
+
+  check_pages(state, "CULPRITS", culprits)
+}
+
 fn notices_of(state: State, channel: Str, suite: Suite) -> List<Text> {
   heard(state, channel).filter(line => line.words().get(1) == suite.name)
 }
@@ -251,6 +270,7 @@ fn check_against_model(events: [Event]) {
     }
 
     for squad in Squad.all { check_briefs(before, now, squad) }
+    check_listings(now.state, now.model)
 
     failing = Suite.all.filter(suite => now.model.first_failure(suite) is not none)
     check_pages(now.state, "FAILING", failing.map(suite => "{suite.name}"))
@@ -317,9 +337,13 @@ fn with_retractions(events: [Event], seed: u64) -> List<Event> {
 
 fn expect_same_answers(first: State, second: State) {
   var one = copy first, other = copy second
-  for query in ["FAILING", "STATUS a", "SUSPECTS a", "NEXT a", "STATUS b", "SUSPECTS b", "NEXT b"] {
-    expect send(edit one, query) == send(edit other, query)
+  var requests = List.filled_by(last_change * stretch, i => "WHY {i + 1}")
+  requests.extend(["FAILING", "CULPRITS"])
+  for suite in Suite.all {
+    for command in ["STATUS", "SUSPECTS", "NEXT"] { requests.push("{command} {suite.name}") }
   }
+
+  for request in requests { expect send(edit one, request) == send(edit other, request) }
 }
 
 fn state_from(events: [Event]) -> State {
