@@ -74,6 +74,13 @@ pub fn Changes.suspects(
   found
 }
 
+// Calls `visit` on each of the span's changes in order, until it returns false.
+pub fn Changes.scan(self, span: Span, visit: fn(ChangeNumber, Change) -> Bool) {
+  for row in @rows.all().after(span.after).through(span.through) {
+    if not visit(row.key(), row.value()) { return }
+  }
+}
+
 // Counts the suspects in order, stopping at `limit` of them. Unlike a list of them, this takes no
 // more memory for a longer span.
 pub fn Changes.tally(self, span: Span, scope: Scope, limit: Size = Size.max_items()) -> Tally {

@@ -9,7 +9,7 @@ import ./window { Outcome }
 
 const commands = [
   "AUTH", "CHANGE", "TEST", "PASS", "FAIL", "RETRACT", "STATUS", "SUSPECTS", "NEXT", "FAILING",
-  "WHY", "CULPRITS", "SUBSCRIBE",
+  "BLAME", "WHY", "CULPRITS", "SUBSCRIBE",
 ]
 
 pub type Request =
@@ -38,6 +38,8 @@ pub fn parse(line: [u8]) -> Request {
     ["NEXT", test] => :query(:next(parse_name(test)))
     ["FAILING"] => :query(:failing(none))
     ["FAILING", after] => :query(:failing(parse_name(after)))
+    ["BLAME", squad] => :query(:blame(parse_name(squad), none))
+    ["BLAME", squad, after] => :query(:blame(parse_name(squad), parse_change_number(after)))
     ["WHY", number] => :query(:why(parse_change_number(number), none))
     ["WHY", number, after] => :query(:why(parse_change_number(number), parse_name(after)))
     ["CULPRITS"] => :query(:culprits(none))

@@ -29,6 +29,10 @@ test "a malformed request is told why" {
     ("SUBSCRIBE #brief:{"x".repeat(201)}", :name),
     ("NEXT", :args),
     ("FAILING a b", :args),
+    ("BLAME", :args),
+    ("BLAME a 1 2", :args),
+    ("BLAME #brief:a", :name),
+    ("BLAME a 0", :number),
     ("WHY", :args),
     ("WHY 1 a b", :args),
     ("WHY 0", :number),

@@ -1,4 +1,5 @@
 // Answers the requests that only read.
+import ./blame
 import ./changes { Suspect }
 import ./names { ChangeNumber, Name }
 import ./state { State }
@@ -10,6 +11,7 @@ pub type Query =
   | suspects(test: Name, after: ChangeNumber?)
   | next(test: Name)
   | failing(after: Name?)
+  | blame(squad: Name, after: ChangeNumber?)
   | why(number: ChangeNumber, after: Name?)
   | culprits(after: ChangeNumber?)
 
@@ -27,6 +29,7 @@ pub fn answer(state: State, query: Query, page_size: Size = max_page_size) -> Te
     :suspects(test, after) => list_suspects(state.suspects(test, after, page_size))
     :next(test) => "OK {number_or_none(state.next_to_test(test))}"
     :failing(after) => listing(state.results.failing_tests(after, page_size).map(test => "{test}"))
+    :blame(squad, after) => listing(blame_lines(state, squad, after, page_size))
     :why(number, after) => listing(why_lines(state, number, after, page_size))
     :culprits(after) => listing(culprit_lines(state, after, page_size))
   }
@@ -41,6 +44,12 @@ fn status(state: State, test: Name) -> Text {
   suspects = state.changes.tally(span, state.scopes.of(test))
   "failing pass={number_or_none(span.after)} fail={span.through}"
     + " suspects={suspects.count} missing={state.changes.count_missing(span)}"
+}
+
+fn blame_lines(state: State, squad: Name, after: ChangeNumber?, limit: Size) -> List<Text> {
+  blame.page(state, squad, after, limit).map(each => {
+    "{each.number} tests={each.tests} broke={state.culprits.counts.of(each.number)}"
+  })
 }
 
 fn why_lines(state: State, number: ChangeNumber, after: Name?, limit: Size) -> List<Text> {

@@ -76,6 +76,21 @@ test "the culprits are listed by number, in pages" {
   expect send(edit state, "CULPRITS {Int.max_value()}") == "OK 0"
 }
 
+test "a squad's suspects are listed in full pages, however many other changes it has" {
+  var state = State.new()
+  for n in 1..=9_000 {
+    touched: Name = if n % 6 == 0 { "x" } else { "y" }
+    _ = state.publish(:change(n, Change { squad: "a", components: Set.of([touched]) }))
+  }
+
+  publish(edit state, ["TEST t x", "FAIL t 6012", "PASS u 6005", "FAIL u 6006"])
+  first = send(edit state, "BLAME a")
+  expect first.starts_with("OK 1000\n6 tests=1 broke=0\n")
+  expect first.ends_with("\n6000 tests=1 broke=0")
+  expect send(edit state, "BLAME a 6000") == "OK 2\n6006 tests=2 broke=1\n6012 tests=1 broke=0"
+  expect send(edit state, "BLAME a {Int.max_value()}") == "OK 0"
+}
+
 // Any number of clients can ask at once, so a query may hold little more than its reply.
 test "no query's memory grows with the number of suspects or failing tests" {
   var state = State.new()
@@ -98,4 +113,21 @@ test "no query's memory grows with the number of suspects or failing tests" {
     expect tasks.isolated(limits: limits, () => answer(state, query, 10))
       == answer(state, query, 10)
   }
+}
+
+test "nor does BLAME's, with the number of a squad's changes or of the tests that suspect them" {
+  var state = State.new()
+  for i in 1..=5_000 {
+    name: Name = i.zero_pad(200)
+    _ = state.publish(:change(i, Change { squad: "a", components: Set.of([name]) }))
+  }
+
+  for i in 1..=5_000 {
+    _ = state.publish(:outcome(i.zero_pad(200), 4_999, :passed))
+    _ = state.publish(:outcome(i.zero_pad(200), 5_000, :failed))
+  }
+
+  limits = tasks.Limits { memory: 200 << 10 }
+  expect tasks.isolated(limits: limits, () => answer(state, :blame("a", none), 10))
+    == "OK 1\n5000 tests=5000 broke=5000"
 }

@@ -176,6 +176,28 @@ fn Results.tests_in(self, range: KeyRange) -> List<Name> {
   }
 }
 
+// Calls `visit` once on each failing test whose span overlaps this one, which can't be empty.
+pub fn Results.scan_overlapping(self, span: Span, visit: fn(Name, Span)) {
+  visit_spans(@windows.all_by(it => it.lower).after(span.after else 0).through(span.through), visit)
+  for range in span_index.ranges_around(span) {
+    walk = match range.end {
+      :lower => @windows.all_by(it => it.lower)
+      :upper => @windows.all_by(it => it.upper)
+    }
+
+    visit_spans(walk.under(range.pivot).through((range.pivot, range.bound)), visit)
+  }
+}
+
+fn visit_spans(
+  take walk: store.Iter<Name, Window, store.InMemory, store.ByIndex<SpanKey>>,
+  visit: fn(Name, Span),
+) {
+  for row in take walk {
+    visit(row.key(), row.value().span() else panic("it's indexed by its span"))
+  }
+}
+
 // Returns false for a repeat.
 pub fn Results.add(edit self, test: Name, number: ChangeNumber, outcome: Outcome) -> Bool {
   // The result is recorded, and no other is added or lost.

@@ -37,6 +37,13 @@ pub fn Scopes.is_touched(self, test: Name, touched: Set<Name>) -> Bool {
   @components.read(test, components => components.has_any(touched)) else true
 }
 
+// Calls `visit` on each of the test's components, and returns false if it has none yet.
+pub fn Scopes.scan(self, test: Name, visit: fn(Name)) -> Bool {
+  @components.read(test, components => {
+    for component in components { visit(component) }
+  }) is not none
+}
+
 // Adds to a test's components, and returns false if it had them all. If this replaced them, the
 // suspects would depend on which list arrived last.
 pub fn Scopes.add(edit self, test: Name, components: Set<Name>) -> Bool {

@@ -51,6 +51,14 @@ pub fn ranges_for(number: ChangeNumber) -> List<KeyRange> {
   }
 }
 
+// Returns the ranges that hold a key of each span that overlaps this one from a pivot outside it.
+// Such a span has one of this one's ends. Any span whose pivot is inside it overlaps it too.
+pub fn ranges_around(span: Span) -> List<KeyRange> {
+  first = (span.after else 0) + 1
+  ranges_for(first).filter(range => range.pivot < first)
+    + ranges_for(span.through).filter(range => range.pivot > span.through)
+}
+
 // Searches the numbers above `low`, up to `high`. An empty span gets 0, which no search comes to.
 fn pivot_of(span: Span, low: Int = 0, high: Int = Int.max_value()) -> Int {
   require 0 <= low <= high

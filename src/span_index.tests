@@ -1,5 +1,5 @@
-fn times_found(span: Span, number: ChangeNumber) -> Int {
-  ranges_for(number).count(range => {
+fn times_found(span: Span, ranges: [KeyRange]) -> Int {
+  ranges.count(range => {
     (pivot, bound) = key_of(span, range.end)
     pivot == range.pivot and bound <= range.bound
   })
@@ -7,7 +7,8 @@ fn times_found(span: Span, number: ChangeNumber) -> Int {
 
 fn check_span(after: Int, through: ChangeNumber, number: ChangeNumber) {
   expected = if after < number <= through { 1 } else { 0 }
-  expect times_found(Span { after: ChangeNumber.of(after), through }, number) == expected
+  expect times_found(Span { after: ChangeNumber.of(after), through }, ranges_for(number))
+    == expected
 }
 
 test "a span is found once for each of its changes, and never for another" {
@@ -21,4 +22,23 @@ test "a span is found once for each of its changes, and never for another" {
 
 test "so is a span of any length" (after: ChangeNumber, through: ChangeNumber, at: ChangeNumber) {
   for number in [after, through, at] { check_span(after, through, number) }
+}
+
+test "a span is found once by each span that it overlaps, and never by another" {
+  base = each(0, (1 << 62) - 5, Int.max_value() - 10)
+  var spans = List<Span>()
+  for after in base..base + 10 {
+    for through in after + 1..=base + 10 {
+      spans.push(Span { after: ChangeNumber.of(after), through })
+    }
+  }
+
+  for wanted in spans {
+    ranges = ranges_around(wanted)
+    for span in spans {
+      inside = if (wanted.after else 0) < pivot_of(span) <= wanted.through { 1 } else { 0 }
+      overlaps = max(span.after else 0, wanted.after else 0) < min(span.through, wanted.through)
+      expect inside + times_found(span, ranges) == if overlaps { 1 } else { 0 }
+    }
+  }
 }

@@ -208,6 +208,13 @@ fn check_listings(state: State, model: Model) {
   }
 
   check_pages(state, "CULPRITS", culprits)
+  for squad in Squad.all {
+    lines = model.blamed(squad).map(n => {
+      "{n} tests={suspects.count(each => each.has(n))} broke={model.broke(n)}"
+    })
+
+    check_pages(state, "BLAME {squad.name}", lines)
+  }
 }
 
 fn notices_of(state: State, channel: Str, suite: Suite) -> List<Text> {
@@ -339,6 +346,7 @@ fn expect_same_answers(first: State, second: State) {
   var one = copy first, other = copy second
   var requests = List.filled_by(last_change * stretch, i => "WHY {i + 1}")
   requests.extend(["FAILING", "CULPRITS"])
+  for squad in Squad.all { requests.push("BLAME {squad.name}") }
   for suite in Suite.all {
     for command in ["STATUS", "SUSPECTS", "NEXT"] { requests.push("{command} {suite.name}") }
   }
