@@ -1,4 +1,4 @@
-import ./helpers { heard, publish, state_after }
+import ./helpers { heard, publish, send, state_after }
 import ./state { State }
 
 test "a brief has the highest ten suspects, and is only sent when it changes" {
@@ -31,4 +31,22 @@ test "the highest change that there can be is named like any other" {
   last = Int.max_value()
   state = state_after(["PASS t {last - 1}", "FAIL t {last}", "CHANGE {last} a"])
   expect heard(state, "#brief:a") == ["BRIEF suspects={last} culprits={last}"]
+}
+
+test "one change gives a squad one brief, however many tests it affects" {
+  var state = State.new()
+  for n in 1000..3000 {
+    publish(edit state, ["TEST t{n} x", "PASS t{n} 1", "FAIL t{n} 3"])
+  }
+
+  publish(edit state, ["CHANGE 2 a x"])
+  expect heard(state, "#brief:a") == ["BRIEF suspects=2 culprits=none"]
+  publish(edit state, ["CHANGE 3 b y"])
+  expect heard(state, "#brief:a")[1..] == ["BRIEF suspects=2 culprits=2"]
+  expect heard(state, "#brief:b") == []
+
+  expect send(edit state, "BLAME a") == "OK 1\n2 tests=2000 broke=2000"
+  first = send(edit state, "WHY 2")
+  expect first.starts_with("OK 1000\n") and first.ends_with("\nt1999 culprit")
+  expect send(edit state, "WHY 2 t1999").starts_with("OK 1000\nt2000 culprit\n")
 }
