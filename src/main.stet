@@ -13,14 +13,16 @@ import server/saved_state_disk
 import ./readers { Readers, Room }
 import ./state { database }
 import ./talk
+import ./upgrade
 
 // One late change is saved together with a notice for each failing test that it could have broken.
 const store_options = saved_state.Options { max_change_bytes: 256 << 20 }
 
-// Every write goes through talk.save, whose claims say what it may remove. The other routes only
-// read, or are the store's own upkeep.
+// Every write goes through talk.save or upgrade.run, whose claims say what they may remove. The
+// other routes only read, or are the store's own upkeep.
 claim never uses saved_state.Store except [
   talk.save,
+  upgrade.run,
   saved_state.Database.state,
   saved_state.Database.watch,
   saved_state.Database.attend,
@@ -50,7 +52,10 @@ fn run(limits: listener.Options) {
   data: Path = options.data?.path() else "data"
   with saved_state.Store = saved_state_disk.open_in(database, data, store_options) {
     with Readers = Room.new(limits.effective_max_connections()) {
-      database.upkeep().run(() => serve(options.listen, tokens, limits))
+      database.upkeep().run(() => {
+        upgrade.run()
+        serve(options.listen, tokens, limits)
+      })
     }
   }
 }

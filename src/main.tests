@@ -733,3 +733,45 @@ test "when machines publish at once, each brief differs from the one before, and
     expect send("reader", "BLAME a") == "OK 1\n3 tests=1 broke=1"
   })
 }
+
+// ## Data from before there were briefs
+
+// What that release saved when it was sent the facts of `break_two_tests`, and then FAIL k 101.
+const old_data: [(Str, [u8])] = embed "before_briefs/"
+
+// The scenario has to start the server.
+fn with_old_data(scenario: fn()) {
+  paths = old_data.map(((name, _)) => "data/{name}")
+  files = List.filled_by(paths.size, i => (paths[i][..], old_data[i].1))
+  scenarios.run(main, autostart: false, settings: settings, files: files, scenario)
+}
+
+fn expect_one_brief_each() {
+  expect read_channel("#brief:a") == "OK 1" + brief("a", 1, "suspects=103,101 culprits=101")
+  expect read_channel("#brief:b") == "OK 1" + brief("b", 1, "suspects=102 culprits=none")
+}
+
+test "old data gets its listings and briefs at the first start, and no more at the next" {
+  with_old_data(() => {
+    start(settings[1..])
+    expect send("first", "CULPRITS") == "OK 1\n101 a broke=1"
+    expect send("first", "SUBSCRIBE a 3") == "OK 3"
+    expect_one_brief_each()
+    kill()
+    start([])
+    expect_one_brief_each()
+
+    follow_briefs(1, 1)
+    expect send("ci", "FAIL m 101")
+      == "OK" + brief("a", 2, "suspects=101 culprits=101") + brief("b", 2, no_suspects)
+  })
+}
+
+test "whatever fails in that first start, each squad gets one brief, which is true" {
+  with_old_data(() => {
+    simulate(() => start(settings[1..]))
+    wait(5s)
+    expect_one_brief_each()
+    expect send("reader", "BLAME a") == "OK 2\n101 tests=2 broke=1\n103 tests=1 broke=0"
+  })
+}

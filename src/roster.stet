@@ -36,6 +36,12 @@ pub fn Roster.highest(self, squad: Name) -> Highest {
   Highest { numbers }
 }
 
+pub fn Roster.squads(self) -> Set<Name> {
+  var squads = Set<Name>()
+  for row in @members.all() { squads.add(row.key().0) }
+  squads
+}
+
 pub fn Roster.has_test(self, test: Name) -> Bool { @lists.count_under(test) > 0 }
 
 // Returns the test's change, if it has exactly one.

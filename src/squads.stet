@@ -13,6 +13,8 @@ pub Squads is store.Tables { may edit }
 
 pub fn Squads.new() -> Squads { Squads {} }
 
+pub fn Squads.has_test(self, test: Name) -> Bool { @told.count_under(test) > 0 }
+
 // Brings the squads up to date with all of a test's suspects. One whose share is the same as before
 // hears nothing.
 pub fn Squads.set_suspects(edit self, edit channels: Channels, test: Name, suspects: [Suspect]) {

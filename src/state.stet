@@ -296,10 +296,31 @@ fn State.culprit(self, test: Name) -> Suspect? {
 }
 
 fn State.send_briefs(edit self, squads: Set<Name>) {
-  for squad in squads {
-    brief = Brief { suspects: @suspected.highest(squad), culprits: @culprits.highest(squad) }
-    @briefs.update(edit @channels, squad, brief)
-  }
+  for squad in squads { @send_brief(squad) }
+}
+
+// Sends nothing if the squad's last brief is still true.
+pub fn State.send_brief(edit self, squad: Name) {
+  @briefs.update(edit @channels, squad, @brief(squad))
+}
+
+fn State.brief(self, squad: Name) -> Brief {
+  Brief { suspects: @suspected.highest(squad), culprits: @culprits.highest(squad) }
+}
+
+// ## Data from before there were briefs
+
+// Returns the tests that have suspects, but aren't in the rosters.
+pub fn State.tests_to_enter(self) -> List<Name> {
+  @results.failing_tests_where(none, Int.max_value(), (test, _) => {
+    not @suspected.has_test(test) and @squads.has_test(test)
+  })
+}
+
+pub fn State.enter_old_test(edit self, test: Name) { _ = @enter_test(test, @suspects(test)) }
+
+pub fn State.squads_to_brief(self) -> List<Name> {
+  @suspected.squads().keys().filter(squad => @brief(squad) != @briefs.last(squad))
 }
 
 // ## What the claims mean

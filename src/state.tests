@@ -265,8 +265,8 @@ fn check_reports(before: Pair, after: Pair, suite: Suite) {
     or contradictions.any(pair => reports.has(report_for(suite, pair)))
 }
 
-fn check_against_model(events: [Event]) {
-  var now = Pair {}
+fn check_against_model(events: [Event], start: Pair = Pair {}) {
+  var now = copy start
   for event in events {
     before = copy now
     expect send(edit now.state, event.line()) == now.model.note(event)
@@ -423,4 +423,45 @@ test "they match the model when results are retracted before their changes arriv
   changes = with_every_change([], 1, seed)
   scope = Event.depends(:a, Set.of([Part.cart]))
   check_against_model(with_retractions([scope] + results + changes, seed))
+}
+
+// Returns what a release with no briefs would have saved.
+fn State.without_briefs(self) -> State {
+  var earlier = State {
+    changes: copy @changes,
+    scopes: copy @scopes,
+    results: copy @results,
+    squads: copy @squads,
+    flips: copy @flips,
+  }
+
+  for channel in ["web", "pay", "search", "#unreliable"] {
+    for notice in @channels.after(channel, 0, Int.max_value()) {
+      earlier.channels.post(channel, notice)
+    }
+  }
+
+  earlier
+}
+
+test "data from before there were briefs is caught up, and then matches the model" (
+  steps: List<Step>,
+  seed: u64,
+) {
+  set_time_limit(120s)
+  events = with_retractions(with_every_change(steps, each(1, 2), seed), seed)
+  cut = Int(seed % u64(events.size + 1))
+  var now = Pair {}
+  for event in events[..cut] {
+    expect send(edit now.state, event.line()) == now.model.note(event)
+  }
+
+  now.state = now.state.without_briefs()
+  for test in now.state.tests_to_enter() { now.state.enter_old_test(test) }
+  for squad in now.state.squads_to_brief() { now.state.send_brief(squad) }
+
+  expect now.state.tests_to_enter() == [] and now.state.squads_to_brief() == []
+  for squad in Squad.all { check_briefs(Pair {}, now, squad) }
+  check_listings(now.state, now.model)
+  check_against_model(events[cut..], now)
 }

@@ -1,0 +1,2 @@
+
+2929736363 5501 21 2 4291
