@@ -15,8 +15,9 @@ import ./state { database }
 import ./talk
 import ./upgrade
 
-// One late change is saved together with a notice for each failing test that it could have broken.
-const store_options = saved_state.Options { max_change_bytes: 256 << 20 }
+// One late change is saved together with a notice and its rows in the rosters, for each failing
+// test that it could have broken.
+const store_options = saved_state.Options { max_change_bytes: 512 << 20 }
 
 // Every write goes through talk.save or upgrade.run, whose claims say what they may remove. The
 // other routes only read, or are the store's own upkeep.
