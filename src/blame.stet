@@ -7,8 +7,10 @@ import ./names { ChangeNumber, Name, Span }
 import ./scopes { Scopes }
 import ./state { State }
 
-// How many changes and components a batch may hold, for each line of the page.
-const batch_size_per_line = 4
+const words_per_batch = 16
+
+// A batch ends early once it has this many different components for each line of the page.
+const components_per_line = 4
 
 pub data Blame { number: ChangeNumber, tests: Size = 0 }
 
@@ -20,7 +22,7 @@ pub fn page(state: State, squad: Name, after: ChangeNumber?, limit: Size) -> Lis
     var batch = Batch {}
     state.changes.scan(rest, (number, change) => {
       if change.squad == squad { batch.add(number, change.components) }
-      batch.size < batch_size_per_line * limit
+      batch.has_room(limit)
     })
 
     span = batch.span() else break
@@ -33,17 +35,26 @@ pub fn page(state: State, squad: Name, after: ChangeNumber?, limit: Size) -> Lis
   found
 }
 
+// A bit for each of a batch's changes.
+type Bits = [u64; words_per_batch]
+
 type Batch {
   blames: List<Blame> = [],
-  // For each component, the places in `blames` of the changes that touched it.
-  places: Map<Name, List<Size>> = Map(),
-  size: Size = 0,
+  // Which of the changes touched each component.
+  touching: Map<Name, Bits> = Map(),
+}
+
+fn Batch.has_room(self, page_size: Size) -> Bool {
+  @blames.size < min(page_size, 64 * words_per_batch)
+    and @touching.size < components_per_line * page_size
 }
 
 fn Batch.add(edit self, number: ChangeNumber, components: Set<Name>) {
-  for component in components { @places.get_or_insert(component, []).push(@blames.size) }
+  at = @blames.size
   @blames.push(Blame { number })
-  @size += 1 + components.size
+  for component in components {
+    @touching.get_or_insert(component, [0; words_per_batch])[at / 64] |= u64(1) << (at % 64)
+  }
 }
 
 fn Batch.span(self) -> Span? {
@@ -57,16 +68,14 @@ fn Batch.count(edit self, test: Name, range: Span, scopes: Scopes) {
   end = @blames.partition_point(blame => blame.number <= range.through)
   if start == end { return }
 
-  var is_touched = List.filled(end - start, false)
+  var relevant: Bits = [0; words_per_batch]
   has_components = scopes.scan(test, component => {
-    if @places.get(component) is some(places) {
-      for place in places {
-        if start <= place < end { is_touched[place - start] = true }
-      }
+    if @touching.get(component) is some(bits) {
+      for word in 0..words_per_batch { relevant[word] |= bits[word] }
     }
   })
 
-  for place in start..end {
-    if is_touched[place - start] or not has_components { @blames[place].tests += 1 }
+  for at in start..end {
+    if not has_components or ((relevant[at / 64] >> (at % 64)) & 1) == 1 { @blames[at].tests += 1 }
   }
 }

@@ -131,3 +131,12 @@ test "nor does BLAME's, with the number of a squad's changes or of the tests tha
   expect tasks.isolated(limits: limits, () => answer(state, :blame("a", none), 10))
     == "OK 1\n5000 tests=5000 broke=5000"
 }
+
+test "BLAME is right when its changes have too many components to count them together" {
+  var state = state_after(["TEST t 3-7 1-0", "FAIL t 3"])
+  for n in 1..=3 {
+    publish(edit state, ["CHANGE {n} a {List.filled_by(100, i => "{n}-{i}").join(" ")}"])
+  }
+
+  expect answer(state, :blame("a", none), 3) == "OK 2\n1 tests=1 broke=0\n3 tests=1 broke=0"
+}
