@@ -1,5 +1,5 @@
 // All that the broker saves, and how each published fact changes it.
-part proofs/suspects, proofs/reports
+part briefing, proofs/suspects, proofs/reports
 
 import server/saved_state
 import server/store
@@ -97,14 +97,17 @@ pub fn State.publish(edit self, fact: Fact) -> Receipt {
 
   claim if succeeds and (old self).is_consistent() { @is_consistent() }
 
+  var affected = Set<Name>()  // the squads whose brief may be out of date
   match fact {
-    :change(number, change) => @add_change(number, change)
-    :scope(test, components) => @add_components(test, components)
-    :outcome(test, number, outcome) => @add_result(test, number, outcome)
-    :retraction(test, number, outcome) => if not @retract(test, number, outcome) {
+    :change(number, change) => @add_change(number, change, edit affected)
+    :scope(test, components) => @add_components(test, components, edit affected)
+    :outcome(test, number, outcome) => @add_result(test, number, outcome, edit affected)
+    :retraction(test, number, outcome) => if not @retract(test, number, outcome, edit affected) {
       return :no_such_result
     }
   }
+
+  @send_briefs(affected)
 
   prove if (old self).is_consistent() { @squads.match_last_words(@channels) } by {
     squads.announcing_keeps_last_words((old self).squads, @squads, (old self).channels, @channels)
@@ -113,7 +116,7 @@ pub fn State.publish(edit self, fact: Fact) -> Receipt {
   :accepted
 }
 
-fn State.add_change(edit self, number: ChangeNumber, change: Change) {
+fn State.add_change(edit self, number: ChangeNumber, change: Change, edit affected: Set<Name>) {
   claim fails == (old self).changes.conflicts_with(number, change)
   claim if fails { identical(self, old self) }
 
@@ -153,10 +156,10 @@ fn State.add_change(edit self, number: ChangeNumber, change: Change) {
 
   @flips.settle(edit @channels, @changes, @scopes, number, change)
   proof flips.one_change_settles_flips((old self).evidence(), @evidence(), number, change)
-  @send_briefs(@enter_change(suspect, tests, suspecting))
+  @enter_change(suspect, tests, suspecting, edit affected)
 }
 
-fn State.add_components(edit self, test: Name, components: Set<Name>) {
+fn State.add_components(edit self, test: Name, components: Set<Name>, edit affected: Set<Name>) {
   claim if (old self).has_right_suspects() {
     fails == (old self).scopes.has_too_many(test, components)
   }
@@ -171,7 +174,7 @@ fn State.add_components(edit self, test: Name, components: Set<Name>) {
 
   is_first = @scopes.of(test) is :everything
   if not @scopes.add(test, components) { return }
-  @update_squads(test)
+  @update_squads(test, edit affected)
 
   // The first components narrow the scope, which can leave any flip unexplained. Others widen it.
   scope = @scopes.of(test)
@@ -189,7 +192,13 @@ fn State.add_components(edit self, test: Name, components: Set<Name>) {
   }
 }
 
-fn State.add_result(edit self, test: Name, number: ChangeNumber, outcome: Outcome) {
+fn State.add_result(
+  edit self,
+  test: Name,
+  number: ChangeNumber,
+  outcome: Outcome,
+  edit affected: Set<Name>,
+) {
   claim @has_recorded(old self, :outcome(test, number, outcome))
   claim @has_announced(old self)
   claim if (old self).has_right_suspects() { @has_right_suspects() }
@@ -198,13 +207,19 @@ fn State.add_result(edit self, test: Name, number: ChangeNumber, outcome: Outcom
 
   span_before = @results.window(test).span()
   if not @results.add(test, number, outcome) { return }
-  if @results.window(test).span() != span_before { @update_squads(test) }
+  if @results.window(test).span() != span_before { @update_squads(test, edit affected) }
   prove if (old self).misses_no_flip() { @misses_only(test, number) }
   @review_result(test, number)
 }
 
 // Returns false if there's no such result.
-fn State.retract(edit self, test: Name, number: ChangeNumber, outcome: Outcome) -> Bool {
+fn State.retract(
+  edit self,
+  test: Name,
+  number: ChangeNumber,
+  outcome: Outcome,
+  edit affected: Set<Name>,
+) -> Bool {
   claim result == (old self).knows(:ran(test, number, outcome))
   claim if not result { identical(self, old self) }
 
@@ -216,7 +231,7 @@ fn State.retract(edit self, test: Name, number: ChangeNumber, outcome: Outcome) 
 
   span_before = @results.window(test).span()
   if not @results.remove(test, number, outcome) { return false }
-  if @results.window(test).span() != span_before { @update_squads(test) }
+  if @results.window(test).span() != span_before { @update_squads(test, edit affected) }
 
   // Flips are between neighbors, so only these two can name the result.
   @flips.forget(test, number)
@@ -246,10 +261,17 @@ fn State.review_result(edit self, test: Name, number: ChangeNumber) {
   proof channels.new_notices_add_up((old self).channels, halfway, @channels)
 }
 
-fn State.update_squads(edit self, test: Name) {
+fn State.update_squads(edit self, test: Name, edit affected: Set<Name>) {
   claim @has_announced(old self)
   claim @channels.has_reported_nothing((old self).channels)
-  claim identical(self, State { ..old self, squads: @squads, channels: @channels })
+  claim identical(self, State {
+    ..old self,
+    squads: @squads,
+    channels: @channels,
+    suspected: @suspected,
+    culprits: @culprits,
+  })
+
   claim every other: Name, squad: Name {
     if other == test {
       @has_right_share(test, squad)
@@ -260,67 +282,7 @@ fn State.update_squads(edit self, test: Name) {
 
   suspects = @suspects(test)
   @squads.set_suspects(edit @channels, test, suspects)
-  @send_briefs(@enter_test(test, suspects))
-}
-
-// Enters all of a test's suspects in the rosters, and returns the squads that this may affect.
-fn State.enter_test(edit self, test: Name, suspects: [Suspect]) -> Set<Name> {
-  var affected = Set<Name>()
-  @suspected.set(test, suspects, edit affected)
-  @culprits.set(test, if @culprit(test) is not none { suspects } else { [] }, edit affected)
-  affected
-}
-
-// Enters a new change in the rosters, and returns the squads that this may affect. It's in the
-// range of all these tests, and a suspect of those in `suspecting`. Even where it's no suspect, it
-// may fill the last gap, and so show that another squad's change is the culprit.
-fn State.enter_change(
-  edit self,
-  suspect: Suspect,
-  tests: Set<Name>,
-  suspecting: Set<Name>,
-) -> Set<Name> {
-  var affected = Set<Name>()
-  for test in suspecting { @suspected.add(test, suspect, edit affected) }
-  for test in tests {
-    if @culprit(test) is some(culprit) { @culprits.add(test, culprit, edit affected) }
-  }
-
-  affected
-}
-
-fn State.culprit(self, test: Name) -> Suspect? {
-  span = try @results.window(test).span()
-  if span.after is none or @changes.count_missing(span) > 0 { return none }
-  @suspected.only(test)
-}
-
-fn State.send_briefs(edit self, squads: Set<Name>) {
-  for squad in squads { @send_brief(squad) }
-}
-
-// Sends nothing if the squad's last brief is still true.
-pub fn State.send_brief(edit self, squad: Name) {
-  @briefs.update(edit @channels, squad, @brief(squad))
-}
-
-fn State.brief(self, squad: Name) -> Brief {
-  Brief { suspects: @suspected.highest(squad), culprits: @culprits.highest(squad) }
-}
-
-// ## Data from before there were briefs
-
-// Returns the tests that have suspects, but aren't in the rosters.
-pub fn State.tests_to_enter(self) -> List<Name> {
-  @results.failing_tests_where(none, Int.max_value(), (test, _) => {
-    not @suspected.has_test(test) and @squads.has_test(test)
-  })
-}
-
-pub fn State.enter_old_test(edit self, test: Name) { _ = @enter_test(test, @suspects(test)) }
-
-pub fn State.squads_to_brief(self) -> List<Name> {
-  @suspected.squads().keys().filter(squad => @brief(squad) != @briefs.last(squad))
+  @enter_test(test, suspects, edit affected)
 }
 
 // ## What the claims mean
