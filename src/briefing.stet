@@ -3,8 +3,26 @@ part of state
 
 // Enters all of a test's suspects in the rosters.
 fn State.enter_test(edit self, test: Name, suspects: [Suspect], edit affected: Set<Name>) {
-  @suspected.set(test, suspects, edit affected)
-  @culprits.set(test, if @culprit(test) is not none { suspects } else { [] }, edit affected)
+  claim identical(self, State { ..old self, suspected: @suspected, culprits: @culprits })
+  claim @has_entered(old self, affected, old affected)
+  claim if (old self).has_right_rosters_but_for(test) and (old self).are_suspects(test, suspects) {
+    @has_right_rosters()
+  }
+
+  @suspected.set(test, suspects, edit affected, proof_only(@changes))
+  prove every squad: Name {
+    if @are_suspects(test, suspects) { @has_right_list(:suspect, test, squad) }
+  }
+
+  culprits: List<Suspect> = if @culprit(test) is some(culprit) { [culprit] } else { [] }
+  @culprits.set(test, culprits, edit affected, proof_only(@changes))
+  prove every squad: Name {
+    if (old self).has_valid_rosters() and @are_suspects(test, suspects) {
+      @has_right_list(:culprit, test, squad)
+    }
+  } by {
+    the_culprit_is_listed(@case(test), culprits.first(), @culprits.list(test, squad), squad)
+  }
 }
 
 // Enters a new change in the rosters. It's in the range of all these tests, and a suspect of those
@@ -17,28 +35,101 @@ fn State.enter_change(
   suspecting: Set<Name>,
   edit affected: Set<Name>,
 ) {
-  for test in suspecting { @suspected.add(test, suspect, edit affected) }
+  spec is_awaited = (old self).awaits(suspect, tests, suspecting)
+  claim identical(self, State { ..old self, suspected: @suspected, culprits: @culprits })
+  claim @has_entered(old self, affected, old affected)
+  claim if is_awaited { @has_right_rosters() }
+
+  for test in suspecting {
+    invariant @has_entered(old self, affected, old affected)
+    invariant if is_awaited { @suspected.is_valid(@changes) }
+    invariant every other: Name, squad: Name {
+      if suspecting.has(other) and not _rest.has(other) and squad == suspect.squad {
+        if is_awaited { @has_right_list(:suspect, other, squad) }
+      } else {
+        @suspected.list(other, squad) == (old self).suspected.list(other, squad)
+      }
+    }
+
+    @suspected.add(test, suspect, edit affected, proof_only(@changes))
+  }
+
+  prove every test: Name, squad: Name {
+    if is_awaited { @has_right_list(:suspect, test, squad) }
+  }
+
   for test in tests {
-    if @culprit(test) is some(culprit) { @culprits.add(test, culprit, edit affected) }
+    invariant @has_entered(old self, affected, old affected)
+    invariant if is_awaited { @culprits.is_valid(@changes) }
+    invariant every other: Name, squad: Name {
+      if tests.has(other) and not _rest.has(other) {
+        if is_awaited { @has_right_list(:culprit, other, squad) }
+      } else {
+        @culprits.list(other, squad) == (old self).culprits.list(other, squad)
+      }
+    }
+
+    found = @culprit(test)
+    if found is some(culprit) {
+      @culprits.add(test, culprit, edit affected, proof_only(@changes))
+    }
+
+    prove every squad: Name {
+      if is_awaited { @has_right_list(:culprit, test, squad) }
+    } by {
+      the_culprit_is_listed(@case(test), found, @culprits.list(test, squad), squad)
+    }
   }
 }
 
 fn State.culprit(self, test: Name) -> Suspect? {
+  claim if @suspected.has_sound_lists()
+      and (every squad: Name { @has_right_list(:suspect, test, squad) }) {
+    @case(test).has_culprit(result)
+  }
+
   span = try @results.window(test).span()
   if span.after is none or @changes.count_missing(span) > 0 { return none }
+  prove every number: ChangeNumber, squad: Name {
+    if (every name: Name { @has_right_list(:suspect, test, name) })
+        and @is_culprit(test, number, squad) {
+      @suspected.has_only(test, Suspect { number, squad })
+    }
+  } by {
+    prove every name: Name {
+      every listed in @suspected.list(test, name) { listed == number and name == squad }
+    }
+
+    prove @suspected.list(test, squad).has(number)
+  }
+
   @suspected.only(test)
 }
 
+// Brings these squads' briefs up to date. One whose last brief is still true hears nothing.
 fn State.send_briefs(edit self, squads: Set<Name>) {
-  for squad in squads { @send_brief(squad) }
-}
+  claim identical(self, State { ..old self, briefs: @briefs, channels: @channels })
+  claim @has_briefed(old self) and @channels.has_only_briefed((old self).channels)
+  claim if (old self).has_true_briefs_but_for(squads) { @has_true_briefs() }
 
-// Sends nothing if the squad's last brief is still true.
-pub fn State.send_brief(edit self, squad: Name) {
-  @briefs.update(edit @channels, squad, @brief(squad))
+  for squad in squads {
+    invariant @has_briefed(old self) and @channels.has_only_briefed((old self).channels)
+    invariant if (old self).has_true_briefs_but_for(squads) { @briefs.match_channels(@channels) }
+    invariant every other: Name {
+      if squads.has(other) and not _rest.has(other) {
+        @follows_rosters(@briefs.last(other), other)
+      } else {
+        @briefs.last(other) == (old self).briefs.last(other)
+      }
+    }
+
+    @briefs.update(edit @channels, squad, @brief(squad))
+  }
 }
 
 fn State.brief(self, squad: Name) -> Brief {
+  claim @follows_rosters(result, squad)
+
   Brief { suspects: @suspected.highest(squad), culprits: @culprits.highest(squad) }
 }
 
@@ -52,10 +143,173 @@ pub fn State.tests_to_enter(self) -> List<Name> {
 }
 
 pub fn State.enter_old_test(edit self, test: Name) {
+  claim identical(self, State { ..old self, suspected: @suspected, culprits: @culprits })
+  claim if (old self).has_true_briefs() { @has_true_briefs() }
+
   var affected = Set<Name>()
   @enter_test(test, @suspects(test), edit affected)
+  prove every squad: Name {
+    if (old self).has_true_briefs() { @follows_rosters(@briefs.last(squad), squad) }
+  } by {
+    right_rosters_give_true_briefs(old self, @briefs.last(squad), squad)
+    the_same_cases_give_the_same_brief(old self, self, @briefs.last(squad), squad)
+    right_rosters_give_true_briefs(self, @briefs.last(squad), squad)
+  }
 }
 
 pub fn State.squads_to_brief(self) -> List<Name> {
   @suspected.squads().keys().filter(squad => @brief(squad) != @briefs.last(squad))
+}
+
+pub fn State.brief_old_squad(edit self, squad: Name) {
+  claim identical(self, State { ..old self, briefs: @briefs, channels: @channels })
+  claim @has_briefed(old self) and @has_announced(old self)
+  claim if (old self).has_true_briefs() { @has_true_briefs() }
+  claim if (old self).is_consistent() { @is_consistent() and @has_reported_rightly(old self) }
+
+  @send_briefs(Set.of([squad]))
+  proof briefs_keep_the_rest_true(old self, old self, self)
+}
+
+// ## What the claims mean
+
+type Role = suspect | culprit
+
+// All that a test's suspects and culprit depend on.
+spec data Case { span: Span?, scope: Scope, changes: Changes }
+
+spec fn State.case(self, test: Name) -> Case {
+  Case { span: @results.window(test).span(), scope: @scopes.of(test), changes: @changes }
+}
+
+spec fn Case.is_suspect(self, number: ChangeNumber, squad: Name) -> Bool {
+  @span is some(span) and @changes.is_suspect(number, squad, span, @scope)
+}
+
+spec fn Case.is_culprit(self, number: ChangeNumber, squad: Name) -> Bool {
+  @is_suspect(number, squad)
+    and (every other: ChangeNumber, name: Name { other == number or not @is_suspect(other, name) })
+    and @span is some(span)
+    and span.after is not none
+    and @changes.is_complete(span)
+}
+
+spec fn Case.has_culprit(self, culprit: Suspect?) -> Bool {
+  every number: ChangeNumber, squad: Name {
+    @is_culprit(number, squad) == (culprit == Suspect { number, squad })
+  }
+}
+
+spec fn Case.has_role(self, role: Role, number: ChangeNumber, squad: Name) -> Bool {
+  match role {
+    :suspect => @is_suspect(number, squad)
+    :culprit => @is_culprit(number, squad)
+  }
+}
+
+spec fn Case.is_right_list(self, list: [ChangeNumber], role: Role, squad: Name) -> Bool {
+  opaque
+
+  are_highest(list, 11, number => @has_role(role, number, squad))
+}
+
+pub spec fn State.is_culprit(self, test: Name, number: ChangeNumber, squad: Name) -> Bool {
+  @case(test).is_culprit(number, squad)
+}
+
+spec fn State.roster(self, role: Role) -> Roster {
+  match role {
+    :suspect => @suspected
+    :culprit => @culprits
+  }
+}
+
+spec fn State.are_suspects(self, test: Name, suspects: [Suspect]) -> Bool {
+  changes.are_in_order(suspects) and every number: ChangeNumber, squad: Name {
+    suspects.has(Suspect { number, squad }) == @is_suspect(test, number, squad)
+  }
+}
+
+spec fn State.has_right_list(self, role: Role, test: Name, squad: Name) -> Bool {
+  @case(test).is_right_list(@roster(role).list(test, squad), role, squad)
+}
+
+spec fn State.has_right_lists(self, test: Name, squad: Name) -> Bool {
+  @has_right_list(:suspect, test, squad) and @has_right_list(:culprit, test, squad)
+}
+
+spec fn State.has_valid_rosters(self) -> Bool {
+  @suspected.is_valid(@changes) and @culprits.is_valid(@changes)
+}
+
+spec fn State.has_right_rosters(self) -> Bool {
+  @has_valid_rosters() and every test: Name, squad: Name { @has_right_lists(test, squad) }
+}
+
+spec fn State.has_right_rosters_but_for(self, test: Name) -> Bool {
+  @has_valid_rosters()
+    and every other: Name, squad: Name { other == test or @has_right_lists(other, squad) }
+}
+
+// Whether the rosters are right, but for not having this new change.
+spec fn State.awaits(self, new: Suspect, tests: Set<Name>, suspecting: Set<Name>) -> Bool {
+  @has_valid_rosters()
+    and (every test: Name, squad: Name {
+      if suspecting.has(test) and squad == new.squad {
+        @is_suspect(test, new.number, squad)
+          and are_highest(@suspected.list(test, squad), 11, number => {
+            number != new.number and @is_suspect(test, number, squad)
+          })
+      } else {
+        @has_right_list(:suspect, test, squad)
+      }
+    })
+    and every test: Name, squad: Name {
+      if tests.has(test) {
+        @culprits.list(test, squad).is_empty()
+      } else {
+        @has_right_list(:culprit, test, squad)
+      }
+    }
+}
+
+// Whether nobody has been briefed since `earlier`, and `affected` has grown by those who may need
+// it.
+spec fn State.has_entered(
+  self,
+  earlier: State,
+  affected: Set<Name>,
+  earlier_affected: Set<Name>,
+) -> Bool {
+  identical(@briefs, earlier.briefs)
+    and @channels.has_briefed_nobody(earlier.channels)
+    and @suspected.has_noted(earlier.suspected, affected, earlier_affected)
+    and @culprits.has_noted(earlier.culprits, affected, earlier_affected)
+}
+
+spec fn State.follows_rosters(self, brief: Brief, squad: Name) -> Bool {
+  brief.suspects.sums_up(number => @suspected.is_member(squad, number))
+    and brief.culprits.sums_up(number => @culprits.is_member(squad, number))
+}
+
+// Whether the rosters agree with the facts, and the briefs with the rosters. proofs/briefs.stet
+// draws the promises about briefs from this.
+pub spec fn State.has_true_briefs(self) -> Bool {
+  @has_right_rosters()
+    and @channels.is_valid()
+    and @briefs.match_channels(@channels)
+    and every squad: Name { @follows_rosters(@briefs.last(squad), squad) }
+}
+
+spec fn State.has_true_briefs_but_for(self, squads: Set<Name>) -> Bool {
+  @has_right_rosters()
+    and @channels.is_valid()
+    and @briefs.match_channels(@channels)
+    and every squad: Name {
+      squads.has(squad) or @follows_rosters(@briefs.last(squad), squad)
+    }
+}
+
+pub spec fn State.has_briefed(self, earlier: State) -> Bool {
+  @briefs.has_sent(earlier.briefs, @channels, earlier.channels)
 }

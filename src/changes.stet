@@ -123,6 +123,10 @@ pub fn Changes.count_missing(self, span: Span) -> Int {
 
 pub spec fn Changes.at(self, number: ChangeNumber) -> Change? { @rows.row(number) }
 
+pub spec fn Changes.is_owned(self, number: ChangeNumber, squad: Name) -> Bool {
+  @at(number) is some(change) and change.squad == squad
+}
+
 pub spec fn Changes.conflicts_with(self, number: ChangeNumber, change: Change) -> Bool {
   @at(number) is some(published) and published != change
 }

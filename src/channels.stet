@@ -14,7 +14,11 @@ pub const unreliable_channel: Channel = "#unreliable"
 
 pub const brief_prefix = "#brief:"
 
-pub fn brief_channel(squad: Name) -> Channel { "{brief_prefix}{squad}" }
+pub fn brief_channel(squad: Name) -> Channel {
+  claim is_for_briefs(result) and result.bytes[brief_prefix.size..] == squad.bytes
+
+  "{brief_prefix}{squad}"
+}
 
 pub type Notice =
   | suspect(test: Name, share: Share)
@@ -49,6 +53,10 @@ pub fn Channels.latest(self, channel: Channel) -> Int { @latest_positions.get(ch
 
 pub fn Channels.post(edit self, channel: Channel, take notice: Notice) {
   claim @has_posted(old self, channel, old notice)
+  claim @latest(channel) == (old self).latest(channel) + 1
+  claim if (old notice) is :brief(brief) and (old self).latest(channel) >= 0 {
+    @ends_in(channel, brief)
+  }
 
   position = @latest(channel) + 1
   @notices.insert((channel, position), notice)
@@ -149,9 +157,30 @@ pub spec fn Channels.has_reported_nothing(self, earlier: Channels) -> Bool {
   @latest(unreliable_channel) == earlier.latest(unreliable_channel)
 }
 
+pub spec fn is_for_briefs(channel: Channel) -> Bool { channel.starts_with(brief_prefix) }
+
+pub spec fn Channels.has_briefed_nobody(self, earlier: Channels) -> Bool {
+  every channel: Channel {
+    if is_for_briefs(channel) { @latest(channel) == earlier.latest(channel) }
+  }
+}
+
+// Whether briefs are all that has been posted since `earlier`.
+pub spec fn Channels.has_only_briefed(self, earlier: Channels) -> Bool {
+  @extends(earlier) and every channel: Channel {
+    is_for_briefs(channel) or @latest(channel) == earlier.latest(channel)
+  }
+}
+
+// Whether a subscriber who has read the whole channel is left with this brief.
+pub spec fn Channels.ends_in(self, channel: Channel, brief: Brief) -> Bool {
+  if @latest(channel) == 0 { return brief == Brief {} }
+  @notices.row((channel, @latest(channel))) == :brief(brief)
+}
+
 // Whether no squad has been sent anything since `earlier`.
 pub spec fn Channels.has_only_reported(self, earlier: Channels) -> Bool {
-  @extends(earlier) and every channel: Channel, notice: Notice {
+  @extends(earlier) and @has_briefed_nobody(earlier) and every channel: Channel, notice: Notice {
     if @has_new(earlier, channel, notice) { channel == unreliable_channel }
   }
 }

@@ -12,6 +12,8 @@ pub Counts is store.Tables { may edit }
 pub fn Counts.new() -> Counts { Counts {} }
 
 pub fn Counts.of(self, number: ChangeNumber) -> Int {
+  claim result == @at(number)
+
   @blocks.read(number / block_size, block => block[number % block_size]) else 0
 }
 
@@ -31,9 +33,20 @@ pub fn Counts.after(self, after: ChangeNumber?, limit: Int) -> List<(ChangeNumbe
 
 // Returns the new count.
 pub fn Counts.add(edit self, number: ChangeNumber, amount: Int) -> Int {
+  claim result == @at(number)
+  claim every other: ChangeNumber {
+    @at(other) == (old self).at(other) + if other == number { amount } else { 0 }
+  }
+
   (key, at) = (number / block_size, number % block_size)
   var block = @blocks.get(key) else [0; block_size]
   block[at] += amount
   @blocks.put(key, block)
   block[at]
+}
+
+// ## What the claims mean
+
+pub spec fn Counts.at(self, number: ChangeNumber) -> Int {
+  if @blocks.row(number / block_size) is some(block) { block[number % block_size] } else { 0 }
 }

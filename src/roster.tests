@@ -38,10 +38,10 @@ test "a squad's highest are the highest of all its tests' changes" (edits: List<
           suspects.push(suspect_at(number))
         }
 
-        roster.set(suite.label, suspects, edit affected)
+        roster.set(suite.label, suspects, edit affected, proof_only(Changes.new()))
       }
       :adds(suite, number) => if held.add((suite, number)) {
-        roster.add(suite.label, suspect_at(number), edit affected)
+        roster.add(suite.label, suspect_at(number), edit affected, proof_only(Changes.new()))
       }
     }
 

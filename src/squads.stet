@@ -20,6 +20,7 @@ pub fn Squads.has_test(self, test: Name) -> Bool { @told.count_under(test) > 0 }
 pub fn Squads.set_suspects(edit self, edit channels: Channels, test: Name, suspects: [Suspect]) {
   claim @has_announced(old self, channels, old channels)
   claim channels.has_reported_nothing(old channels)
+  claim channels.has_briefed_nobody(old channels)
   claim every other: Name, squad: Name {
     if other == test {
       @is_suspected(test, squad) == suspects.any(suspect => suspect.squad == squad)
@@ -36,6 +37,7 @@ pub fn Squads.set_suspects(edit self, edit channels: Channels, test: Name, suspe
   for done, (_, squad) in keys {
     invariant @has_announced(old self, channels, old channels)
     invariant channels.has_reported_nothing(old channels)
+    invariant channels.has_briefed_nobody(old channels)
     invariant every other: Name, name: Name {
       is_cleared = other == test and not shares.has(name) and keys[..done].has((test, name))
       @share(other, name) == if is_cleared { none } else { (old self).share(other, name) }
@@ -47,6 +49,7 @@ pub fn Squads.set_suspects(edit self, edit channels: Channels, test: Name, suspe
   for squad, share in shares {
     invariant @has_announced(old self, channels, old channels)
     invariant channels.has_reported_nothing(old channels)
+    invariant channels.has_briefed_nobody(old channels)
     invariant every other: Name, name: Name {
       is_done = other == test and not _rest.has(name)
       @share(other, name) == if is_done { shares.get(name) } else { (old self).share(other, name) }
@@ -60,6 +63,7 @@ pub fn Squads.set_suspects(edit self, edit channels: Channels, test: Name, suspe
 pub fn Squads.add_suspect(edit self, edit channels: Channels, test: Name, suspect: Suspect) {
   claim @has_announced(old self, channels, old channels)
   claim channels.has_reported_nothing(old channels)
+  claim channels.has_briefed_nobody(old channels)
   claim @has_added(old self, test, suspect)
   claim every other: Name, squad: Name {
     if other != test or squad != suspect.squad {

@@ -1,19 +1,19 @@
 // All that the broker saves, and how each published fact changes it.
-part briefing, proofs/suspects, proofs/reports
+part briefing, proofs/briefs, proofs/suspects, proofs/reports
 
 import server/saved_state
 import server/store
 import ./bisect
-import ./brief { Brief }
+import ./brief { are_highest, Brief, Highest, is_falling }
 import ./briefs { Briefs }
 import ./changes { Change, Changes, Suspect }
-import ./channels { Channels, Notice, unreliable_channel }
+import ./channels { brief_channel, Channels, Notice, unreliable_channel }
 import ./facts { Detail, Fact, Receipt, stands }
 import ./flips { Evidence, Flip, Flips }
 import ./names { ChangeNumber, Name, Span }
 import ./results { Results }
 import ./roster { Roster }
-import ./scopes { Scopes }
+import ./scopes { Scope, Scopes }
 import ./share { Numbers, Share }
 import ./squads { Squads }
 import ./window { Outcome, Window }
@@ -41,6 +41,8 @@ pub State is saved_state.Stored {
       proved require if before.is_consistent() { after.is_consistent() }
       proved require after.has_announced(before)
       proved require if before.is_consistent() { after.has_reported_rightly(before) }
+      proved require if before.has_true_briefs() { after.has_true_briefs() }
+      proved require after.has_briefed(before)
 
       // Nothing is lost but one result at most. talk.save says which.
       proved require after.has_lost_one_result_at_most(before)
@@ -95,6 +97,10 @@ pub fn State.publish(edit self, fact: Fact) -> Receipt {
   // **Reports.** Each new report is of a pass and a failure that contradict each other.
   claim if succeeds and (old self).is_consistent() { @has_reported_rightly(old self) }
 
+  // **Briefs.** A squad is sent one just if its last is no longer true.
+  claim @has_briefed(old self)
+  claim if succeeds and (old self).has_true_briefs() { @has_true_briefs() }
+
   claim if succeeds and (old self).is_consistent() { @is_consistent() }
 
   var affected = Set<Name>()  // the squads whose brief may be out of date
@@ -107,12 +113,16 @@ pub fn State.publish(edit self, fact: Fact) -> Receipt {
     }
   }
 
-  @send_briefs(affected)
-
   prove if (old self).is_consistent() { @squads.match_last_words(@channels) } by {
     squads.announcing_keeps_last_words((old self).squads, @squads, (old self).channels, @channels)
   }
 
+  spec applied = self
+  prove if (old self).is_consistent() { @is_consistent() and @has_reported_rightly(old self) }
+  prove @has_announced(old self) and @has_entered(old self, affected, Set())
+  prove if (old self).has_true_briefs() { @has_true_briefs_but_for(affected) }
+  @send_briefs(affected)
+  proof briefs_keep_the_rest_true(old self, applied, self)
   :accepted
 }
 
@@ -125,6 +135,8 @@ fn State.add_change(edit self, number: ChangeNumber, change: Change, edit affect
   claim if succeeds and (old self).has_right_suspects() { @has_right_suspects() }
   claim if succeeds and (old self).has_right_flips() { @has_reported_rightly(old self) }
   claim if succeeds and (old self).misses_no_flip() { @misses_no_flip() }
+  claim @has_entered(old self, affected, old affected)
+  claim if succeeds and (old self).has_right_rosters() { @has_right_rosters() }
 
   if not @changes.add(number, change) { return }
   tests = @results.tests_spanning(number)
@@ -133,6 +145,7 @@ fn State.add_change(edit self, number: ChangeNumber, change: Change, edit affect
   for test in suspecting {
     invariant @has_announced(old self)
     invariant @channels.has_reported_nothing((old self).channels)
+    invariant @channels.has_briefed_nobody((old self).channels)
     invariant every other: Name, squad: Name {
       if suspecting.has(other) and not _rest.has(other) and squad == change.squad {
         @squads.has_added((old self).squads, other, suspect)
@@ -156,6 +169,10 @@ fn State.add_change(edit self, number: ChangeNumber, change: Change, edit affect
 
   @flips.settle(edit @channels, @changes, @scopes, number, change)
   proof flips.one_change_settles_flips((old self).evidence(), @evidence(), number, change)
+  prove if (old self).has_right_rosters() { @awaits(suspect, tests, suspecting) } by {
+    a_new_change_is_awaited(old self, self, suspect, tests, suspecting)
+  }
+
   @enter_change(suspect, tests, suspecting, edit affected)
 }
 
@@ -171,6 +188,8 @@ fn State.add_components(edit self, test: Name, components: Set<Name>, edit affec
   claim if succeeds and (old self).has_right_suspects() { @has_right_suspects() }
   claim if succeeds and (old self).has_right_flips() { @has_reported_rightly(old self) }
   claim if succeeds and (old self).misses_no_flip() { @misses_no_flip() }
+  claim @has_entered(old self, affected, old affected)
+  claim if succeeds and (old self).has_right_rosters() { @has_right_rosters() }
 
   is_first = @scopes.of(test) is :everything
   if not @scopes.add(test, components) { return }
@@ -204,6 +223,8 @@ fn State.add_result(
   claim if (old self).has_right_suspects() { @has_right_suspects() }
   claim if (old self).has_right_flips() { @has_reported_rightly(old self) }
   claim if (old self).misses_no_flip() { @misses_no_flip() }
+  claim @has_entered(old self, affected, old affected)
+  claim if (old self).has_right_rosters() { @has_right_rosters() }
 
   span_before = @results.window(test).span()
   if not @results.add(test, number, outcome) { return }
@@ -228,6 +249,8 @@ fn State.retract(
   claim if (old self).has_right_suspects() { @has_right_suspects() }
   claim if (old self).has_right_flips() { @has_reported_rightly(old self) }
   claim if (old self).misses_no_flip() { @misses_no_flip() }
+  claim @has_entered(old self, affected, old affected)
+  claim if (old self).has_right_rosters() { @has_right_rosters() }
 
   span_before = @results.window(test).span()
   if not @results.remove(test, number, outcome) { return false }
@@ -279,6 +302,9 @@ fn State.update_squads(edit self, test: Name, edit affected: Set<Name>) {
       @squads.share(other, squad) == (old self).squads.share(other, squad)
     }
   }
+
+  claim @has_entered(old self, affected, old affected)
+  claim if (old self).has_right_rosters_but_for(test) { @has_right_rosters() }
 
   suspects = @suspects(test)
   @squads.set_suspects(edit @channels, test, suspects)

@@ -458,7 +458,7 @@ test "data from before there were briefs is caught up, and then matches the mode
 
   now.state = now.state.without_briefs()
   for test in now.state.tests_to_enter() { now.state.enter_old_test(test) }
-  for squad in now.state.squads_to_brief() { now.state.send_brief(squad) }
+  for squad in now.state.squads_to_brief() { now.state.brief_old_squad(squad) }
 
   expect now.state.tests_to_enter() == [] and now.state.squads_to_brief() == []
   for squad in Squad.all { check_briefs(Pair {}, now, squad) }

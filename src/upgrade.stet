@@ -25,7 +25,7 @@ pub fn run() {
     database.change(rules.no_caller(), (state, _) => {
       claim every detail: Detail { not state.has_lost(old state, detail) }
 
-      state.send_brief(squad)
+      state.brief_old_squad(squad)
     })
   })
 }
