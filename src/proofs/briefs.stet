@@ -98,6 +98,95 @@ pub proof fn only_the_suspected_are_briefed(before: State, after: State, squad: 
   one_brief_is_true(after, after.briefs.last(squad), Brief {}, squad)
 }
 
+// **Culprits.** A culprit is a test's only suspect, where the test has a pass and no change in its
+// range is missing. That leaves out a range of over 2^50 changes, with all of those published.
+pub proof fn culprits_are_exact(state: State, test: Name, number: ChangeNumber, squad: Name) {
+  require state.is_consistent()
+  require if state.results.window(test).span() is some(span) {
+    span.through - (span.after else 0) <= 1 << 50
+  }
+
+  spec is_alone = every other: ChangeNumber, name: Name {
+    state.is_suspect(test, other, name) == (other == number and name == squad)
+  }
+
+  spec has_passed = any pass: ChangeNumber { state.results.has(test, pass, :passed) }
+  spec has_gap = any missing: ChangeNumber {
+    state.changes.at(missing) is none
+      and state.is_after_every_pass(test, missing)
+      and every failure: ChangeNumber {
+        not state.is_open_failure(test, failure) or missing <= failure
+      }
+  }
+
+  claim state.is_culprit(test, number, squad) == (is_alone and has_passed and not has_gap)
+
+  prove state.results.has_right_window(test)
+}
+
+proof fn same_details_give_same_role(
+  first: State,
+  second: State,
+  role: Role,
+  test: Name,
+  number: ChangeNumber,
+  squad: Name,
+) {
+  require first.is_consistent(), second.is_consistent()
+  require every detail: Detail { first.knows(detail) == second.knows(detail) }
+  claim first.case(test).has_role(role, number, squad)
+    == second.case(test).has_role(role, number, squad)
+
+  prove every at: ChangeNumber, name: Name {
+    first.case(test).is_suspect(at, name) == second.case(test).is_suspect(at, name)
+  } by {
+    same_details_give_same_suspect(first, second, test, at, name)
+  }
+
+  prove every at: ChangeNumber, outcome: Outcome {
+    first.results.has(test, at, outcome) == second.results.has(test, at, outcome)
+  } by {
+    prove first.knows(:ran(test, at, outcome)) == second.knows(:ran(test, at, outcome))
+  }
+
+  results.same_results_give_same_window(first.results, second.results, test)
+  prove every at: ChangeNumber {
+    (first.changes.at(at) is none) == (second.changes.at(at) is none)
+  } by {
+    prove if first.changes.at(at) is some(change) { first.knows(:owned(at, change.squad)) }
+    prove if second.changes.at(at) is some(change) { second.knows(:owned(at, change.squad)) }
+  }
+}
+
+// **Only what stands.** Two brokers have the same culprits, and leave each squad with the same
+// brief, if the same details stand. `state_after_facts` says which those are, whatever the order.
+pub proof fn same_details_give_same_verdicts(first: State, second: State, squad: Name) {
+  require first.is_consistent(),
+    first.has_true_briefs(),
+    second.is_consistent(),
+    second.has_true_briefs()
+  require every detail: Detail { first.knows(detail) == second.knows(detail) }
+  claim every test: Name, number: ChangeNumber {
+    first.is_culprit(test, number, squad) == second.is_culprit(test, number, squad)
+  } by {
+    same_details_give_same_role(first, second, :culprit, test, number, squad)
+  }
+
+  claim first.briefs.last(squad) == second.briefs.last(squad)
+
+  prove every test: Name, role: Role, number: ChangeNumber {
+    first.case(test).has_role(role, number, squad)
+      == second.case(test).has_role(role, number, squad)
+  } by {
+    same_details_give_same_role(first, second, role, test, number, squad)
+  }
+
+  the_last_brief_is_true(first, squad)
+  the_last_brief_is_true(second, squad)
+  the_same_cases_give_the_same_brief(first, second, first.briefs.last(squad), squad)
+  one_brief_is_true(second, first.briefs.last(squad), second.briefs.last(squad), squad)
+}
+
 // **No false verdict.** Say that a test passes before one change and fails from it on, and that the
 // change is relevant once it has arrived. Then whichever facts have arrived, no other change is the
 // test's culprit.
