@@ -57,6 +57,4 @@ pub proof fn the_highest_are_unique(first: [ChangeNumber], second: [ChangeNumber
   require are_highest(first, 10, number => first.has(number) or second.has(number))
   require are_highest(second, 10, number => first.has(number) or second.has(number))
   claim first == second
-
-  prove every n in 0..=min(first.size, second.size) { first[..n] == second[..n] }
 }

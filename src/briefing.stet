@@ -95,12 +95,6 @@ fn State.culprit(self, test: Name) -> Suspect? {
         and @is_culprit(test, number, squad) {
       @suspected.has_only(test, Suspect { number, squad })
     }
-  } by {
-    prove every name: Name {
-      every listed in @suspected.list(test, name) { listed == number and name == squad }
-    }
-
-    prove @suspected.list(test, squad).has(number)
   }
 
   @suspected.only(test)
@@ -151,7 +145,6 @@ pub fn State.enter_old_test(edit self, test: Name) {
   prove every squad: Name {
     if (old self).has_true_briefs() { @follows_rosters(@briefs.last(squad), squad) }
   } by {
-    right_rosters_give_true_briefs(old self, @briefs.last(squad), squad)
     the_same_cases_give_the_same_brief(old self, self, @briefs.last(squad), squad)
     right_rosters_give_true_briefs(self, @briefs.last(squad), squad)
   }

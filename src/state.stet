@@ -145,7 +145,6 @@ fn State.add_change(edit self, number: ChangeNumber, change: Change, edit affect
   for test in suspecting {
     invariant @has_announced(old self)
     invariant @channels.has_reported_nothing((old self).channels)
-    invariant @channels.has_briefed_nobody((old self).channels)
     invariant every other: Name, squad: Name {
       if suspecting.has(other) and not _rest.has(other) and squad == change.squad {
         @squads.has_added((old self).squads, other, suspect)

@@ -168,8 +168,6 @@ pub proof fn same_details_give_same_verdicts(first: State, second: State, squad:
   require every detail: Detail { first.knows(detail) == second.knows(detail) }
   claim every test: Name, number: ChangeNumber {
     first.is_culprit(test, number, squad) == second.is_culprit(test, number, squad)
-  } by {
-    same_details_give_same_role(first, second, :culprit, test, number, squad)
   }
 
   claim first.briefs.last(squad) == second.briefs.last(squad)
@@ -182,7 +180,6 @@ pub proof fn same_details_give_same_verdicts(first: State, second: State, squad:
   }
 
   the_last_brief_is_true(first, squad)
-  the_last_brief_is_true(second, squad)
   the_same_cases_give_the_same_brief(first, second, first.briefs.last(squad), squad)
   one_brief_is_true(second, first.briefs.last(squad), second.briefs.last(squad), squad)
 }
@@ -206,7 +203,6 @@ pub proof fn no_other_change_is_the_culprit(
   claim number == breaker
 
   scope_decides_relevance(state, test, breaker)
-  prove state.changes.at(breaker) is some(change) and state.is_suspect(test, breaker, change.squad)
 }
 
 proof fn the_same_cases_give_the_same_brief(
