@@ -14,14 +14,15 @@ fn State.enter_test(edit self, test: Name, suspects: [Suspect], edit affected: S
     if @are_suspects(test, suspects) { @has_right_list(:suspect, test, squad) }
   }
 
-  culprits: List<Suspect> = if @culprit(test) is some(culprit) { [culprit] } else { [] }
+  found = @culprit(test, is_conclusive(@changes, @results.window(test).span()))
+  culprits: List<Suspect> = if found is some(culprit) { [culprit] } else { [] }
   @culprits.set(test, culprits, edit affected, proof_only(@changes))
   prove every squad: Name {
     if (old self).has_valid_rosters() and @are_suspects(test, suspects) {
       @has_right_list(:culprit, test, squad)
     }
   } by {
-    the_culprit_is_listed(@case(test), culprits.first(), @culprits.list(test, squad), squad)
+    the_culprit_is_listed(@case(test), found, @culprits.list(test, squad), squad)
   }
 }
 
@@ -58,7 +59,10 @@ fn State.enter_change(
     if is_awaited { @has_right_list(:suspect, test, squad) }
   }
 
+  // Tests that broke together have the same range, so it's only searched for gaps once.
+  var range: Span? = none, can_convict = false
   for test in tests {
+    invariant is_judged_rightly(@changes, range, can_convict)
     invariant @has_entered(old self, affected, old affected)
     invariant if is_awaited { @culprits.is_valid(@changes) }
     invariant every other: Name, squad: Name {
@@ -69,8 +73,20 @@ fn State.enter_change(
       }
     }
 
-    found = @culprit(test)
+    span = @results.window(test).span()
+    if span != range {
+      range = span
+      can_convict = is_conclusive(@changes, span)
+    }
+
+    found = @culprit(test, can_convict)
     if found is some(culprit) {
+      // Without this step, the proof takes a long search.
+      prove if is_awaited {
+        @is_culprit(test, culprit.number, culprit.squad)
+          and @culprits.list(test, culprit.squad).is_empty()
+      }
+
       @culprits.add(test, culprit, edit affected, proof_only(@changes))
     }
 
@@ -82,14 +98,21 @@ fn State.enter_change(
   }
 }
 
-fn State.culprit(self, test: Name) -> Suspect? {
+// Whether the range begins at a pass and has no gaps.
+fn is_conclusive(changes: Changes, range: Span?) -> Bool {
+  claim is_judged_rightly(changes, range, result)
+
+  range is some(span) and span.after is not none and changes.count_missing(span) == 0
+}
+
+fn State.culprit(self, test: Name, can_convict: Bool) -> Suspect? {
+  proved require is_judged_rightly(@changes, @results.window(test).span(), can_convict)
   claim if @suspected.has_sound_lists()
       and (every squad: Name { @has_right_list(:suspect, test, squad) }) {
     @case(test).has_culprit(result)
   }
 
-  span = try @results.window(test).span()
-  if span.after is none or @changes.count_missing(span) > 0 { return none }
+  if not can_convict { return none }
   prove every number: ChangeNumber, squad: Name {
     if (every name: Name { @has_right_list(:suspect, test, name) })
         and @is_culprit(test, number, squad) {
@@ -167,6 +190,13 @@ pub fn State.brief_old_squad(edit self, squad: Name) {
 // ## What the claims mean
 
 type Role = suspect | culprit
+
+// A range that ends before it begins has no suspects, so either answer will do for it.
+spec fn is_judged_rightly(changes: Changes, range: Span?, can_convict: Bool) -> Bool {
+  span = range else return not can_convict
+  (span.after else 0) > span.through
+    or can_convict == (span.after is not none and changes.is_complete(span))
+}
 
 // All that a test's suspects and culprit depend on.
 spec data Case { span: Span?, scope: Scope, changes: Changes }
