@@ -1,7 +1,7 @@
 # Notes
 
 ## Open questions
-There are none.
+- Publishing was to take at most about twice as long as before there were briefs. It does, except for the two kinds of fact under "What briefs cost" in README.md, which take 0.7 ms and 27 ms. Is that acceptable? It's taken to be.
 
 ## Rules that must always hold
 A result *stands* from when it arrives until a `RETRACT` names it. A *reader* is a connection that has made a request and hasn't signed in. A change is the *culprit* of a test when it's that test's only suspect, the test has a pass that stands, and no change in its range is missing.

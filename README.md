@@ -1,6 +1,6 @@
 # Build News for Suspects
 
-A broker that sends a test's failure to the squads whose changes could have caused it, and clears them as later results narrow the range. It suggests which change to test next, and sends contradictory results to a channel for unreliable tests. Changes and results can arrive in any order.
+A broker that sends a test's failure to the squads whose changes could have caused it, and clears them as later results narrow the range. Each squad also has a quiet channel, which gives that news by change and names the culprit. The broker suggests which change to test next, and sends contradictory results to a channel for unreliable tests. Changes and results can arrive in any order.
 
 ## Running it
 
@@ -41,6 +41,30 @@ Connect with any line-based TCP client. Here one connection both publishes and s
     OK 1
     4 web
 
+### Following your squad's briefs
+One bad change can break hundreds of tests, and a squad's own channel has notices for each. Its quiet channel has one line whenever its highest suspects or culprits change, so the last line is all that you need to read. `BLAME` lists all of the squad's suspects, and `WHY` lists the tests behind one. None of this needs a token. Here it follows the example above.
+
+    > SUBSCRIBE #brief:web
+    OK 2
+    NEWS #brief:web 1 BRIEF suspects=4 culprits=none
+    NEWS #brief:web 2 BRIEF suspects=4 culprits=4
+    > BLAME web
+    OK 1
+    4 tests=1 broke=1
+    > WHY 4
+    OK 1
+    checkout culprit
+    > CULPRITS
+    OK 1
+    4 web broke=1
+
+A change is the *culprit* of a test when it's that test's only suspect, the test has a pass that stands, and no change in its range is missing. A culprit is still a suspect, and stops being the culprit as soon as any of that stops being true.
+
+**A verdict is only as good as the results and components behind it.** A flaky or mistyped result, or a component that's missing from a `TEST` or a `CHANGE`, can make an innocent change the culprit. Retract the result or add to the test's components, and the squads get new briefs.
+
+### Upgrading
+The first start on data from before there were briefs works them out before it listens, and gives each squad with a suspect one brief. If it's cut short, the next start carries on. It needs room to write, and an earlier release refuses the data afterwards, so take a backup first.
+
 ## The protocol
 A request is one line of words, of up to 64 KiB. Replies come in the order of the requests. A name is 1 to 200 printable ASCII characters, and doesn't begin with `#`. Changes are numbered consecutively, from 1 or higher.
 
@@ -56,6 +80,9 @@ A request is one line of words, of up to 64 KiB. Replies come in the order of th
 | `SUSPECTS test [after]` | Its suspects, after that number | `OK n`, then n lines of `number squad` |
 | `NEXT test` | The change that would halve its suspects | `OK number`, or `OK none` with fewer than two |
 | `FAILING [after]` | The failing tests, after that name | `OK n`, then n names |
+| `BLAME squad [after]` | The squad's suspects, after that number | `OK n`, then n lines such as `37 tests=380 broke=12`, for a suspect of 380 tests that's the culprit of 12 |
+| `WHY number [after]` | The tests that it's a suspect of, after that name | `OK n`, then n lines of `test culprit` or `test suspect` |
+| `CULPRITS [after]` | Every squad's culprits, after that number | `OK n`, then n lines such as `37 pay broke=12` |
 | `SUBSCRIBE channel [position]` | Sends the channel's notices after that position, or from its first | `OK` and the latest position |
 
 A change is *relevant* to a test if they share a component, or if the test has had no `TEST` yet. So send a test's whole list of components in one `TEST`, before its results.
@@ -67,12 +94,13 @@ A published fact gets its `OK` once it's on disk. It's safe to send one again, b
 `RETRACT` removes one result, however often it was sent, and the opposite result at that change stands. Replies then come from the results that stand, and squads are suspected or cleared to match. Earlier notices stay, even in `#unreliable`. Changes and components can't be retracted.
 
 ### Notices
-A channel is a squad's name, or `#unreliable`. Its notices arrive between replies, as `NEWS channel position notice`. They're all kept, so a subscriber that reconnects with the last position that it saw misses nothing.
+A channel is a squad's name, `#brief:` and then a squad's name, or `#unreliable`. Its notices arrive between replies, as `NEWS channel position notice`. They're all kept, so a subscriber that reconnects with the last position that it saw misses nothing.
 
 | Notice | Meaning |
 |-|-|
 | `SUSPECT test changes=2,5` | These changes of the squad's are suspects. It's sent again whenever they differ. After ten, `more=N` counts the rest |
 | `CLEARED test` | None of the squad's changes is a suspect any longer |
+| `BRIEF suspects=44,41,37 culprits=37` | The squad's changes that are a suspect of any test, and the culprit of any, highest first. An empty list is `none`, and after ten comes `,more`. It's sent whenever that text changes, and once at most for each fact |
 | `UNRELIABLE test pass=N fail=N` | It passed and failed at one change, or at two with no relevant or missing change between them |
 
 ### Errors
@@ -96,25 +124,32 @@ The numbers are those of the rules in NOTES.md, and a result here is one that st
 - With two or more suspects, there's a suggestion. Publishing a pass or a failure of it leaves just the suspects on that side, which is at least one and at most half, rounded up (5).
 
 **Notices**
-- A squad is sent `SUSPECT` just when it has suspects and what the notice would say of them has changed. The notice has the earliest ten and the count of them all. It's sent `CLEARED` just when it had a suspect and has none left, and it's sent nothing else (2).
+- A squad is sent `SUSPECT` just when it has suspects and what the notice would say of them has changed. The notice has the earliest ten and the count of them all. It's sent `CLEARED` just when it had a suspect and has none left, and its own channel gets nothing else (2).
 - A squad's last notice about a test is always true, and one with a suspect always has a notice (3).
 - No notice is ever edited or removed, and reading a channel from a position gives the next ones in order, with none skipped.
 - Each notice in `#unreliable` names a pass and a failure that stood and contradicted each other when it was posted. Every contradiction has such a notice, of itself or of a standing pair within it, unless its two results are over 2^50 changes apart (6).
+
+**Briefs**
+- A test's culprit is exactly as defined above, unless its range has over 2^50 changes.
+- A squad's last brief has its highest ten suspects and culprits across all tests, and says rightly whether there are more. If it has had none, it has no suspects (9).
+- A write sends a squad nothing if its last brief is still true, and otherwise one brief, which differs from the last. A squad with no suspect before or after it gets none (9).
+- If a test's results are passes before one change and failures from it on, and that change is relevant or hasn't arrived, then no other change is its culprit (10).
+- Two brokers have the same culprits, and the same last briefs, if the same facts stand (11). That `BLAME`, `WHY` and `CULPRITS` agree with them is only tested.
 
 **Connections**
 - After any request that doesn't end it, a connection has signed in or has a reader's place. A place is refused just if it would leave machines under a tenth of the connections (8). Finding how many connections there are, freeing a place and closing a refused connection are only tested.
 
 ### Where the proofs stop
 - They begin with a parsed request. They end with a notice in the store, the text of a `SUSPECTS` reply, or the number that `NEXT` suggests. Sending those to a client is only tested.
-- They need the saved data to be consistent. That's proved of an empty store, and every write that this program can make is proved to keep it so. Nothing checks it at run time, so they don't cover data that was saved by an earlier version or edited by hand.
+- They need the saved data to be consistent. That's proved of an empty store, and every write that this program can make is proved to keep it so. Nothing checks it at run time, so they don't cover data that was saved by an earlier version or edited by hand. So the briefs and culprits of upgraded data are only tested, though the upgrade is proved to lose no fact.
 - They assume that the store works as documented, which includes that a write is saved whole or not at all, and survives a crash.
 - They don't rule out a panic, or a fact that's too large or slow to save (see Sizes).
 
 ## What's only tested
-- Against a slow model, with drawn changes, results and retractions in random orders: the replies to `RETRACT`, `STATUS`, `NEXT` and `FAILING`, the wording of notices, including `more=`, that no fact posts a notice twice, and that a contradiction is reported again just when a retraction or a resent result brings it back. The model checks the suspects, pages and notices that are proved, too.
-- On a simulated network and disk: tokens, timeouts, the room that any mix of readers leaves for machines, delivery to subscribers (live, slow and returning), that an `OK` doesn't wait for later requests, machines that publish or retract at once, and that each kind of fact survives crashes and disk faults together with its notices.
+- Against a slow model, with drawn changes, results and retractions in random orders: the replies to `RETRACT`, `STATUS`, `NEXT`, `FAILING`, `BLAME`, `WHY` and `CULPRITS`, catching up with data from before there were briefs, the wording of notices, including `more=` and `,more`, that no fact posts a notice twice, and that a contradiction is reported again just when a retraction or a resent result brings it back. The model checks the suspects, pages, notices and briefs that are proved, too.
+- On a simulated network and disk: tokens, timeouts, the room that any mix of readers leaves for machines, delivery to subscribers (live, slow and returning), that an `OK` doesn't wait for later requests, machines that publish or retract at once, and that each kind of fact survives crashes and disk faults together with its notices and briefs. The same faults are tried in the first start on a small store from before there were briefs.
 - By examples and drawn facts: parsing, the errors, and that a page has 1,000 lines.
-- With the built program: 100,000 changes, 20,000 failing tests, 200 subscribers, the longest lines, retractions over a long range and a long history, a kill, the cost of late changes, many readers in little memory, and machines that sign in once subscribers have filled a broker with 1,024 files.
+- With the built program: 100,000 changes, 20,000 failing tests, the listings and briefs at that size, 200 subscribers, the longest lines, retractions over a long range and a long history, a kill, the cost of late changes, many readers in little memory, and machines that sign in once subscribers have filled a broker with 1,024 files.
 
 ## Sizes
 Nothing but a retracted result is ever deleted. Results and notices are kept on disk, and changes and tests in memory, where a million changes took about 300 MB.
@@ -122,5 +157,14 @@ Nothing but a retracted result is ever deleted. Results and notices are kept on 
 Facts are applied one at a time, so a slow one delays the rest.
 - **A long range.** Finding a test's suspects reads its whole range, which took half a second for a million changes. `STATUS` and `NEXT` do that, and so does each result or retraction that moves the range. So 20,000 passes that arrived one by one below a failure took 40 seconds in all.
 - **Retracting a test's last pass** reads each failure back to the pass before it, which took a tenth of a second for a million.
-- **A late change** does work for each test whose range it's in. It notifies for all of them in one write, which took four seconds for 250,000. A fact that needs over 256 MiB of writes or ten seconds isn't saved, however often it's sent. With the longest names, 300,000 tests fitted and 450,000 didn't.
+- **A late change** does work for each test whose range it's in. It notifies for all of them in one write, which took three seconds for 250,000. A fact that needs over 512 MiB of writes or ten seconds of work isn't saved, however often it's sent. With the longest test names, 450,000 tests fitted, and took half a minute in all.
 - **Many channels.** A connection with 1,000 channels takes about 400 KB, and up to a millisecond each time that it has news. With five of those listening, one machine published 900 facts a second, and with 200 it published five.
+
+### What briefs cost
+These are for 100,000 changes, 30 squads, and 20,000 failing tests whose ranges hold 300 changes each.
+- **Memory.** A test keeps each squad's highest eleven suspects, however long its range is. That took the broker from 95 MB to 125 MB.
+- **Publishing** those failures, bisecting them and fixing them took up to 1.5 times as long as without briefs, and so did late changes. A new test with all 100,000 changes as its suspects took 1.2 times as long, at 17 ms.
+- **Two kinds of fact cost more than double.** A result that changes the briefs of all 30 squads took three times as long, at 0.7 ms. An irrelevant change that fills the last gap for all 20,000 tests, and so gives each a culprit, took five times as long, at 27 ms.
+- **`BLAME`** counts when it's asked. It reads the changes up to the end of its page, and the tests whose ranges they're in. A page took about a tenth of a second at most, or 0.9 s when every test had 1,000 components.
+- **`WHY`** reads the failing tests until its page is full, which took 20 ms at most. A page of `CULPRITS` took 2 ms.
+- **Upgrading** reads each failing test's range once, and took three seconds.
