@@ -1,10 +1,10 @@
 # Notes
 
 ## Open questions
-- Publishing was to take at most about twice as long as before there were briefs. It does, except for the two kinds of fact under "What briefs cost" in README.md, which take 0.7 ms and 27 ms. Is that acceptable? It's taken to be.
+- In place of a skipped change, `NEXT` was to name the nearest published change in the range that isn't skipped. That breaks rule 5 if it lies before the first suspect, or at or after the last. After `PASS t 1`, changes 2 and 3, `FAIL t 3` and `SKIP 2` it would be 3, which has already failed, so a machine would be given 3 for ever. Should rule 5 give way? It's taken not to: `NEXT` passes over those changes, and names the nearest that does narrow the suspects, or none.
 
 ## Rules that must always hold
-A result *stands* from when it arrives until a `RETRACT` names it. A *reader* is a connection that has made a request and hasn't signed in. A change is the *culprit* of a test when it's that test's only suspect, the test has a pass that stands, and no change in its range is missing.
+A result or a skip *stands* from when it arrives until a `RETRACT` names it. A *reader* is a connection that has made a request and hasn't signed in. A change is the *culprit* of a test when it's that test's only suspect, the test has a pass that stands, and no change in its range is missing.
 
 1. A test's suspects are exactly the relevant changes after its last pass, up to and including its first failure after that pass. Only the results that stand count.
 2. A squad hears of a failure if one of its changes is a suspect, and not otherwise.
@@ -12,11 +12,15 @@ A result *stands* from when it arrives until a `RETRACT` names it. A *reader* is
 4. The same standing results leave the same suspects, in whatever order and however often they arrived, and whatever else was retracted.
 5. Testing the suggested change narrows the suspects, whether it passes or fails.
 6. Contradictory results reach the channel for unreliable tests, and no other results do. A retracted result is in no new report.
-7. Nothing that the broker answered with OK is lost, except the one result that a `RETRACT` names.
+7. Nothing that the broker answered with OK is lost, except the one result or skip that a `RETRACT` names.
 8. However many readers are connected, they leave at least a tenth of the broker's connections for build machines.
 9. A squad's last brief is always true, agrees with the listings, and differs from the one before it, even after a crash. One fact gives a squad one brief at most, and a squad that has never had a suspect gets none.
 10. If one relevant change really broke a test, its results are true and its components come in one `TEST`, then no other change is ever called its culprit, in whatever order the facts arrive.
 11. The same standing facts give the same listings, whatever their order, repeats and retractions.
+12. `NEXT` never names a skipped change, even after a crash.
+13. When the change that halves the suspects isn't skipped, `NEXT` names that one.
+14. The same standing facts and skips give the same suggestion, in whatever order they arrived.
+15. Skips affect only `NEXT`, and send no notices.
 
 ## Other rules
 - Names are case-sensitive, and a squad or a channel exists as soon as it's named.
@@ -28,13 +32,14 @@ A result *stands* from when it arrives until a `RETRACT` names it. A *reader* is
 - A test's first `TEST` is taken as its whole list, until more arrive. If the list comes in parts, the guilty squad can be cleared and then suspected again, and `#unreliable` can get a report that a later part explains.
 - A test can have 1,000 components, and can't lose one.
 - A pass counts even if the test also failed at that change. So it clears that change, and only `#unreliable` hears of the failure.
+- With an odd number of suspects, the change that halves them is the last of the smaller, earlier half. Nearness to a skipped one is measured from there.
 - A failure with no suspects goes to no squad, and shows in `FAILING`.
 - A test with a gap in its range that never fills has no culprit. A test with no components has one only if its range is a single change.
 - On data from before there were briefs, a squad with a suspect gets one brief, of how things stand. A squad whose suspects had all been cleared gets none.
 - The notices that one change causes for different tests come in no particular order.
 - Only neighboring results are reported as contradictory, so which pairs are named can depend on the order of arrival.
 - A retraction withdraws no notice. A contradiction that it uncovers between neighbors is reported, even if it was reported before.
-- The costs under Sizes in README.md are accepted. A long range is read again for each result that moves it, a late change that's too large to save is refused every time, and subscribers with many channels slow publishing.
+- The costs under Sizes in README.md are accepted, including the two kinds of fact that briefs made over twice as slow. A long range is read again for each result that moves it, a late change that's too large to save is refused every time, and subscribers with many channels slow publishing.
 - Any first line but a well-formed `AUTH` makes a connection a reader, even if it's rejected. So with no room for a reader, `AUTH` without a token gets `ERR busy` too.
 - A connection can subscribe to 1,000 channels, including those for briefs. Subscribing to one again moves its position, and a position beyond the channel's latest is refused.
 - A connection with no subscription is closed after ten silent minutes. A subscriber that reads nothing for a minute while notices are waiting is disconnected.
