@@ -1,4 +1,4 @@
-// What a build machine can publish, which includes taking a result back.
+// What a build machine can publish, which includes taking a result or a skip back.
 import ./changes { Change }
 import ./names { ChangeNumber, Name }
 import ./window { Outcome }
@@ -8,13 +8,15 @@ pub type Fact =
   | scope(test: Name, components: Set<Name>)
   | outcome(test: Name, number: ChangeNumber, outcome: Outcome)
   | retraction(test: Name, number: ChangeNumber, outcome: Outcome)
+  | skip(number: ChangeNumber)
+  | skip_retraction(number: ChangeNumber)
 
-// What became of a fact that wasn't refused. Only a retraction can find no such result.
-pub type Receipt = accepted | no_such_result
+// What became of a fact that wasn't refused.
+pub type Receipt = accepted | nothing_to_retract
 
 pub table Receipt.reply(self) -> Str {
-  :accepted       => "OK"
-  :no_such_result => "OK none"
+  :accepted           => "OK"
+  :nothing_to_retract => "OK none"
 }
 
 // ## What the claims mean
@@ -25,6 +27,7 @@ pub type Detail =
   | touched(number: ChangeNumber, component: Name)
   | needed(test: Name, component: Name)
   | ran(test: Name, number: ChangeNumber, outcome: Outcome)
+  | skipped(number: ChangeNumber)
 
 pub spec fn Fact.gives(self, detail: Detail) -> Bool {
   match detail {
@@ -34,12 +37,19 @@ pub spec fn Fact.gives(self, detail: Detail) -> Bool {
     :needed(subject, component) =>
       self is :scope(test, components) and test == subject and components.has(component)
     :ran(test, number, outcome) => self == :outcome(test, number, outcome)
+    :skipped(number) => self == :skip(number)
   }
 }
 
-pub spec fn Fact.retracts(self, detail: Detail) -> Bool {
-  self is :retraction(test, number, outcome) and detail == :ran(test, number, outcome)
+pub spec fn Fact.retracted(self) -> Detail? {
+  match self {
+    :retraction(test, number, outcome) => :ran(test, number, outcome)
+    :skip_retraction(number) => :skipped(number)
+    :change(_, _) | :scope(_, _) | :outcome(_, _, _) | :skip(_) => none
+  }
 }
+
+pub spec fn Fact.retracts(self, detail: Detail) -> Bool { @retracted() == detail }
 
 // Whether one of the facts gives the detail, and no later one retracts it.
 pub spec fn stands(facts: [Fact], detail: Detail) -> Bool {

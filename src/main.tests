@@ -93,6 +93,8 @@ test "nobody can publish without a token" {
       expect send("stranger", line) == "ERR auth"
     }
 
+    for line in ["SKIP 4", "RETRACT SKIP 4"] { expect send("stranger", line) == "ERR auth" }
+
     reply = write_bytes("stranger", "AUTH guess\nAUTH {token}\nPASS t 2\n", 1s)
     expect reply.bytes() == "ERR token\n"
     expect reply.is_closed()
@@ -773,5 +775,21 @@ test "whatever fails in that first start, each squad gets one brief, which is tr
     wait(5s)
     expect_one_brief_each()
     expect send("reader", "BLAME a") == "OK 2\n101 tests=2 broke=1\n103 tests=1 broke=0"
+  })
+}
+
+// ## Skips
+
+test "a skip can come before its change, and stands until one retraction, however often it's sent" {
+  with_server(() => {
+    publish("before", ["SKIP 4", "SKIP 4", "SKIP 5", "CHANGE 4 a x", "PASS t 4", "RETRACT SKIP 5"])
+    power_loss()
+    start([])
+    sign_in("ci")
+    check_talk([
+      ("RETRACT SKIP 5", "OK none"),
+      ("RETRACT SKIP 4", "OK"),
+      ("RETRACT SKIP 4", "OK none"),
+    ])
   })
 }

@@ -8,8 +8,8 @@ import ./rejection { Rejection }
 import ./window { Outcome }
 
 const commands = [
-  "AUTH", "CHANGE", "TEST", "PASS", "FAIL", "RETRACT", "STATUS", "SUSPECTS", "NEXT", "FAILING",
-  "BLAME", "WHY", "CULPRITS", "SUBSCRIBE",
+  "AUTH", "CHANGE", "TEST", "PASS", "FAIL", "SKIP", "RETRACT", "STATUS", "SUSPECTS", "NEXT",
+  "FAILING", "BLAME", "WHY", "CULPRITS", "SUBSCRIBE",
 ]
 
 pub type Request =
@@ -30,8 +30,10 @@ pub fn parse(line: [u8]) -> Request {
     ["TEST", test, _, ..] => :publish(:scope(parse_name(test), parse_names(words[2..])))
     ["PASS", test, number] => :publish(parse_result(test, number, :passed))
     ["FAIL", test, number] => :publish(parse_result(test, number, :failed))
+    ["SKIP", number] => :publish(:skip(parse_change_number(number)))
     ["RETRACT", "PASS", test, number] => :publish(parse_retraction(test, number, :passed))
     ["RETRACT", "FAIL", test, number] => :publish(parse_retraction(test, number, :failed))
+    ["RETRACT", "SKIP", number] => :publish(:skip_retraction(parse_change_number(number)))
     ["STATUS", test] => :query(:status(parse_name(test)))
     ["SUSPECTS", test] => :query(:suspects(parse_name(test), none))
     ["SUSPECTS", test, after] => :query(:suspects(parse_name(test), parse_change_number(after)))

@@ -18,6 +18,12 @@ test "a malformed request is told why" {
     ("RETRACT pass k 100", :args),
     ("RETRACT PASS k 0", :number),
     ("RETRACT FAIL #k 1", :name),
+    ("SKIP", :args),
+    ("SKIP 4 5", :args),
+    ("SKIP 0", :number),
+    ("RETRACT SKIP", :args),
+    ("RETRACT SKIP k 4", :args),
+    ("RETRACT SKIP x", :number),
     ("STATUS", :args),
     ("AUTH", :args),
     ("SUBSCRIBE", :args),
@@ -67,6 +73,8 @@ fn Fact.line(self) -> Text {
     :outcome(test, number, :failed) => "FAIL {test} {number}"
     :retraction(test, number, :passed) => "RETRACT PASS {test} {number}"
     :retraction(test, number, :failed) => "RETRACT FAIL {test} {number}"
+    :skip(number) => "SKIP {number}"
+    :skip_retraction(number) => "RETRACT SKIP {number}"
   }
 }
 

@@ -3,7 +3,7 @@ pub type Rejection =
   | command   // There's no such command.
   | token     // The token is wrong, or this address has sent too many wrong ones.
   | auth      // Publishing needs AUTH first.
-  | args      // It has the wrong number of arguments, or RETRACT names neither PASS nor FAIL.
+  | args      // It has the wrong number of arguments, or RETRACT doesn't name PASS, FAIL or SKIP.
   | number    // A number is malformed or out of range.
   | name      // A name is malformed or too long.
   | conflict  // That change was already published, with another squad or other components.

@@ -15,6 +15,7 @@ import ./results { Results }
 import ./roster { Roster }
 import ./scopes { Scope, Scopes }
 import ./share { Numbers, Share }
+import ./skips { Skips }
 import ./squads { Squads }
 import ./window { Outcome, Window }
 
@@ -28,6 +29,7 @@ pub type State {
   pub readonly suspected: Roster = Roster.new(),
   pub readonly culprits: Roster = Roster.new(),
   briefs: Briefs = Briefs.new(),
+  skips: Skips = Skips.new(),
 }
 
 pub State is store.Tables
@@ -44,8 +46,8 @@ pub State is saved_state.Stored {
       proved require if before.has_true_briefs() { after.has_true_briefs() }
       proved require after.has_briefed(before)
 
-      // Nothing is lost but one result at most. talk.save says which.
-      proved require after.has_lost_one_result_at_most(before)
+      // Nothing is lost but one result or skip at most. talk.save says which.
+      proved require after.has_lost_one_result_or_skip_at_most(before)
     }
   }
 }
@@ -79,17 +81,21 @@ pub fn State.publish(edit self, fact: Fact) -> Receipt {
   }
 
   // **Recording.** The broker learns all that the fact says and nothing else, and forgets just the
-  // result that it retracts. If there's no such result, it says so and nothing changes.
+  // result or skip that it retracts. If there's no such thing, it says so and nothing changes.
   claim if succeeds { @has_recorded(old self, fact) }
   claim if succeeds {
-    (result is :no_such_result)
-      == (fact is :retraction(test, number, outcome)
-        and not (old self).knows(:ran(test, number, outcome)))
+    (result is :nothing_to_retract)
+      == (fact.retracted() is some(detail) and not (old self).knows(detail))
   }
 
-  claim if succeeds and result is :no_such_result { identical(self, old self) }
+  claim if succeeds and result is :nothing_to_retract { identical(self, old self) }
 
   claim if fact is :outcome(_, _, _) { identical((@changes, @scopes), old (@changes, @scopes)) }
+
+  // **Skips.** Making or retracting one changes nothing else, so it sends no notice.
+  claim if fact is :skip(_) | :skip_retraction(_) {
+    identical(self, State { ..old self, skips: @skips })
+  }
 
   // **Notices.** A squad is sent each change in its share of a test's suspects, and nothing else.
   claim @has_announced(old self)
@@ -109,8 +115,10 @@ pub fn State.publish(edit self, fact: Fact) -> Receipt {
     :scope(test, components) => @add_components(test, components, edit affected)
     :outcome(test, number, outcome) => @add_result(test, number, outcome, edit affected)
     :retraction(test, number, outcome) => if not @retract(test, number, outcome, edit affected) {
-      return :no_such_result
+      return :nothing_to_retract
     }
+    :skip(number) => @skips.add(number)
+    :skip_retraction(number) => if not @skips.remove(number) { return :nothing_to_retract }
   }
 
   prove if (old self).is_consistent() { @squads.match_last_words(@channels) } by {
@@ -319,6 +327,7 @@ pub spec fn State.knows(self, detail: Detail) -> Bool {
       @changes.at(number) is some(change) and change.components.has(component)
     :needed(test, component) => @scopes.has(test, component)
     :ran(test, number, outcome) => @results.has(test, number, outcome)
+    :skipped(number) => @skips.has(number)
   }
 }
 
@@ -332,10 +341,10 @@ pub spec fn State.has_lost(self, earlier: State, detail: Detail) -> Bool {
   earlier.knows(detail) and not @knows(detail)
 }
 
-spec fn State.has_lost_one_result_at_most(self, earlier: State) -> Bool {
+spec fn State.has_lost_one_result_or_skip_at_most(self, earlier: State) -> Bool {
   every lost: Detail, other: Detail {
     if @has_lost(earlier, lost) and @has_lost(earlier, other) {
-      lost is :ran(_, _, _) and other == lost
+      lost is :ran(_, _, _) | :skipped(_) and other == lost
     }
   }
 }
@@ -344,7 +353,7 @@ spec fn State.must_refuse(self, fact: Fact) -> Bool {
   match fact {
     :change(number, change) => @changes.conflicts_with(number, change)
     :scope(test, components) => @scopes.has_too_many(test, components)
-    :outcome(_, _, _) | :retraction(_, _, _) => false
+    :outcome(_, _, _) | :retraction(_, _, _) | :skip(_) | :skip_retraction(_) => false
   }
 }
 

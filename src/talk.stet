@@ -118,7 +118,7 @@ fn save(fact: Fact) -> Receipt {
   }
 
   database.change(rules.no_caller(), (state, _) => {
-    // **Nothing is lost,** except the one result that a retraction names.
+    // **Nothing is lost,** except the one result or skip that a retraction names.
     claim every detail: Detail {
       if state.has_lost(old state, detail) { fact.retracts(detail) }
     }
