@@ -1,23 +1,74 @@
 // Chooses which change to test next.
-import ./changes { Changes }
+import ./changes { Changes, Suspect }
 import ./names { ChangeNumber, Span }
 import ./scopes { Scope }
+import ./skips { Skips }
 
-// Returns the last suspect in the earlier half. A failure there leaves that half, and a pass leaves
-// the other. With fewer than two suspects, there's nothing to tell apart.
-pub fn next_to_test(changes: Changes, span: Span, scope: Scope) -> ChangeNumber? {
+// Returns the change that halves the suspects. If that's skipped, it returns the nearest that can
+// be built and would narrow them, which needn't be a suspect.
+pub fn next_to_test(changes: Changes, skips: Skips, span: Span, scope: Scope) -> ChangeNumber? {
   spec suspects = changes.suspects(span, scope)
-  claim (result is none) == (suspects.size < 2)
+  claim is_best(result, changes, skips, suspects)
 
-  // **Progress.** Either outcome leaves at least one suspect, and at most half, rounded up.
-  claim if result is some(next) {
-    if_failed = suspects.count(suspect => suspect.number <= next)
-    if_passed = suspects.count(suspect => suspect.number > next)
-    min(if_failed, if_passed) >= 1 and max(if_failed, if_passed) <= (suspects.size + 1) / 2
+  // **Progress.** Unless the middle is skipped, either outcome leaves at most half, rounded up.
+  claim if middle_of(suspects) is some(middle) and not skips.has(middle) {
+    if_failed = suspects.count(suspect => suspect.number <= middle)
+    if_passed = suspects.count(suspect => suspect.number > middle)
+    result == middle and max(if_failed, if_passed) <= (suspects.size + 1) / 2
   }
 
-  claim if result is some(next) { suspects.any(suspect => suspect.number == next) }
+  all = changes.tally(span, scope)
+  middle = try changes.tally(span, scope, limit: all.count / 2).last
+  if not skips.has(middle) { return middle }
 
-  count = changes.tally(span, scope).count
-  changes.tally(span, scope, limit: count / 2).last
+  // A pass before the first suspect would clear none of them, and nor would a failure from the last
+  // one on. So the search stays between those two.
+  first = changes.tally(span, scope, limit: 1).last else panic("there are suspects")
+  last = all.last else panic("there are suspects")
+  earlier = changes.last_buildable(skips, from: first, before: middle)
+  later = changes.first_buildable(skips, from: middle, before: last)
+  below = earlier else return later
+  above = later else return earlier
+  if middle - below < above - middle { below } else { above }
+}
+
+// ## What the claims mean
+
+// The last suspect in the earlier half. With fewer than two, there's nothing to tell apart.
+pub spec fn middle_of(suspects: [Suspect]) -> ChangeNumber? {
+  if suspects.size < 2 { none } else { suspects[suspects.size / 2 - 1].number }
+}
+
+// Whether a pass at this change would clear a suspect, and so would a failure.
+pub spec fn splits(number: ChangeNumber, suspects: [Suspect]) -> Bool {
+  (any suspect in suspects { suspect.number <= number })
+    and any suspect in suspects { suspect.number > number }
+}
+
+pub spec fn is_worth_testing(
+  number: ChangeNumber,
+  changes: Changes,
+  skips: Skips,
+  suspects: [Suspect],
+) -> Bool {
+  changes.is_buildable(number, skips) and splits(number, suspects)
+}
+
+// Whether the choice is the nearest to the middle of the changes that are worth testing, and the
+// later of two that are as near. It's none just if there are no such changes.
+pub spec fn is_best(
+  choice: ChangeNumber?,
+  changes: Changes,
+  skips: Skips,
+  suspects: [Suspect],
+) -> Bool {
+  (if choice is some(next) { is_worth_testing(next, changes, skips, suspects) })
+    and every other: ChangeNumber {
+      if is_worth_testing(other, changes, skips, suspects) {
+        choice is some(next)
+          and middle_of(suspects) is some(middle)
+          and (next - middle).abs() <= (other - middle).abs()
+          and if (next - middle).abs() == (other - middle).abs() { next >= other }
+      }
+    }
 }

@@ -3,6 +3,7 @@ import server/store
 import ./names { ChangeNumber, Name, Span }
 import ./rejection { Rejection }
 import ./scopes { Scope }
+import ./skips { Skips }
 
 pub data Change { squad: Name, components: Set<Name> }
 
@@ -103,6 +104,48 @@ pub fn Changes.tally(self, span: Span, scope: Scope, limit: Size = Size.max_item
   tally
 }
 
+// Returns the lowest of these changes that has been published and isn't skipped.
+pub fn Changes.first_buildable(
+  self,
+  skips: Skips,
+  from: ChangeNumber,
+  before: ChangeNumber,
+) -> ChangeNumber? {
+  claim if result is some(first) { from <= first < before and @is_buildable(first, skips) }
+  claim every number: ChangeNumber {
+    if from <= number < before and @is_buildable(number, skips) {
+      result is some(first) and first <= number
+    }
+  }
+
+  for row in @rows.all().from(from).before(before) {
+    if not skips.has(row.key()) { return row.key() }
+  }
+
+  none
+}
+
+// Returns the highest of them.
+pub fn Changes.last_buildable(
+  self,
+  skips: Skips,
+  from: ChangeNumber,
+  before: ChangeNumber,
+) -> ChangeNumber? {
+  claim if result is some(last) { from <= last < before and @is_buildable(last, skips) }
+  claim every number: ChangeNumber {
+    if from <= number < before and @is_buildable(number, skips) {
+      result is some(last) and number <= last
+    }
+  }
+
+  for row in @rows.all().from(from).before(before).reversed() {
+    if not skips.has(row.key()) { return row.key() }
+  }
+
+  none
+}
+
 // Returns how many of the span's changes haven't been published yet.
 pub fn Changes.count_missing(self, span: Span) -> Int {
   claim if (span.after else 0) <= span.through {
@@ -125,6 +168,10 @@ pub spec fn Changes.at(self, number: ChangeNumber) -> Change? { @rows.row(number
 
 pub spec fn Changes.is_owned(self, number: ChangeNumber, squad: Name) -> Bool {
   @at(number) is some(change) and change.squad == squad
+}
+
+pub spec fn Changes.is_buildable(self, number: ChangeNumber, skips: Skips) -> Bool {
+  @at(number) is not none and not skips.has(number)
 }
 
 pub spec fn Changes.conflicts_with(self, number: ChangeNumber, change: Change) -> Bool {

@@ -101,11 +101,15 @@ test "no query's memory grows with the number of suspects or failing tests" {
   }
 
   _ = state.publish(:outcome("t", 5_000, :failed))
+  _ = state.publish(:outcome("stepping", 4_000, :failed))
+  for i in 2..2_500 { _ = state.publish(:skip(i)) }
+
   limits = tasks.Limits { memory: 200 << 10 }
   for query in [
     Query.status("t"),
     :suspects("t", none),
     :next("t"),
+    :next("stepping"),
     :failing(none),
     :why(1, none),
     :culprits(none),

@@ -69,7 +69,7 @@ pub fn State.suspects(
 }
 
 pub fn State.next_to_test(self, test: Name) -> ChangeNumber? {
-  bisect.next_to_test(@changes, try @results.window(test).span(), @scopes.of(test))
+  bisect.next_to_test(@changes, @skips, try @results.window(test).span(), @scopes.of(test))
 }
 
 // Publishing a fact twice in a row does no more than once, so a build machine can retry.

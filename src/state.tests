@@ -28,12 +28,14 @@ type Step =
 
 data Landing { squad: Squad, parts: Set<Part> }
 
-// A Step at any change number, or a retraction.
+// A Step at any change number, a skip or a retraction.
 type Event =
   | landed(Int, Landing)
   | depends(Suite, Set<Part>)
   | ran(Suite, Int, has_passed: Bool)
   | retracted(Suite, Int, has_passed: Bool)
+  | skipped(Int)
+  | unskipped(Int)
 
 fn words(parts: Set<Part>) -> Text { parts.map(part => "{part.name}").join(" ") }
 
@@ -43,6 +45,8 @@ fn Event.line(self) -> Text {
     :depends(suite, parts) => "TEST {suite.name} {words(parts)}"
     :ran(suite, n, has_passed) => "{if has_passed { "PASS" } else { "FAIL" }} {suite.name} {n}"
     :retracted(suite, n, has_passed) => "RETRACT {Event.ran(suite, n, has_passed).line()}"
+    :skipped(n) => "SKIP {n}"
+    :unskipped(n) => "RETRACT SKIP {n}"
   }
 }
 
@@ -50,6 +54,7 @@ type Model {
   landings: Map<Int, Landing> = Map(),
   needs: Set<(Suite, Part)> = Set(),
   runs: Set<(Suite, Int, Bool)> = Set(),
+  skips: Set<Int> = Set(),
 }
 
 // Returns the reply that the event should get.
@@ -63,6 +68,11 @@ fn Model.note(edit self, event: Event) -> Str {
     :retracted(suite, n, has_passed) => {
       if not @runs.has((suite, n, has_passed)) { return "OK none" }
       @runs.swap_remove((suite, n, has_passed))
+    }
+    :skipped(n) => @skips.add(n)
+    :unskipped(n) => {
+      if not @skips.has(n) { return "OK none" }
+      @skips.swap_remove(n)
     }
   }
 
@@ -99,6 +109,23 @@ fn Model.suspects(self, suite: Suite) -> List<Int> {
 
 fn Model.share(self, suite: Suite, squad: Squad) -> List<Int> {
   @suspects(suite).filter(n => @landings[n].squad == squad)
+}
+
+// Whether a result at this change would leave fewer suspects, whichever it was.
+fn Model.narrows(self, suite: Suite, n: Int) -> Bool {
+  [true, false].all(has_passed => {
+    var after = copy self
+    after.runs.add((suite, n, has_passed))
+    after.suspects(suite).size < @suspects(suite).size
+  })
+}
+
+fn Model.next(self, suite: Suite) -> Int? {
+  suspects = @suspects(suite)
+  middle = try suspects.first_items(suspects.size / 2).last()
+  if not @skips.has(middle) { return middle }
+  buildable = @range(suite).filter(n => @landings.has(n) and not @skips.has(n))
+  buildable.sorted_by(n => ((n - middle).abs(), -n)).first_where(n => @narrows(suite, n))
 }
 
 fn Model.status(self, suite: Suite) -> Text {
@@ -184,6 +211,8 @@ fn check_replies(state: State, model: Model, suite: Suite) {
   expect ask(state, "STATUS {suite.name}") == model.status(suite)
 
   next = ask(state, "NEXT {suite.name}").trim_prefix("OK ").to_int()
+  expect next == model.next(suite)
+  if suspects.any(n => model.skips.has(n)) { return }
   expect (next is none) == (suspects.size < 2)
   if next is some(number) {
     expect suspects.has(number)
@@ -342,6 +371,21 @@ fn with_retractions(events: [Event], seed: u64) -> List<Event> {
   mixed
 }
 
+// Mixes in skips of the changes up to `last`, about half of which end up standing, and retractions
+// of them.
+fn with_skips(events: [Event], last: Int, seed: u64) -> List<Event> {
+  var rng = random.new(seed ^ 1), mixed = List<Event>()
+  for event in events {
+    mixed.push(event)
+    while rng.below(2) == 0 {
+      n = 1 + rng.below(last)
+      mixed.push(if rng.below(4) > 0 { :skipped(n) } else { :unskipped(n) })
+    }
+  }
+
+  mixed
+}
+
 fn expect_same_answers(first: State, second: State) {
   var one = copy first, other = copy second
   var requests = List.filled_by(last_change * stretch, i => "WHY {i + 1}")
@@ -412,6 +456,30 @@ test "after any retractions, the answers are those of a broker that got only wha
   others = events.filter(event => event is :landed(_, _) | :depends(_, _))
   standing = now.model.runs.map(run => Event.ran(run.0, run.1, run.2))
   expect_same_answers(now.state, state_from(others + standing))
+}
+
+test "they match the model when changes are skipped" (steps: List<Step>, seed: u64) {
+  set_time_limit(120s)
+  failures = Suite.all.map(suite => Event.ran(suite, last_change * 2, false))
+  events = with_retractions(failures + with_every_change(steps, 2, seed), seed)
+  check_against_model(with_skips(events, last_change * 2, seed))
+}
+
+test "the same standing facts and skips give the same answers, in any order" (
+  steps: List<Step>,
+  seed: u64,
+) {
+  last = last_change * stretch
+  failures = Suite.all.map(suite => Event.ran(suite, last, false))
+  facts = failures + with_every_change(steps, stretch, seed)
+  var now = Pair {}
+  for event in with_skips(facts, last, seed) {
+    expect send(edit now.state, event.line()) == now.model.note(event)
+  }
+
+  var standing = facts + now.model.skips.map(n => Event.skipped(n)), rng = random.new(~seed)
+  rng.shuffle(edit standing)
+  expect_same_answers(now.state, state_from(standing))
 }
 
 // Flips wait longest when the components come first and the changes last.
