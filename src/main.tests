@@ -739,10 +739,10 @@ test "when machines publish at once, each brief differs from the one before, and
 // ## Data from before there were briefs
 
 // What that release saved when it was sent the facts of `break_two_tests`, and then FAIL k 101.
-const old_data: [(Str, [u8])] = embed "before_briefs/"
+const data_before_briefs: [(Str, [u8])] = embed "before_briefs/"
 
 // The scenario has to start the server.
-fn with_old_data(scenario: fn()) {
+fn with_old_data(old_data: [(Str, [u8])], scenario: fn()) {
   paths = old_data.map(((name, _)) => "data/{name}")
   files = List.filled_by(paths.size, i => (paths[i][..], old_data[i].1))
   scenarios.run(main, autostart: false, settings: settings, files: files, scenario)
@@ -754,7 +754,7 @@ fn expect_one_brief_each() {
 }
 
 test "old data gets its listings and briefs at the first start, and no more at the next" {
-  with_old_data(() => {
+  with_old_data(data_before_briefs, () => {
     start(settings[1..])
     expect send("first", "CULPRITS") == "OK 1\n101 a broke=1"
     expect send("first", "SUBSCRIBE a 3") == "OK 3"
@@ -770,7 +770,7 @@ test "old data gets its listings and briefs at the first start, and no more at t
 }
 
 test "whatever fails in that first start, each squad gets one brief, which is true" {
-  with_old_data(() => {
+  with_old_data(data_before_briefs, () => {
     simulate(() => start(settings[1..]))
     wait(5s)
     expect_one_brief_each()
@@ -791,5 +791,125 @@ test "a skip can come before its change, and stands until one retraction, howeve
       ("RETRACT SKIP 4", "OK"),
       ("RETRACT SKIP 4", "OK none"),
     ])
+  })
+}
+
+const eight_suspects = "OK failing pass=100 fail=108 suspects=8 missing=0"
+
+fn suspect_eight_changes() {
+  publish("ci", ["TEST k x", "PASS k 100"])
+  for n in 101..=108 { publish("ci", ["CHANGE {n} a x"]) }
+  publish("ci", ["FAIL k 108"])
+}
+
+// The subscriptions would show any notice.
+fn skip_three_changes() {
+  check_talk([
+    ("SUBSCRIBE a 1", "OK 1"),
+    ("SUBSCRIBE #brief:a 1", "OK 1"),
+    ("NEXT k", "OK 104"),
+    ("SKIP 104", "OK"),
+    ("NEXT k", "OK 105"),
+    ("SKIP 105", "OK"),
+    ("NEXT k", "OK 103"),
+    ("SKIP 103", "OK"),
+    ("NEXT k", "OK 106"),
+    ("SKIP 104", "OK"),
+    ("NEXT k", "OK 106"),
+    ("STATUS k", eight_suspects),
+  ])
+}
+
+fn take_a_skip_back() {
+  check_talk([
+    ("NEXT k", "OK 106"),
+    ("RETRACT SKIP 104", "OK"),
+    ("NEXT k", "OK 104"),
+    ("RETRACT SKIP 104", "OK none"),
+  ])
+}
+
+fn convict_a_skipped_change() {
+  check_talk([
+    ("FAIL k 103", "OK"),
+    ("NEXT k", "OK 101"),
+    ("PASS k 102", "OK"),
+    ("NEXT k", "OK none"),
+    ("CULPRITS", "OK 1\n103 a broke=1"),
+    ("RETRACT SKIP 103", "OK"),
+  ])
+}
+
+test "NEXT steps around skips, even after a kill, and nothing else heeds them" {
+  with_server(() => {
+    suspect_eight_changes()
+    skip_three_changes()
+    kill()
+    close("ci")
+    start([])
+    sign_in("ci")
+    take_a_skip_back()
+    convict_a_skipped_change()
+  })
+}
+
+test "whatever fails, a skip or its retraction that got OK has been saved, and a retry is safe" {
+  (setup, fact, before, after, repeated) = each(
+    ("SKIP 108", "SKIP 104", "OK 104", "OK 105", "OK"),
+    ("SKIP 104", "RETRACT SKIP 104", "OK 105", "OK 104", "OK none"),
+  )
+  with_server(() => {
+    suspect_eight_changes()
+    publish("machine", [setup])
+    reply = send_with_faults(fact)
+
+    next = send("reader", "NEXT k")
+    expect next == after or (next == before and reply != "OK")
+    sign_in("retry")
+    expect send("retry", fact) == if next == after { repeated } else { "OK" }
+    power_loss()
+    start([])
+    expect send("after", "NEXT k") == after
+  })
+}
+
+test "when machines skip and retract at once, each is heeded, and one removes a skip" {
+  with_server(() => {
+    suspect_eight_changes()
+    publish("ci", ["SKIP 103"])
+    lines = ["SKIP 104", "SKIP 104", "SKIP 105", "RETRACT SKIP 103", "RETRACT SKIP 103"]
+    for i in 0..lines.size { sign_in("m{i}") }
+
+    replies = simulate(only: [], () => tasks.map_index(lines.size, i => send("m{i}", lines[i])))
+    expect replies[..3] == ["OK", "OK", "OK"] and replies[3..].sorted() == ["OK", "OK none"]
+    expect send("reader", "NEXT k") == "OK 103"
+  })
+}
+
+test "a repeated skip doesn't get OK until the first is on disk" {
+  with_server(() => {
+    suspect_eight_changes()
+    sign_in("second")
+    set_disk_fault(:slow(2s))
+    expect write_bytes("ci", "SKIP 104\n", 100ms).bytes() == ""
+    expect send("second", "SKIP 104") == "OK"
+    power_loss()
+    set_disk_fault(:ok)
+    start([])
+    expect send("after", "NEXT k") == "OK 105"
+  })
+}
+
+// What the release before skips saved when it was sent the facts of `suspect_eight_changes`.
+const data_before_skips: [(Str, [u8])] = embed "before_skips/"
+
+test "data from before there were skips has none, and can be given some" {
+  with_old_data(data_before_skips, () => {
+    start(settings[1..])
+    sign_in("ci")
+    skip_three_changes()
+    kill()
+    start([])
+    expect send("after", "NEXT k") == "OK 106"
   })
 }
