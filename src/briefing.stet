@@ -128,8 +128,10 @@ fn State.send_briefs(edit self, squads: Set<Name>) {
   claim identical(self, State { ..old self, briefs: @briefs, channels: @channels })
   claim @has_briefed(old self) and @channels.has_only_briefed((old self).channels)
   claim if (old self).has_true_briefs_but_for(squads) { @has_true_briefs() }
+  claim if squads.is_empty() { identical(self, old self) }
 
   for squad in squads {
+    invariant if squads.is_empty() { identical(self, old self) }
     invariant @has_briefed(old self) and @channels.has_only_briefed((old self).channels)
     invariant if (old self).has_true_briefs_but_for(squads) { @briefs.match_channels(@channels) }
     invariant every other: Name {

@@ -119,6 +119,10 @@ pub fn Changes.first_buildable(
   }
 
   for row in @rows.all().from(from).before(before) {
+    invariant every number: ChangeNumber {
+      if from <= number < before and @is_buildable(number, skips) { _rest.rows_left().has(number) }
+    }
+
     if not skips.has(row.key()) { return row.key() }
   }
 
@@ -140,6 +144,10 @@ pub fn Changes.last_buildable(
   }
 
   for row in @rows.all().from(from).before(before).reversed() {
+    invariant every number: ChangeNumber {
+      if from <= number < before and @is_buildable(number, skips) { _rest.rows_left().has(number) }
+    }
+
     if not skips.has(row.key()) { return row.key() }
   }
 

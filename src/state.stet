@@ -69,6 +69,9 @@ pub fn State.suspects(
 }
 
 pub fn State.next_to_test(self, test: Name) -> ChangeNumber? {
+  claim bisect.is_best(result, @changes, @skips, @suspects(test))
+  claim if result is some(next) { not @knows(:skipped(next)) }
+
   bisect.next_to_test(@changes, @skips, try @results.window(test).span(), @scopes.of(test))
 }
 
@@ -126,6 +129,12 @@ pub fn State.publish(edit self, fact: Fact) -> Receipt {
   }
 
   spec applied = self
+  prove if fact is :skip(_) | :skip_retraction(_) and (old self).is_consistent() {
+    @is_consistent() and @has_reported_rightly(old self)
+  } by {
+    skips_disturb_nothing(old self, self)
+  }
+
   prove if (old self).is_consistent() { @is_consistent() and @has_reported_rightly(old self) }
   prove @has_announced(old self) and @has_entered(old self, affected, Set())
   prove if (old self).has_true_briefs() { @has_true_briefs_but_for(affected) }

@@ -133,7 +133,7 @@ proof fn same_details_give_same_role(
   squad: Name,
 ) {
   require first.is_consistent(), second.is_consistent()
-  require every detail: Detail { first.knows(detail) == second.knows(detail) }
+  require first.agrees_but_for_skips(second)
   claim first.case(test).has_role(role, number, squad)
     == second.case(test).has_role(role, number, squad)
 
@@ -159,13 +159,14 @@ proof fn same_details_give_same_role(
 }
 
 // **Only what stands.** Two brokers have the same culprits, and leave each squad with the same
-// brief, if the same details stand. `state_after_facts` says which those are, whatever the order.
+// brief, if the same details stand, skips aside. `state_after_facts` says which those are, whatever
+// the order.
 pub proof fn same_details_give_same_verdicts(first: State, second: State, squad: Name) {
   require first.is_consistent(),
     first.has_true_briefs(),
     second.is_consistent(),
     second.has_true_briefs()
-  require every detail: Detail { first.knows(detail) == second.knows(detail) }
+  require first.agrees_but_for_skips(second)
   claim every test: Name, number: ChangeNumber {
     first.is_culprit(test, number, squad) == second.is_culprit(test, number, squad)
   }
