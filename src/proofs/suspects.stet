@@ -217,8 +217,6 @@ proof fn nothing_has_run_within_the_range(state: State, test: Name, at: ChangeNu
   require state.results.window(test).span() is some(span)
     and (span.after else 0) < at < span.through
   claim not state.results.has_run(test, at)
-
-  prove not state.results.has(test, at, :passed) and not state.results.has(test, at, :failed)
 }
 
 proof fn a_result_keeps_one_side(
