@@ -62,23 +62,45 @@ A change is the *culprit* of a test when it's that test's only suspect, the test
 
 **A verdict is only as good as the results and components behind it.** A flaky or mistyped result, or a component that's missing from a `TEST` or a `CHANGE`, can make an innocent change the culprit. Retract the result or add to the test's components, and the squads get new briefs.
 
+### Stepping around a change that can't be built
+If `NEXT` names a change that doesn't compile, send `SKIP` and ask again. A skip is for every test, and may come before its change. Here every change from 101 to 108 is a suspect of `k`.
+
+    > NEXT k
+    OK 104
+    > SKIP 104
+    OK
+    > NEXT k
+    OK 105
+    > RETRACT SKIP 104
+    OK
+    > NEXT k
+    OK 104
+
+When the change that would halve the suspects is skipped, `NEXT` names the nearest by number that has been published and isn't skipped, or the later of two that are as near. That needn't be a suspect. But its result has to narrow the suspects either way, so it's never before the first suspect, nor at or after the last. With no such change the reply is `OK none`, even if several suspects are left.
+
+Skips affect only `NEXT`, and send no notices. A skipped change can still be a suspect or a culprit. A result at it counts as usual, and doesn't lift the skip.
+
 ### Upgrading
 The first start on data from before there were briefs works them out before it listens, and gives each squad with a suspect one brief. If it's cut short, the next start carries on. It needs room to write, and an earlier release refuses the data afterwards, so take a backup first.
+
+Data from before there were skips opens as it is, with nothing skipped. Once a skip has been saved, an earlier release refuses the data.
 
 ## The protocol
 A request is one line of words, of up to 64 KiB. Replies come in the order of the requests. A name is 1 to 200 printable ASCII characters, and doesn't begin with `#`. Changes are numbered consecutively, from 1 or higher.
 
 | Request | Meaning | Reply |
 |-|-|-|
-| `AUTH token` | Allows the next five on this connection | `OK` |
+| `AUTH token` | Allows the next seven on this connection | `OK` |
 | `CHANGE number squad component…` | A squad's change touched these components | `OK` |
 | `TEST test component…` | A test depends on these, as well as any that were given before | `OK` |
 | `PASS test number` | The test passed at that change | `OK` |
 | `FAIL test number` | The test failed at that change | `OK` |
 | `RETRACT PASS test number`, `RETRACT FAIL test number` | Takes that result back | `OK`, or `OK none` if there's no such result |
+| `SKIP number` | That change can't be built, for any test | `OK` |
+| `RETRACT SKIP number` | Takes that skip back | `OK`, or `OK none` if the change isn't skipped |
 | `STATUS test` | | `OK untested`, `OK passing pass=N` or `OK failing pass=N fail=N suspects=N missing=N` |
 | `SUSPECTS test [after]` | Its suspects, after that number | `OK n`, then n lines of `number squad` |
-| `NEXT test` | The change that would halve its suspects | `OK number`, or `OK none` with fewer than two |
+| `NEXT test` | The change that would halve its suspects, or one near it if that's skipped | `OK number`, or `OK none` with fewer than two suspects or nothing to test in its place |
 | `FAILING [after]` | The failing tests, after that name | `OK n`, then n names |
 | `BLAME squad [after]` | The squad's suspects, after that number | `OK n`, then n lines such as `37 tests=380 broke=12`, for a suspect of 380 tests that's the culprit of 12 |
 | `WHY number [after]` | The tests that it's a suspect of, after that name | `OK n`, then n lines of `test culprit` or `test suspect` |
@@ -89,9 +111,9 @@ A change is *relevant* to a test if they share a component, or if the test has h
 
 `pass=none` means that the test has never passed, and `missing` counts the changes in its range that haven't been published. A listing has at most 1,000 lines, and `after` gets the next page.
 
-A published fact gets its `OK` once it's on disk. It's safe to send one again, but a retraction acts only on what has arrived. So a result that's sent after its retraction counts anew, even if it's only a retry, and a `RETRACT` that's sent again after that removes it again.
+A published fact gets its `OK` once it's on disk. It's safe to send one again, but a retraction acts only on what has arrived. So a result or a skip that's sent after its retraction counts anew, even if it's only a retry, and a `RETRACT` that's sent again after that removes it again.
 
-`RETRACT` removes one result, however often it was sent, and the opposite result at that change stands. Replies then come from the results that stand, and squads are suspected or cleared to match. Earlier notices stay, even in `#unreliable`. Changes and components can't be retracted.
+`RETRACT` removes one result or skip, however often it was sent. With a result, the opposite one at that change stands. Replies then come from the results that stand, and squads are suspected or cleared to match. Earlier notices stay, even in `#unreliable`. Changes and components can't be retracted.
 
 ### Notices
 A channel is a squad's name, `#brief:` and then a squad's name, or `#unreliable`. Its notices arrive between replies, as `NEWS channel position notice`. They're all kept, so a subscriber that reconnects with the last position that it saw misses nothing.
@@ -114,14 +136,20 @@ The numbers are those of the rules in NOTES.md, and a result here is one that st
 
 **Publishing**
 - A fact is refused just if it's a `CHANGE` that conflicts with an earlier one, or a `TEST` that would give a test over 1,000 components. Then nothing changes.
-- Any other fact is recorded as it was given, and nothing else is. The server only accepts it once the store has said that it's saved, and no later write removes it, except a `RETRACT` of that very result (7).
-- A retraction removes the result that it names, and nothing else. If there's no such result, nothing changes.
+- Any other fact is recorded as it was given, and nothing else is. The server only accepts it once the store has said that it's saved, and no later write removes it, except a `RETRACT` of that very result or skip (7).
+- A retraction removes the result or skip that it names, and nothing else. If there's no such thing, nothing changes.
 
 **Suspects**
 - A test's suspects are exactly the relevant changes after its last pass, up to and including its first failure after that (1). So if a test has failed, and all of its results point to one relevant change, that change's squad is under suspicion.
 - The reply to `SUSPECTS` lists them in order from the number that was asked for, with their squads, and only stops early when its page is full.
-- Two brokers have the same suspects if the same changes, components and results stand, whatever the order, the repeats and the retractions (4). Which fact is refused, for a conflict or for too many components, does depend on the order.
-- With two or more suspects, there's a suggestion. Publishing a pass or a failure of it leaves just the suspects on that side, which is at least one and at most half, rounded up (5).
+- Two brokers have the same suspects if the same changes, components and results stand, whatever the order, the repeats, the retractions and the skips (4). Which fact is refused, for a conflict or for too many components, does depend on the order.
+
+**Suggestions**
+- The test has no result yet at the suggested change. Publishing a pass or a failure of it leaves just the suspects on that side, which is at least one and never all (5).
+- With two or more suspects, the suggestion is the middle one unless that's skipped. Either result then leaves at most half, rounded up (13).
+- Otherwise it's the nearest to the middle of the published changes that aren't skipped and would narrow the suspects, and the later of two. There's none just if there's no such change. So a skipped change is never suggested (12).
+- Two brokers make the same suggestion if the same facts and skips stand, whatever the order (14).
+- Making or retracting a skip changes nothing else that's saved, and so sends no notice. Suspects, culprits and briefs don't depend on skips (15). That the other replies don't is only tested.
 
 **Notices**
 - A squad is sent `SUSPECT` just when it has suspects and what the notice would say of them has changed. The notice has the earliest ten and the count of them all. It's sent `CLEARED` just when it had a suspect and has none left, and its own channel gets nothing else (2).
@@ -146,16 +174,17 @@ The numbers are those of the rules in NOTES.md, and a result here is one that st
 - They don't rule out a panic, or a fact that's too large or slow to save (see Sizes).
 
 ## What's only tested
-- Against a slow model, with drawn changes, results and retractions in random orders: the replies to `RETRACT`, `STATUS`, `NEXT`, `FAILING`, `BLAME`, `WHY` and `CULPRITS`, catching up with data from before there were briefs, the wording of notices, including `more=` and `,more`, that no fact posts a notice twice, and that a contradiction is reported again just when a retraction or a resent result brings it back. The model checks the suspects, pages, notices and briefs that are proved, too.
-- On a simulated network and disk: tokens, timeouts, the room that any mix of readers leaves for machines, delivery to subscribers (live, slow and returning), that an `OK` doesn't wait for later requests, machines that publish or retract at once, and that each kind of fact survives crashes and disk faults together with its notices and briefs. The same faults are tried in the first start on a small store from before there were briefs.
+- Against a slow model, with drawn changes, results, skips and retractions in random orders: the replies to `RETRACT`, `STATUS`, `NEXT`, `FAILING`, `BLAME`, `WHY` and `CULPRITS`, catching up with data from before there were briefs, the wording of notices, including `more=` and `,more`, that no fact posts a notice twice, and that a contradiction is reported again just when a retraction or a resent result brings it back. The model checks the suspects, pages, notices and briefs that are proved, too.
+- On a simulated network and disk: tokens, timeouts, the room that any mix of readers leaves for machines, delivery to subscribers (live, slow and returning), that an `OK` doesn't wait for later requests, machines that publish, skip or retract at once, and that each kind of fact survives crashes and disk faults together with its notices and briefs. The same faults are tried in the first start on a small store from before there were briefs. A store from before there were skips is opened and given some.
 - By examples and drawn facts: parsing, the errors, and that a page has 1,000 lines.
-- With the built program: 100,000 changes, 20,000 failing tests, the listings and briefs at that size, 200 subscribers, the longest lines, retractions over a long range and a long history, a kill, the cost of late changes, many readers in little memory, and machines that sign in once subscribers have filled a broker with 1,024 files.
+- With the built program: 100,000 changes, 20,000 failing tests, the listings and briefs at that size, 200 subscribers, the longest lines, retractions over a long range and a long history, `NEXT` with up to 100,000 skips, a kill, the cost of late changes, many readers in little memory, and machines that sign in once subscribers have filled a broker with 1,024 files.
 
 ## Sizes
-Nothing but a retracted result is ever deleted. Results and notices are kept on disk, and changes and tests in memory, where a million changes took about 300 MB.
+Nothing but a retracted result or skip is ever deleted. Results and notices are kept on disk, and changes, tests and skips in memory, where a million changes took about 300 MB.
 
 Facts are applied one at a time, so a slow one delays the rest.
 - **A long range.** Finding a test's suspects reads its whole range, which took half a second for a million changes. `STATUS` and `NEXT` do that, and so does each result or retraction that moves the range. So 20,000 passes that arrived one by one below a failure took 40 seconds in all.
+- **Stepping around skips** reads each skipped change on both sides of the middle. With all of 100,000 changes skipped, `NEXT` took about 30 ms, and with all of a million, 0.3 s.
 - **Retracting a test's last pass** reads each failure back to the pass before it, which took a tenth of a second for a million.
 - **A late change** does work for each test whose range it's in. It notifies for all of them in one write, which took three seconds for 250,000. A fact that needs over 512 MiB of writes or ten seconds of work isn't saved, however often it's sent. With the longest test names, 450,000 tests fitted, and took half a minute in all.
 - **Many channels.** A connection with 1,000 channels takes about 400 KB, and up to a millisecond each time that it has news. With five of those listening, one machine published 900 facts a second, and with 200 it published five.
