@@ -132,46 +132,48 @@ A rejected request gets `ERR` and a word, and changes nothing. src/rejection.ste
 - `down`: the store failed or is full, and a fact may or may not have been saved. Send it again later.
 
 ## What's proved
-The numbers are those of the rules in NOTES.md, and a result here is one that stands. `stet prove --list-claims` prints the claims.
+The numbers in parentheses are those of the rules in NOTES.md. A *fact* is anything that a build machine publishes. A result or a skip *stands* until it's retracted, and only those that stand count here. `stet prove --list-claims` prints the claims.
 
 **Publishing**
-- A fact is refused just if it's a `CHANGE` that conflicts with an earlier one, or a `TEST` that would give a test over 1,000 components. Then nothing changes.
-- Any other fact is recorded as it was given, and nothing else is. The server only accepts it once the store has said that it's saved, and no later write removes it, except a `RETRACT` of that very result or skip (7).
+- Only two kinds of fact are refused for what they say: a `CHANGE` that conflicts with an earlier one, and a `TEST` that would give a test over 1,000 components. Then nothing changes.
+- An accepted fact is recorded as it was given, and nothing else is. It's only accepted once the store has said that it's saved. Nothing removes it later, except a `RETRACT` of that very result or skip (7).
 - A retraction removes the result or skip that it names, and nothing else. If there's no such thing, nothing changes.
 
 **Suspects**
-- A test's suspects are exactly the relevant changes after its last pass, up to and including its first failure after that (1). So if a test has failed, and all of its results point to one relevant change, that change's squad is under suspicion.
-- The reply to `SUSPECTS` lists them in order from the number that was asked for, with their squads, and only stops early when its page is full.
+- A test's suspects are exactly the relevant changes after its last pass, up to and including its first failure after that (1). So if a test has failed, and has only passes before a relevant, published change and only failures from it on, that change's squad is suspected.
+- The reply to `SUSPECTS` lists them in order after the number that was given, with their squads, and only stops early when its page is full.
 - Two brokers have the same suspects if the same changes, components and results stand, whatever the order, the repeats, the retractions and the skips (4). Which fact is refused, for a conflict or for too many components, does depend on the order.
 
 **Suggestions**
 - The test has no result yet at the suggested change. Publishing a pass or a failure of it leaves just the suspects on that side, which is at least one and never all (5).
 - With two or more suspects, the suggestion is the middle one unless that's skipped. Either result then leaves at most half, rounded up (13).
-- Otherwise it's the nearest to the middle of the published changes that aren't skipped and would narrow the suspects, and the later of two. There's none just if there's no such change. So a skipped change is never suggested (12).
+- If the middle one is skipped, it's the nearest change that has been published, isn't skipped and would narrow the suspects. Of two that are as near, it's the later. If there's no such change, there's no suggestion.
+- A skipped change is never suggested (12).
 - Two brokers make the same suggestion if the same facts and skips stand, whatever the order (14).
 - Making or retracting a skip changes nothing else that's saved, and so sends no notice. Suspects, culprits and briefs don't depend on skips (15). That the other replies don't is only tested.
 
 **Notices**
 - A squad is sent `SUSPECT` just when it has suspects and what the notice would say of them has changed. The notice has the earliest ten and the count of them all. It's sent `CLEARED` just when it had a suspect and has none left, and its own channel gets nothing else (2).
 - A squad's last notice about a test is always true, and one with a suspect always has a notice (3).
-- No notice is ever edited or removed, and reading a channel from a position gives the next ones in order, with none skipped.
-- Each notice in `#unreliable` names a pass and a failure that stood and contradicted each other when it was posted. Every contradiction has such a notice, of itself or of a standing pair within it, unless its two results are over 2^50 changes apart (6).
+- No notice is ever edited or removed, and the store gives a channel's notices in order from any position, with none left out. That a subscriber receives them all is only tested.
+- Each notice in `#unreliable` names a pass and a failure that stood and contradicted each other when it was posted. Every contradiction is reported, either by its own two results or by a closer pair between them, unless they're over 2^50 changes apart (6).
 
 **Briefs**
 - A test's culprit is exactly as defined above, unless its range has over 2^50 changes.
 - A squad's last brief has its highest ten suspects and culprits across all tests, and says rightly whether there are more. If it has had none, it has no suspects (9).
-- A write sends a squad nothing if its last brief is still true, and otherwise one brief, which differs from the last. A squad with no suspect before or after it gets none (9).
+- After each fact, a squad gets nothing if its last brief is still true, and otherwise one brief, which differs from the last. A squad with no suspect before or after the fact gets none (9).
 - If a test's results are passes before one change and failures from it on, and that change is relevant or hasn't arrived, then no other change is its culprit (10).
 - Two brokers have the same culprits, and the same last briefs, if the same facts stand (11). That `BLAME`, `WHY` and `CULPRITS` agree with them is only tested.
 
 **Connections**
-- After any request that doesn't end it, a connection has signed in or has a reader's place. A place is refused just if it would leave machines under a tenth of the connections (8). Finding how many connections there are, freeing a place and closing a refused connection are only tested.
+- A connection that stays open after a request counts as a build machine or has a reader's place. A place is refused just if giving it would leave machines under a tenth of the connections (8). Finding how many connections there are, freeing a place and closing a refused connection are only tested.
 
 ### Where the proofs stop
-- They begin with a parsed request. They end with a notice in the store, the text of a `SUSPECTS` reply, or the number that `NEXT` suggests. Sending those to a client is only tested.
-- They need the saved data to be consistent. That's proved of an empty store, and every write that this program can make is proved to keep it so. Nothing checks it at run time, so they don't cover data that was saved by an earlier version or edited by hand. So the briefs and culprits of upgraded data are only tested, though the upgrade is proved to lose no fact.
+- They don't cover parsing a request, checking a token or deciding who may publish. Nor do they show that a valid request always reaches the proved code. Those are only tested.
+- They end with a notice in the store, the text of a `SUSPECTS` reply, or the number that `NEXT` suggests. Wording the notices and the other replies, and sending anything to a client, are only tested.
+- They need the saved data to be consistent. That's proved of an empty store, and every write that this program can make is proved to keep it so. Nothing checks it at run time. So on data that an earlier version saved, the suspects, suggestions, notices and briefs are only tested, and data that was edited by hand isn't covered at all. Working out the briefs for old data is proved to lose no fact.
 - They assume that the store works as documented, which includes that a write is saved whole or not at all, and survives a crash.
-- They don't rule out a panic, or a fact that's too large or slow to save (see Sizes).
+- They don't rule out a panic, or a fact that can't be saved because it's too large or slow, or because memory or the disk is full (see Sizes).
 
 ## What's only tested
 - Against a slow model, with drawn changes, results, skips and retractions in random orders: the replies to `RETRACT`, `STATUS`, `NEXT`, `FAILING`, `BLAME`, `WHY` and `CULPRITS`, catching up with data from before there were briefs, the wording of notices, including `more=` and `,more`, that no fact posts a notice twice, and that a contradiction is reported again just when a retraction or a resent result brings it back. The model checks the suspects, pages, notices and briefs that are proved, too.
