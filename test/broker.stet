@@ -14,7 +14,13 @@ pub fn Client.new(port: net.Port) -> Client {
   Client { connection: listener.wrap_outgoing(socket.id(), 60s), socket }
 }
 
-fn Client.read_line(edit self) -> Text { @connection.read_line(1 << 20).utf8_lossy() }
+pub fn Client.read_line(edit self) -> Text { @connection.read_line(1 << 20).utf8_lossy() }
+
+// Sends the request without waiting for its reply.
+pub fn Client.say(edit self, request: Str) {
+  @connection.send("{request}\n")
+  @connection.flush()
+}
 
 pub fn Client.reply_to(edit self, request: Str) -> Text {
   @connection.send("{request}\n")

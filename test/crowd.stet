@@ -1,0 +1,72 @@
+// Has hundreds of readers keep the built server busy, and checks that a new build machine is
+// answered promptly all the same.
+import exec
+import net
+import settings
+import tasks
+import ./broker { Client, publish_all, sign_in, start_server }
+
+const change_count = 100_000
+const status = "OK failing pass=none fail=100000 suspects=100000 missing=0"
+const max_wait = 5s
+
+// Readers that each send the request as they connect, and again after each reply and a pause.
+data Crowd { size: Int, request: Text, reply: Text, pause: Duration = 0s }
+
+shared port Visit = Progress { finish, is_over }
+
+type Progress { is_finished: Bool = false }
+
+fn Progress.finish(edit self) { @is_finished = true }
+
+fn Progress.is_over(self) -> Bool { @is_finished }
+
+fn Crowd.keep_asking(self, edit reader: Client) {
+  loop {
+    reader.hear(@reply)
+    _ = tasks.sleep(@pause)
+    if Visit.is_over() { return }
+    reader.say(@request)
+  }
+}
+
+fn Crowd.promptly<T: Owned, E>(self, step: Str, take_step: fn() -> T fails E) -> T fails E {
+  :whole(outcome) = tasks.within(max_wait, () => some(take_step()) catch _ { none }) else {
+    panic("{step} took over {max_wait}, with {@size} readers sending {@request}")
+  }
+
+  outcome else panic("the connection ended at {step}")
+}
+
+fn Crowd.visit_as_machine(self, port: net.Port) {
+  var machine = @promptly("AUTH", () => sign_in(port))
+  @promptly("PASS", () => machine.ask("PASS u 1", "OK"))
+}
+
+fn Crowd.check(self, port: net.Port) {
+  var readers = List.filled_by(@size, _ => {
+    var reader = Client(port)
+    reader.say(@request)
+    reader
+  })
+
+  with Visit = Progress {} {
+    _ = tasks.all(
+      () => tasks.each(edit readers, (_, reader) => @keep_asking(edit reader)),
+      () => {
+        @visit_as_machine(port)
+        Visit.finish()
+      },
+    )
+  }
+}
+
+fn main() {
+  port = settings.port("PORT") else panic("PORT isn't set")
+  server = start_server(port)
+  publish_all(port, List.filled_by(change_count, i => "CHANGE {i + 1} s{(i + 1) % 30} x"))
+  publish_all(port, ["FAIL t {change_count}"])
+  Crowd { size: 100, request: "STATUS t", reply: status }.check(port)
+  Crowd { size: 600, request: "STATUS t", reply: status, pause: 1s }.check(port)
+  _ = exec.stop(server, :kill, 10s)
+}
