@@ -7,11 +7,25 @@ import tasks
 import ./broker { Client, publish_all, sign_in, start_server }
 
 const change_count = 100_000
+const test_count = 20_000
 const status = "OK failing pass=none fail=100000 suspects=100000 missing=0"
 const max_wait = 5s
 
 // Readers that each send the request as they connect, and again after each reply and a pause.
-data Crowd { size: Int, request: Text, reply: Text, pause: Duration = 0s }
+// The reply's first line is followed by `more_lines`.
+data Crowd { size: Int, request: Text, reply: Text, more_lines: Int = 0, pause: Duration = 0s }
+
+// Each thing that a reader can ask for, at a size that makes it costly.
+table Reading | request: Str     | reply: Str | more_lines: Int {
+  status      | "STATUS t"       | status     | 0
+  next        | "NEXT t"         | "OK 50000" | 0
+  suspects    | "SUSPECTS t"     | "OK 1000"  | 1_000
+  failing     | "FAILING"        | "OK 1000"  | 1_000
+  blame       | "BLAME s1"       | "OK 1000"  | 1_000
+  why         | "WHY 100000"     | "OK 1"     | 1
+  culprits    | "CULPRITS"       | "OK 0"     | 0
+  backlog     | "SUBSCRIBE s1 1" | "OK 20001" | test_count
+}
 
 shared port Visit = Progress { finish, is_over }
 
@@ -24,6 +38,7 @@ fn Progress.is_over(self) -> Bool { @is_finished }
 fn Crowd.keep_asking(self, edit reader: Client) {
   loop {
     reader.hear(@reply)
+    for _ in 0..@more_lines { _ = reader.read_line() }
     _ = tasks.sleep(@pause)
     if Visit.is_over() { return }
     reader.say(@request)
@@ -41,6 +56,7 @@ fn Crowd.promptly<T: Owned, E>(self, step: Str, take_step: fn() -> T fails E) ->
 fn Crowd.visit_as_machine(self, port: net.Port) {
   var machine = @promptly("AUTH", () => sign_in(port))
   @promptly("PASS", () => machine.ask("PASS u 1", "OK"))
+  @promptly("NEXT", () => machine.ask("NEXT t", "OK 50000"))
 }
 
 fn Crowd.check(self, port: net.Port) {
@@ -68,5 +84,16 @@ fn main() {
   publish_all(port, ["FAIL t {change_count}"])
   Crowd { size: 100, request: "STATUS t", reply: status }.check(port)
   Crowd { size: 600, request: "STATUS t", reply: status, pause: 1s }.check(port)
+
+  publish_all(port, List.filled_by(test_count, i => "FAIL t{i} 1"))
+  for kind in Reading.all {
+    Crowd {
+      size: 150,
+      request: kind.request,
+      reply: kind.reply,
+      more_lines: kind.more_lines,
+    }.check(port)
+  }
+
   _ = exec.stop(server, :kill, 10s)
 }
