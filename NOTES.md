@@ -21,6 +21,7 @@ A result or a skip *stands* from when it arrives until a `RETRACT` names it. A *
 13. When the change that halves the suspects isn't skipped, `NEXT` names that one.
 14. The same standing facts and skips give the same suggestion, in whatever order they arrived.
 15. Skips affect only `NEXT`, and send no notices.
+16. Readers' queries don't shut build machines out, short of a deliberate flood. Nor do subscribers who are catching up.
 
 ## Other rules
 - Names are case-sensitive, and a squad or a channel exists as soon as it's named.

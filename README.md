@@ -11,6 +11,11 @@ A broker that sends a test's failure to the squads whose changes could have caus
 
 The broker takes as many connections as its memory and open files allow, which is 704 with 1,024 files. A *reader* is a connection that has made a request and hasn't signed in. Readers can hold nine tenths of the connections, rounded down, so 633 of those 704, and the rest are kept for build machines. While they hold that many, a connection whose first request isn't `AUTH` gets `ERR busy`. A reader that leaves or signs in frees its place. This protects machines from a dashboard that leaks connections, but it's no defense against a deliberate flood.
 
+Readers can't take all of the broker's time either. Their queries are answered one at a time, and a connection that has signed in doesn't wait in that line. Subscribers' notices have a second line, so they don't wait for queries. With 600 readers asking `STATUS` of a range of 100,000 changes, or of a million, a new machine's `AUTH` and its next fact each took about 10 ms at most.
+- It's the readers who wait, each for all those ahead of it, even if its own query is quick. A round of those 600 took four seconds, and half a minute at a million changes.
+- Machines still wait for each other's facts, and subscribers with many channels still slow publishing (see Sizes).
+- Nothing limits how fast a client connects or sends, or how many connections stay silent. So a deliberate flood can still shut machines out.
+
 Connect with any line-based TCP client. Here one connection both publishes and subscribes, and `>` marks what it sends.
 
     > SUBSCRIBE pay
@@ -177,9 +182,9 @@ The numbers in parentheses are those of the rules in NOTES.md. A *fact* is anyth
 
 ## What's only tested
 - Against a slow model, with drawn changes, results, skips and retractions in random orders: the replies to `RETRACT`, `STATUS`, `NEXT`, `FAILING`, `BLAME`, `WHY` and `CULPRITS`, catching up with data from before there were briefs, the wording of notices, including `more=` and `,more`, that no fact posts a notice twice, and that a contradiction is reported again just when a retraction or a resent result brings it back. The model checks the suspects, pages, notices and briefs that are proved, too.
-- On a simulated network and disk: tokens, timeouts, the room that any mix of readers leaves for machines, delivery to subscribers (live, slow and returning), that an `OK` doesn't wait for later requests, machines that publish, skip or retract at once, and that each kind of fact survives crashes and disk faults together with its notices and briefs. The same faults are tried in the first start on a small store from before there were briefs. A store from before there were skips is opened and given some.
+- On a simulated network and disk: tokens, timeouts, the room that any mix of readers leaves for machines, readers that ask at once, delivery to subscribers (live, slow and returning), that an `OK` doesn't wait for later requests, machines that publish, skip or retract at once, and that each kind of fact survives crashes and disk faults together with its notices and briefs. The same faults are tried in the first start on a small store from before there were briefs. A store from before there were skips is opened and given some.
 - By examples and drawn facts: parsing, the errors, and that a page has 1,000 lines.
-- With the built program: 100,000 changes, 20,000 failing tests, the listings and briefs at that size, 200 subscribers, the longest lines, retractions over a long range and a long history, `NEXT` with up to 100,000 skips, a kill, the cost of late changes, many readers in little memory, and machines that sign in once subscribers have filled a broker with 1,024 files.
+- With the built program: 100,000 changes, 20,000 failing tests, the listings and briefs at that size, 200 subscribers, the longest lines, retractions over a long range and a long history, `NEXT` with up to 100,000 skips, a kill, the cost of late changes, many readers in little memory, machines that are answered within five seconds beside a crowd for each kind of query and for a backlog of notices, and machines that sign in once subscribers have filled a broker with 1,024 files.
 
 ## Sizes
 Nothing but a retracted result or skip is ever deleted. Results and notices are kept on disk, and changes, tests and skips in memory, where a million changes took about 300 MB.

@@ -597,6 +597,34 @@ test "machines can have every connection, and one more is told that the broker i
   })
 }
 
+test "readers that ask at once are all answered, while one leaves and a machine publishes" {
+  with_server(() => {
+    break_test()
+    status = "OK failing pass=none fail=2 suspects=2 missing=0"
+    exchanges: List<(Text, Text)> = [
+      ("STATUS t", status),
+      ("NEXT t", "OK 1"),
+      ("SUBSCRIBE web", "OK 1\nNEWS web 1 SUSPECT t changes=1"),
+      ("SUBSCRIBE pay", "OK 1\nNEWS pay 1 SUSPECT t changes=2"),
+    ]
+
+    simulate(only: [], () => {
+      _ = tasks.all(
+        () => publish("machine", ["PASS u 1"]),
+        () => {
+          _ = write_bytes("leaver", "STATUS t\n", 0s)
+          close("leaver")
+        },
+        () => {
+          _ = tasks.map(exchanges, ((request, reply)) => { expect send(request, request) == reply })
+        },
+      )
+    })
+
+    expect send("later", "STATUS t") == status
+  })
+}
+
 // ## Briefs
 
 const no_suspects = "suspects=none culprits=none"

@@ -1,10 +1,10 @@
 // Sends one connection the notices of its channels. It reads them from the store, so a slow
 // subscriber holds up nobody and misses nothing, and no notice goes out before it's saved.
 import server/listener
-import server/store
 import ./channels { Channel }
 import ./rejection { Rejection }
 import ./state { database, State }
+import ./turns
 
 const max_channels = 1_000
 const batch_size = 200
@@ -37,10 +37,7 @@ pub fn Subscriptions.send_news(edit self, edit connection: listener.Connection) 
     latest = database.state().channels.latest(channel)
     while position < latest {
       after = position
-      batch = store.read_state(
-        database.state(),
-        state => state.channels.after(channel, after, batch_size),
-      )
+      batch = turns.read(:news, state => state.channels.after(channel, after, batch_size))
       var lines = ""
       for notice in batch {
         position += 1

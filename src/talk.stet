@@ -14,6 +14,7 @@ import ./readers { Place, Readers }
 import ./rejection { Rejection }
 import ./state { database, State }
 import ./subscriptions { Subscriptions }
+import ./turns
 
 const max_line_size = 64 << 10
 
@@ -23,6 +24,8 @@ pub const options: listener.Options = listener.Options {
   shutdown_timeout: 4s,
   files_per_connection: 0,
   memory_per_connection: 4 * max_line_size,
+  // A new connection may be a build machine's. It's readers that wait in line, in turns.stet.
+  queues_new_callers: false,
 }
 
 // A newcomer has made no request yet, and a machine has signed in.
@@ -95,7 +98,9 @@ fn Session.respond(edit self, line: [u8], socket: net.Conn, tokens: config.Token
       @role = :machine
       "OK"
     }
-    :query(query) => store.read_state(database.state(), state => queries.answer(state, query))
+    :query(query) if @role is :machine =>
+      store.read_state(database.state(), state => queries.answer(state, query))
+    :query(query) => turns.read(:queries, state => queries.answer(state, query))
     :publish(fact) => {
       if @role is not :machine { fail Rejection.auth }
       save(fact).reply()
