@@ -37,6 +37,13 @@ pub fn Client.ask(edit self, request: Str, expected: Str) {
   @hear(expected)
 }
 
+// Returns false if the fact gets ERR down in place of OK.
+pub fn Client.offer(edit self, line: Str) -> Bool {
+  reply = @reply_to(line) catch reason { panic("{line.first_bytes(30)} got no reply: {reason}") }
+  if reply != "OK" and reply != "ERR down" { panic("{line.first_bytes(30)} got {reply}") }
+  reply == "OK"
+}
+
 pub fn sign_in(port: net.Port) -> Client {
   var machine = Client(port)
   machine.ask("AUTH {token}", "OK")
@@ -63,6 +70,12 @@ pub fn publish_all(port: net.Port, lines: [Text]) {
     var machine = sign_in(port)
     for at in first..lines.size by machine_count { machine.ask(lines[at], "OK") }
   })
+}
+
+// Offers one fact on a new connection.
+pub fn try_to_publish(port: net.Port, line: Str) -> Bool {
+  var machine = sign_in(port)
+  machine.offer(line)
 }
 
 pub fn start_server(
