@@ -1,4 +1,5 @@
 // These tests run the real main on a simulated network, disk and clock.
+import sim
 import tasks
 import server/scenarios {
   checkpoint, close, kill, power_loss, send_sigterm, set_disk_fault, start, wait, write_bytes,
@@ -622,6 +623,74 @@ test "readers that ask at once are all answered, while one leaves and a machine 
     })
 
     expect send("later", "STATUS t") == status
+  })
+}
+
+// ## Requests that can't be finished
+
+// Runs a broker whose connections may each use as many bytes as the variable LIMIT says.
+fn with_limited_server(scenario: fn()) {
+  scenarios.run(() => {
+    memory = Env.get("LIMIT")?.to_int() else Size.max_items()
+    run(listener.Options { ..talk.options, limits: tasks.Limits { memory } })
+    0
+  }, settings: settings, scenario)
+}
+
+const wide_count = 200
+const wide_squad = "s".repeat(200)
+
+// Leaves many failing tests with long names, for which change 2 is missing.
+fn break_many_tests() {
+  publish("machine", ["CHANGE 1 {wide_squad} x"])
+  requests = List.filled_by(wide_count, i => "FAIL {long_name(i)} 2\n").join("")
+  _ = write_bytes_until("machine", requests, 10s, reply => reply.bytes().size == 3 * wide_count)
+  close("machine")
+}
+
+// Each way for a request to need memory: to be read, parsed, saved, answered or sent.
+fn costly_exchanges() -> List<(Text, Text)> {
+  [
+    ("STATUS t".pad_end(64 << 10), "OK untested"),
+    ("TEST u{" c".repeat(30_000)}", "OK"),
+    ("CHANGE 2 late x", "OK"),
+    ("FAILING", wide_reply(i => long_name(i))),
+    ("WHY 1", wide_reply(i => "{long_name(i)} suspect")),
+    ("BLAME {wide_squad}", "OK 1\n1 tests={wide_count} broke=0"),
+    (
+      "SUBSCRIBE {wide_squad}",
+      wide_reply(i => "NEWS {wide_squad} {i + 1} SUSPECT {long_name(i)} changes=1"),
+    ),
+  ]
+}
+
+fn wide_reply(line: fn(Int) -> Text) -> Text {
+  "OK {wide_count}" + List.filled_by(wide_count, i => "\n{line(i)}").join("")
+}
+
+test "whatever memory a request has, it gets its reply or ERR down, and no fact is half saved" {
+  sim.allow_panics(1)
+  limit = each(32 << 10, 128 << 10, 512 << 10, 16 << 20)
+  (request, expected) = each(costly_exchanges())
+  with_limited_server(() => {
+    break_many_tests()
+    kill()
+    start(["LIMIT={limit}"])
+    sign_in("ci")
+    reply = send("ci", request)
+    if reply != expected {
+      expect limit < 16 << 20
+      expect reply.lines().last() == "ERR down"
+        and expected.starts_with(reply.trim_suffix("ERR down"))
+    }
+
+    kill()
+    start(["LIMIT=none"])
+    was_saved = send("reader", "BLAME late") == "OK 1\n2 tests={wide_count} broke=0"
+    expect was_saved or not (request.starts_with("CHANGE") and reply == "OK")
+    expect send("reader", "SUBSCRIBE late {wide_count}")
+      == if was_saved { "OK {wide_count}" } else { "ERR ahead" }
+    expect read_channel("#brief:late").starts_with(if was_saved { "OK 1" } else { "OK 0" })
   })
 }
 
