@@ -22,6 +22,8 @@ A result or a skip *stands* from when it arrives until a `RETRACT` names it. A *
 14. The same standing facts and skips give the same suggestion, in whatever order they arrived.
 15. Skips affect only `NEXT`, and send no notices.
 16. Readers' queries don't shut build machines out, short of a deliberate flood. Nor do subscribers who are catching up.
+17. A request that the running broker can't finish gets an `ERR`, never a silent reset. Only a client that has been sent part of a line and isn't reading the rest goes without.
+18. Running out of memory loses no fact that got `OK`, and never saves a fact without its notices.
 
 ## Other rules
 - Names are case-sensitive, and a squad or a channel exists as soon as it's named.

@@ -85,6 +85,15 @@ When the change that would halve the suspects is skipped, `NEXT` names the neare
 
 Skips affect only `NEXT`, and send no notices. A skipped change can still be a suspect or a culprit. A result at it counts as usual, and doesn't lift the skip.
 
+### Memory
+The broker may use as much memory as the variable `STET_MEMORY` says, or else as much as its container or machine has. To give it more, stop it and start it with a higher limit:
+
+    STET_MEMORY=1G TOKENS=ci:replace-with-a-random-token tmp/main --listen 127.0.0.1:7400 --data data
+
+Once its data takes three quarters of the limit, facts that add to it get `ERR down`, and so may long listings. **A large late change needs memory to spare,** well before that, since it's saved in one write with a notice for each test that it could have broken. One for 60,000 failing tests was refused at 100M, with a quarter of that in use, and saved at 120M. Smaller facts are accepted meanwhile, so a machine that gets `ERR down` has to keep its fact until it gets `OK`.
+
+Running out of memory loses no fact that got `OK`, and the log says when it happens. Don't lower the limit to just above what the data takes. With 95% of it in use, the broker may not be able to take a connection, and so can't reply at all.
+
 ### Upgrading
 The first start on data from before there were briefs works them out before it listens, and gives each squad with a suspect one brief. If it's cut short, the next start carries on. It needs room to write, and an earlier release refuses the data afterwards, so take a backup first.
 
@@ -134,7 +143,7 @@ A channel is a squad's name, `#brief:` and then a squad's name, or `#unreliable`
 A rejected request gets `ERR` and a word, and changes nothing. src/rejection.stet explains most of the words. The connection closes after `command`, `token` and these three:
 - `long`: the line was too long.
 - `busy`: the broker has no room for another connection, or for another reader.
-- `down`: the store failed or is full, and a fact may or may not have been saved. Send it again later.
+- `down`: the broker couldn't finish the request, because it's short of memory, the disk failed or is full, or the work took too long. A fact may or may not have been saved, but never without its notices. Send it again later, and if that keeps failing, see Memory above. A subscriber can get this between notices too.
 
 ## What's proved
 The numbers in parentheses are those of the rules in NOTES.md. A *fact* is anything that a build machine publishes. A result or a skip *stands* until it's retracted, and only those that stand count here. `stet prove --list-claims` prints the claims.
@@ -182,9 +191,9 @@ The numbers in parentheses are those of the rules in NOTES.md. A *fact* is anyth
 
 ## What's only tested
 - Against a slow model, with drawn changes, results, skips and retractions in random orders: the replies to `RETRACT`, `STATUS`, `NEXT`, `FAILING`, `BLAME`, `WHY` and `CULPRITS`, catching up with data from before there were briefs, the wording of notices, including `more=` and `,more`, that no fact posts a notice twice, and that a contradiction is reported again just when a retraction or a resent result brings it back. The model checks the suspects, pages, notices and briefs that are proved, too.
-- On a simulated network and disk: tokens, timeouts, the room that any mix of readers leaves for machines, readers that ask at once, delivery to subscribers (live, slow and returning), that an `OK` doesn't wait for later requests, machines that publish, skip or retract at once, and that each kind of fact survives crashes and disk faults together with its notices and briefs. The same faults are tried in the first start on a small store from before there were briefs. A store from before there were skips is opened and given some.
+- On a simulated network and disk: tokens, timeouts, the room that any mix of readers leaves for machines, readers that ask at once, `ERR down` for a request that runs out of memory or panics, delivery to subscribers (live, slow and returning), that an `OK` doesn't wait for later requests, machines that publish, skip or retract at once, and that each kind of fact survives crashes and disk faults together with its notices and briefs. The same faults are tried in the first start on a small store from before there were briefs. A store from before there were skips is opened and given some.
 - By examples and drawn facts: parsing, the errors, and that a page has 1,000 lines.
-- With the built program: 100,000 changes, 20,000 failing tests, the listings and briefs at that size, 200 subscribers, the longest lines, retractions over a long range and a long history, `NEXT` with up to 100,000 skips, a kill, the cost of late changes, many readers in little memory, machines that are answered within five seconds beside a crowd for each kind of query and for a backlog of notices, and machines that sign in once subscribers have filled a broker with 1,024 files.
+- With the built program: 100,000 changes, 20,000 failing tests, the listings and briefs at that size, 200 subscribers, the longest lines, retractions over a long range and a long history, `NEXT` with up to 100,000 skips, a kill, the cost of late changes, many readers in little memory, a late change that doesn't fit, every command with memory full, machines that are answered within five seconds beside a crowd for each kind of query and for a backlog of notices, and machines that sign in once subscribers have filled a broker with 1,024 files.
 
 ## Sizes
 Nothing but a retracted result or skip is ever deleted. Results and notices are kept on disk, and changes, tests and skips in memory, where a million changes took about 300 MB.

@@ -1,6 +1,7 @@
 // Handles one connection. A fact gets its OK only once it's safely on disk.
 import error
 import net
+import tasks
 import server/auth_throttle
 import server/config
 import server/listener
@@ -35,7 +36,7 @@ type Session { role: Role = :newcomer, subscriptions: Subscriptions = Subscripti
 
 pub fn handle_connection(edit connection: listener.Connection, tokens: config.Tokens) {
   converse(edit connection, tokens) catch error.Error(failure) {
-    Log.line("the store failed: {failure}")
+    Log.line("a request couldn't be finished: {failure}")
     connection.send("ERR down\n")
   }
 }
@@ -136,6 +137,17 @@ pub fn send_goodbye(socket: net.Conn, reason: listener.EndReason) {
   match reason {
     :full => _ = Net.write(socket, "ERR busy\n")
     :too_long => _ = Net.write(socket, "ERR long\n")
-    :draining | :idle | :stopped(_) | :closed | :aborted => {}
+    :stopped(:memory | :cpu | :panic | :canceled) => report_stop(socket)
+    :draining | :idle | :stopped(:shutdown) | :closed | :aborted => {}
   }
+}
+
+// A stopped task can't reply for itself. This can't land in the middle of a line, since each send
+// is of whole lines, and a socket takes no more once a write has been broken off.
+fn report_stop(socket: net.Conn) {
+  _ = Net.write(socket, "ERR down\n")
+
+  // The listener resets the connection next, which would discard a reply that's still on its way.
+  Net.shutdown(socket)
+  _ = tasks.limit_waits(2s, () => Net.wait_for_close(socket))
 }
