@@ -8,11 +8,11 @@ A result or a skip *stands* from when it arrives until a `RETRACT` names it. A *
 
 1. A test's suspects are exactly the relevant changes after its last pass, up to and including its first failure after that pass. Only the results that stand count.
 2. A squad hears of a failure if one of its changes is a suspect, and not otherwise.
-3. Every squad that was notified hears when it's cleared, even if its subscriber was away or the broker restarted.
+3. Every squad that was notified hears when it's cleared, even if its subscriber was away or the broker restarted. After a backup is restored, that holds only for a subscriber that drops what it knew and subscribes without a position.
 4. The same standing results leave the same suspects, in whatever order and however often they arrived, and whatever else was retracted.
 5. Testing the suggested change narrows the suspects, whether it passes or fails.
 6. Contradictory results reach the channel for unreliable tests, and no other results do. A retracted result is in no new report.
-7. Nothing that the broker answered with OK is lost, except the one result or skip that a `RETRACT` names.
+7. Nothing that the broker answered with OK is lost, except the one result or skip that a `RETRACT` names. But a restore goes back to the moment of the backup, so machines must resend what they've published since.
 8. However many readers are connected, they leave at least a tenth of the broker's connections for build machines.
 9. A squad's last brief is always true, agrees with the listings, and differs from the one before it, even after a crash. One fact gives a squad one brief at most, and a squad that has never had a suspect gets none.
 10. If one relevant change really broke a test, its results are true and its components come in one `TEST`, then no other change is ever called its culprit, in whatever order the facts arrive.

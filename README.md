@@ -94,6 +94,19 @@ Once its data takes three quarters of the limit, facts that add to it get `ERR d
 
 Running out of memory loses no fact that got `OK`, and the log says when it happens. Don't lower the limit to just above what the data takes. With 95% of it in use, the broker may not be able to take a connection, and so can't reply at all.
 
+### Backups
+To take a backup, stop the broker with SIGTERM, wait for it to exit, and copy its whole data folder to a new name. Then start it again. A copy that's made while it's running may be unusable.
+
+    cp -a data backup
+
+To restore one, stop the broker, move its folder aside, and put a copy of the backup in its place. Don't copy one over the other. Then start it again.
+
+    mv data data.replaced && cp -a backup data
+
+**A restore goes back to the moment of the backup.** Later facts are gone, even if they got `OK`, and so are their notices, whose positions will be given to new ones. A position can't show that this has happened, and the broker won't warn anyone. So after a restore, see to it that:
+- **Every subscriber drops what it knew, and subscribes without a position.** One that returns with its old position can miss notices, such as being cleared.
+- **Machines resend what they've published since the backup,** including skips and retractions, in the order that they first sent it.
+
 ### Upgrading
 The first start on data from before there were briefs works them out before it listens, and gives each squad with a suspect one brief. If it's cut short, the next start carries on. It needs room to write, and an earlier release refuses the data afterwards, so take a backup first.
 
@@ -130,7 +143,7 @@ A published fact gets its `OK` once it's on disk. It's safe to send one again, b
 `RETRACT` removes one result or skip, however often it was sent. With a result, the opposite one at that change stands. Replies then come from the results that stand, and squads are suspected or cleared to match. Earlier notices stay, even in `#unreliable`. Changes and components can't be retracted.
 
 ### Notices
-A channel is a squad's name, `#brief:` and then a squad's name, or `#unreliable`. Its notices arrive between replies, as `NEWS channel position notice`. They're all kept, so a subscriber that reconnects with the last position that it saw misses nothing.
+A channel is a squad's name, `#brief:` and then a squad's name, or `#unreliable`. Its notices arrive between replies, as `NEWS channel position notice`. They're all kept, so a subscriber that reconnects with the last position that it saw misses nothing, unless a backup has been restored (see Backups).
 
 | Notice | Meaning |
 |-|-|
@@ -186,14 +199,14 @@ The numbers in parentheses are those of the rules in NOTES.md. A *fact* is anyth
 - They don't cover parsing a request, checking a token or deciding who may publish. Nor do they show that a valid request always reaches the proved code. Those are only tested.
 - They end with a notice in the store, the text of a `SUSPECTS` reply, or the number that `NEXT` suggests. Wording the notices and the other replies, and sending anything to a client, are only tested.
 - They need the saved data to be consistent. That's proved of an empty store, and every write that this program can make is proved to keep it so. Nothing checks it at run time. So on data that an earlier version saved, the suspects, suggestions, notices and briefs are only tested, and data that was edited by hand isn't covered at all. Working out the briefs for old data is proved to lose no fact.
-- They assume that the store works as documented, which includes that a write is saved whole or not at all, and survives a crash.
+- They assume that the store works as documented, which includes that a write is saved whole or not at all, and survives a crash. They say nothing of what a restore takes back.
 - They don't rule out a panic, or a fact that can't be saved because it's too large or slow, or because memory or the disk is full (see Sizes).
 
 ## What's only tested
 - Against a slow model, with drawn changes, results, skips and retractions in random orders: the replies to `RETRACT`, `STATUS`, `NEXT`, `FAILING`, `BLAME`, `WHY` and `CULPRITS`, catching up with data from before there were briefs, the wording of notices, including `more=` and `,more`, that no fact posts a notice twice, and that a contradiction is reported again just when a retraction or a resent result brings it back. The model checks the suspects, pages, notices and briefs that are proved, too.
 - On a simulated network and disk: tokens, timeouts, the room that any mix of readers leaves for machines, readers that ask at once, `ERR down` for a request that runs out of memory or panics, delivery to subscribers (live, slow and returning), that an `OK` doesn't wait for later requests, machines that publish, skip or retract at once, and that each kind of fact survives crashes and disk faults together with its notices and briefs. The same faults are tried in the first start on a small store from before there were briefs. A store from before there were skips is opened and given some.
 - By examples and drawn facts: parsing, the errors, and that a page has 1,000 lines.
-- With the built program: 100,000 changes, 20,000 failing tests, the listings and briefs at that size, 200 subscribers, the longest lines, retractions over a long range and a long history, `NEXT` with up to 100,000 skips, a kill, the cost of late changes, many readers in little memory, a late change that doesn't fit, every command with memory full, machines that are answered within five seconds beside a crowd for each kind of query and for a backlog of notices, and machines that sign in once subscribers have filled a broker with 1,024 files.
+- With the built program: 100,000 changes, 20,000 failing tests, the listings and briefs at that size, 200 subscribers, the longest lines, retractions over a long range and a long history, `NEXT` with up to 100,000 skips, a kill, restoring a backup, the cost of late changes, many readers in little memory, a late change that doesn't fit, every command with memory full, machines that are answered within five seconds beside a crowd for each kind of query and for a backlog of notices, and machines that sign in once subscribers have filled a broker with 1,024 files.
 
 ## Sizes
 Nothing but a retracted result or skip is ever deleted. Results and notices are kept on disk, and changes, tests and skips in memory, where a million changes took about 300 MB.
