@@ -1,7 +1,7 @@
 # Notes
 
 ## Open questions
-- In place of a skipped change, `NEXT` was to name the nearest published change in the range that isn't skipped. That breaks rule 5 if it lies before the first suspect, or at or after the last. After `PASS t 1`, changes 2 and 3, `FAIL t 3` and `SKIP 2` it would be 3, which has already failed, so a machine would be given 3 for ever. Should rule 5 give way? It's taken not to: `NEXT` passes over those changes, and names the nearest that does narrow the suspects, or none.
+None.
 
 ## Rules that must always hold
 A result or a skip *stands* from when it arrives until a `RETRACT` names it. A *reader* is a connection that has made a request and hasn't signed in. A change is the *culprit* of a test when it's that test's only suspect, the test has a pass that stands, and no change in its range is missing.
