@@ -1,4 +1,5 @@
 // These tests run the real main on a simulated network, disk and clock.
+import runtime
 import sim
 import tasks
 import server/scenarios {
@@ -872,6 +873,26 @@ test "whatever fails in that first start, each squad gets one brief, which is tr
     wait(5s)
     expect_one_brief_each()
     expect send("reader", "BLAME a") == "OK 2\n101 tests=2 broke=1\n103 tests=1 broke=0"
+  })
+}
+
+// Whether the log has told the operator where an upgrade that ran out of memory leaves them.
+fn has_explained_the_upgrade(since: scenarios.Checkpoint) -> Bool {
+  ["the upgrade is unfinished", "No fact was lost", "carry on", "a higher STET_MEMORY"].all(
+    words => since.was_logged(words)
+  )
+}
+
+test "an upgrade that finds memory full says so, and carries on once there's more" {
+  with_old_data(data_before_briefs, () => {
+    since = checkpoint()
+    runtime.simulate_memory_shortage(true)
+    start(settings[1..])
+    expect since.exit_codes() == [1] and has_explained_the_upgrade(since)
+
+    runtime.simulate_memory_shortage(false)
+    start([])
+    expect_one_brief_each()
   })
 }
 

@@ -78,18 +78,35 @@ pub fn try_to_publish(port: net.Port, line: Str) -> Bool {
   machine.offer(line)
 }
 
+// Starts a build of the server, without waiting for it to listen.
+pub fn launch(
+  program: Str,
+  port: net.Port,
+  data: Str,
+  memory: Setting,
+  limits: List<exec.ResourceLimit> = [],
+  take log: exec.Stdio = :inherit,
+) -> exec.Child {
+  command = exec.any_program(program, ["--listen", "127.0.0.1:{port}", "--data", "./{data}"])
+  tokens = exec.EnvVar { name: "TOKENS", value: "ci:{token}" }
+  limit = exec.EnvVar { name: "STET_MEMORY", value: memory }
+  start = exec.Start { output: :pipe, error: log, settings: [tokens, limit], limits }
+  :started(server) = exec.start(command, start) else panic("the server didn't start")
+  server
+}
+
+// Waits until the server listens, or returns false if it exits first.
+pub fn listens(server: exec.Child) -> Bool { Exec.stream(server, :output)?.next() is not none }
+
+pub fn built_program() -> Text { copy Str(Env.get("PROGRAM") else panic("PROGRAM isn't set")) }
+
 pub fn start_server(
   port: net.Port,
   data: Str = "data",
   memory: Setting = "4G",
   limits: List<exec.ResourceLimit> = [],
 ) -> exec.Child {
-  program = Env.get("PROGRAM") else panic("PROGRAM isn't set")
-  command = exec.any_program(program, ["--listen", "127.0.0.1:{port}", "--data", "./{data}"])
-  tokens = exec.EnvVar { name: "TOKENS", value: "ci:{token}" }
-  limit = exec.EnvVar { name: "STET_MEMORY", value: memory }
-  start = exec.Start { output: :pipe, error: :inherit, settings: [tokens, limit], limits }
-  :started(server) = exec.start(command, start) else panic("the server didn't start")
-  if Exec.stream(server, :output)?.next() is none { panic("the server didn't start") }
+  server = launch(built_program(), port, data, memory, limits)
+  if not listens(server) { panic("the server didn't start") }
   server
 }

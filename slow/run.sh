@@ -1,0 +1,21 @@
+#!/bin/sh
+# Runs the scripts in slow/ that are named, or all of them. Run it from the project's top.
+set -eu
+work=$(mktemp -d)
+trap 'rm -rf "$work"' EXIT
+
+stet build
+export PROGRAM="$PWD/tmp/main" PORT="${PORT:-7410}"
+
+# The last release before briefs.
+mkdir "$work/old"
+git archive d0d356f | tar -x -C "$work/old"
+(cd "$work/old" && stet build)
+export OLD_PROGRAM="$work/old/tmp/main"
+
+[ $# -gt 0 ] || set -- slow/*.stet
+for script in "$@"; do
+  stet build "$script" --dev -o "$work/script"
+  (cd "$(mktemp -d "$work/data.XXXXXX")" && "$work/script")
+  echo "$script passed"
+done

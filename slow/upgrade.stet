@@ -1,0 +1,54 @@
+// Upgrades what the release before briefs saved, in too little memory and then in enough.
+// OLD_PROGRAM is a build of that release.
+import exec
+import net
+import settings
+import /test/broker { built_program, Client, launch, listens, publish_all, start_server }
+
+const test_count = 20_000
+
+fn save_with_old_release(port: net.Port, data: Str, batches: [List<Text>]) {
+  program = Env.get("OLD_PROGRAM") else panic("OLD_PROGRAM isn't set")
+  server = launch(program, port, data, "100M")
+  if not listens(server) { panic("the old release didn't start") }
+  for batch in batches { publish_all(port, batch) }
+  _ = exec.stop(server, :term, 10s)
+}
+
+// The server has to listen, or else fail and say what to do.
+fn try_to_upgrade(port: net.Port, data: Str, memory: Setting) {
+  server = launch(built_program(), port, data, memory, log: :pipe)
+  if listens(server) {
+    _ = exec.stop(server, :term, 10s)
+    return
+  }
+
+  var log = ""
+  while Exec.stream(server, :error)?.next() is some(piece) { log.add(piece.utf8_lossy()) }
+  for words in ["the upgrade is unfinished", "No fact was lost", "a higher STET_MEMORY"] {
+    if not log.contains(words) { panic("with {memory}, it ended with {log.last_bytes(500)}") }
+  }
+
+  if Exec.wait(server) is not :exited(1) { panic("with {memory}, it didn't exit with 1") }
+}
+
+fn check_many_failing_tests(port: net.Port) {
+  save_with_old_release(port, "many", [
+    List.filled_by(100_000, i => "CHANGE {i + 1} s{(i + 1) % 30} x"),
+    List.filled_by(test_count, i => "PASS t{i} 99700"),
+    List.filled_by(test_count, i => "FAIL t{i} 100000"),
+  ])
+  try_to_upgrade(port, "many", "100M")
+
+  server = start_server(port, "many", memory: "1G")
+  var reader = Client(port)
+  reader.ask("BLAME s1", "OK 10")
+  for number in 99_721..=99_991 by 30 { reader.hear("{number} tests={test_count} broke=0") }
+  reader.ask("SUBSCRIBE #brief:s1", "OK 1")
+  _ = exec.stop(server, :kill, 10s)
+}
+
+fn main() {
+  port = settings.port("PORT") else panic("PORT isn't set")
+  check_many_failing_tests(port)
+}
