@@ -38,7 +38,7 @@ fn check_many_failing_tests(port: net.Port) {
     List.filled_by(test_count, i => "PASS t{i} 99700"),
     List.filled_by(test_count, i => "FAIL t{i} 100000"),
   ])
-  try_to_upgrade(port, "many", "100M")
+  for _ in 0..5 { try_to_upgrade(port, "many", "100M") }
 
   server = start_server(port, "many", memory: "1G")
   var reader = Client(port)

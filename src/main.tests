@@ -896,6 +896,42 @@ test "an upgrade that finds memory full says so, and carries on once there's mor
   })
 }
 
+test "whenever memory runs out in an upgrade, it finishes or says so, and loses nothing" {
+  delay = each(0..24) * 500ms
+  with_old_data(data_before_briefs, () => {
+    since = checkpoint()
+    set_disk_fault(:slow(500ms))  // This spreads the steps out.
+    _ = tasks.all(
+      () => start(settings[1..]),
+      () => {
+        _ = tasks.sleep(delay)
+        runtime.simulate_memory_shortage(true)
+      },
+    )
+
+    wait(20s)
+    if since.output().contains("listening") {
+      expect since.exit_codes() == [] and not has_explained_the_upgrade(since)
+    } else {
+      expect since.exit_codes() == [1] and has_explained_the_upgrade(since)
+    }
+
+    runtime.simulate_memory_shortage(false)
+    set_disk_fault(:ok)
+    start([])
+    expect_one_brief_each()
+    expect send("reader", "BLAME a") == "OK 2\n101 tests=2 broke=1\n103 tests=1 broke=0"
+  })
+}
+
+test "an upgrade that finds the disk full doesn't blame memory" {
+  with_old_data(data_before_briefs, () => {
+    since = checkpoint()
+    simulate(only: [:disk_full], () => start(settings[1..]))
+    expect not since.was_logged("a higher STET_MEMORY")
+  })
+}
+
 // ## Skips
 
 test "a skip can come before its change, and stands until one retraction, however often it's sent" {
