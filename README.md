@@ -108,7 +108,9 @@ To restore one, stop the broker, move its folder aside, and put a copy of the ba
 - **Machines resend what they've published since the backup,** including skips and retractions, in the order that they first sent it.
 
 ### Upgrading
-The first start on data from before there were briefs works them out before it listens, and gives each squad with a suspect one brief. If it's cut short, the next start carries on. It needs room to write, and an earlier release refuses the data afterwards, so take a backup first.
+The first start on data from before there were briefs works them out before it listens, and gives each squad with a suspect one brief. If it's cut short, the next start carries on. It needs room on the disk, and more memory than the earlier release did. **Even an unfinished upgrade shuts out the earlier release,** so take a backup first.
+
+With 100,000 changes from 30 squads, and 20,000 failing tests whose ranges hold 300 changes each, the earlier release ran with `STET_MEMORY=100M`. The upgrade needed 120M, and 200M leaves room for more facts. If memory runs out, the broker exits with 1, and says that the upgrade is unfinished. No fact is lost, and it carries on if you start it with a higher `STET_MEMORY`.
 
 Data from before there were skips opens as it is, with nothing skipped. Once a skip has been saved, an earlier release refuses the data.
 
@@ -204,9 +206,10 @@ The numbers in parentheses are those of the rules in NOTES.md. A *fact* is anyth
 
 ## What's only tested
 - Against a slow model, with drawn changes, results, skips and retractions in random orders: the replies to `RETRACT`, `STATUS`, `NEXT`, `FAILING`, `BLAME`, `WHY` and `CULPRITS`, catching up with data from before there were briefs, the wording of notices, including `more=` and `,more`, that no fact posts a notice twice, and that a contradiction is reported again just when a retraction or a resent result brings it back. The model checks the suspects, pages, notices and briefs that are proved, too.
-- On a simulated network and disk: tokens, timeouts, the room that any mix of readers leaves for machines, readers that ask at once, `ERR down` for a request that runs out of memory or panics, delivery to subscribers (live, slow and returning), that an `OK` doesn't wait for later requests, machines that publish, skip or retract at once, and that each kind of fact survives crashes and disk faults together with its notices and briefs. The same faults are tried in the first start on a small store from before there were briefs. A store from before there were skips is opened and given some.
+- On a simulated network and disk: tokens, timeouts, the room that any mix of readers leaves for machines, readers that ask at once, `ERR down` for a request that runs out of memory or panics, delivery to subscribers (live, slow and returning), that an `OK` doesn't wait for later requests, machines that publish, skip or retract at once, and that each kind of fact survives crashes and disk faults together with its notices and briefs. The same faults, and memory that runs out at each step, are tried in the first start on a small store from before there were briefs. A store from before there were skips is opened and given some.
 - By examples and drawn facts: parsing, the errors, and that a page has 1,000 lines.
 - With the built program: 100,000 changes, 20,000 failing tests, the listings and briefs at that size, 200 subscribers, the longest lines, retractions over a long range and a long history, `NEXT` with up to 100,000 skips, a kill, restoring a backup, the cost of late changes, many readers in little memory, a late change that doesn't fit, every command with memory full, machines that are answered within five seconds beside a crowd for each kind of query and for a backlog of notices, and machines that sign in once subscribers have filled a broker with 1,024 files.
+- By `slow/run.sh`, which isn't run with the other tests: filling memory with small changes, and the upgrade above in too little memory.
 
 ## Sizes
 Nothing but a retracted result or skip is ever deleted. Results and notices are kept on disk, and changes, tests and skips in memory, where a million changes took about 300 MB.

@@ -3,7 +3,9 @@
 //
 // Each step is a write of its own, since all of them together could be too large for one. The data
 // itself shows which steps are left, so a start that's cut short is carried on by the next.
+import error
 import tasks
+import server/config
 import server/rules
 import ./facts { Detail }
 import ./state { database }
@@ -12,6 +14,16 @@ import ./state { database }
 const max_writes = 32
 
 pub fn run() {
+  catch_up() catch error.Error(failure) {
+    if failure.cause is not :no_memory { fail failure }
+    fail config.exit_error(
+      1,
+      "the upgrade is unfinished, because memory ran out. No fact was lost, and it will carry on if it's started with a higher STET_MEMORY",
+    )
+  }
+}
+
+fn catch_up() {
   // No brief is sent until every test is in the rosters, or it might not be true.
   _ = tasks.map(database.state().tests_to_enter(), max_tasks: max_writes, test => {
     database.change(rules.no_caller(), (state, _) => {
