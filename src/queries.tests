@@ -1,3 +1,4 @@
+import runtime
 import tasks
 import ./changes { Change }
 import ./helpers { publish, send, shop, state_after }
@@ -143,4 +144,48 @@ test "BLAME is right when its changes have too many components to count them tog
   }
 
   expect answer(state, :blame("a", none), 3) == "OK 2\n1 tests=1 broke=0\n3 tests=1 broke=0"
+}
+
+// Returns `size` components in a row, out of a ring of `pool`.
+fn run_of_components(first: Int, size: Int, pool: Int) -> Set<Name> {
+  Set.of(List.filled_by(size, j => Name("m{(first + j) % pool}")))
+}
+
+fn steps_so_far() -> Int {
+  runtime.read(:test_steps) else panic("a test counts its steps")
+}
+
+// Checks BLAME against a plain count, for changes that are in the range of all these tests. Returns
+// how many steps it took.
+fn steps_for_blame(changes: [Set<Name>], tests: [Set<Name>]) -> Int {
+  var state = State.new()
+  for i, components in changes {
+    _ = state.publish(:change(i + 1, Change { squad: "a", components }))
+  }
+
+  for i, components in tests {
+    _ = state.publish(:scope("t{i}", components))
+    _ = state.publish(:outcome("t{i}", changes.size, :failed))
+  }
+
+  before = steps_so_far()
+  reply = answer(state, :blame("a", none), changes.size)
+  steps = steps_so_far() - before
+
+  var lines = List<Text>()
+  for i, touched in changes {
+    count = tests.count(components => components.has_any(touched))
+    if count > 0 { lines.push("{i + 1} tests={count} broke=0") }
+  }
+
+  expect reply == listing(lines)
+  steps
+}
+
+test "BLAME takes about as long for many changes as for one that has all of their components" {
+  (change_size, test_size, pool) = (each(10, 100), each(60, 240), each(300, 3_000))
+  changes = List.filled_by(30, i => run_of_components(i * change_size, change_size, pool))
+  tests = List.filled_by(400, i => run_of_components(i * 7, test_size, pool))
+  combined = run_of_components(0, changes.size * change_size, pool)
+  expect steps_for_blame(changes, tests) < 2 * steps_for_blame([combined], tests)
 }
