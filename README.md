@@ -207,9 +207,9 @@ The numbers in parentheses are those of the rules in NOTES.md. A *fact* is anyth
 ## What's only tested
 - Against a slow model, with drawn changes, results, skips and retractions in random orders: the replies to `RETRACT`, `STATUS`, `NEXT`, `FAILING`, `BLAME`, `WHY` and `CULPRITS`, catching up with data from before there were briefs, the wording of notices, including `more=` and `,more`, that no fact posts a notice twice, and that a contradiction is reported again just when a retraction or a resent result brings it back. The model checks the suspects, pages, notices and briefs that are proved, too.
 - On a simulated network and disk: tokens, timeouts, the room that any mix of readers leaves for machines, readers that ask at once, `ERR down` for a request that runs out of memory or panics, delivery to subscribers (live, slow and returning), that an `OK` doesn't wait for later requests, machines that publish, skip or retract at once, and that each kind of fact survives crashes and disk faults together with its notices and briefs. The same faults, and memory that runs out at each step, are tried in the first start on a small store from before there were briefs. A store from before there were skips is opened and given some.
-- By examples and drawn facts: parsing, the errors, and that a page has 1,000 lines.
+- By examples and drawn facts: parsing, the errors, that a page has 1,000 lines, and that `BLAME` does little more work for many changes than for one with the same components.
 - With the built program: 100,000 changes, 20,000 failing tests, the listings and briefs at that size, 200 subscribers, the longest lines, retractions over a long range and a long history, `NEXT` with up to 100,000 skips, a kill, restoring a backup, the cost of late changes, many readers in little memory, a late change that doesn't fit, every command with memory full, machines that are answered within five seconds beside a crowd for each kind of query and for a backlog of notices, and machines that sign in once subscribers have filled a broker with 1,024 files.
-- By `slow/run.sh`, which isn't run with the other tests: filling memory with small changes, and the upgrade above in too little memory.
+- By `slow/run.sh`, which isn't run with the other tests: filling memory with small changes, the upgrade above in too little memory, and `BLAME` in under a second with 1,000 components in each test and change.
 
 ## Sizes
 Nothing but a retracted result or skip is ever deleted. Results and notices are kept on disk, and changes, tests and skips in memory, where a million changes took about 300 MB.
@@ -226,6 +226,8 @@ These are for 100,000 changes, 30 squads, and 20,000 failing tests whose ranges 
 - **Memory.** A test keeps each squad's highest eleven suspects, however long its range is. That took the broker from 95 MB to 125 MB.
 - **Publishing** those failures, bisecting them and fixing them took up to 1.5 times as long as without briefs, and so did late changes. A new test with all 100,000 changes as its suspects took 1.2 times as long, at 17 ms.
 - **Two kinds of fact cost more than double.** A result that changes the briefs of all 30 squads took three times as long, at 0.7 ms. An irrelevant change that fills the last gap for all 20,000 tests, and so gives each a culprit, took five times as long, at 27 ms.
-- **`BLAME`** counts when it's asked. It reads the changes up to the end of its page, and the tests whose ranges they're in. A page took about a tenth of a second at most, or 0.9 s when every test had 1,000 components.
+- **`BLAME`** counts when it's asked. It reads the changes up to the end of its page, and the tests whose ranges they're in. A page took about a tenth of a second at most. With 1,000 components in every test and in each of the squad's 300 changes, out of 20,000 in all, it took half a second.
+  - It still grows with the number of those tests, with their components, and with how many *different* components the page's changes touch. With 300,000 different ones it took 0.7 s, or 4 s if each test's were scattered at random among them. With a million, in 1,000 changes, that took 6 s.
+  - It holds those different components in memory, up to a limit that grows with the tests. That took 4 MB for the 20,000, and 60 MB for the 300,000.
 - **`WHY`** reads the failing tests until its page is full, which took 20 ms at most. A page of `CULPRITS` took 2 ms.
 - **Upgrading** reads each failing test's range once, and took three seconds.

@@ -1,16 +1,21 @@
 // Counts the tests that each of a squad's changes is a suspect of. Those counts aren't saved, since
 // one result could move all of them.
 //
-// It takes the squad's changes a batch at a time, so that each is read once for all of its tests,
-// and a query holds little more than its reply.
+// It takes the squad's changes a batch at a time, and reads the tests once for each batch. A larger
+// batch saves reading and takes memory, so it only outgrows the reply if there's much to read.
 import ./names { ChangeNumber, Name, Span }
 import ./scopes { Scopes }
 import ./state { State }
 
 const words_per_batch = 16
 
-// A batch ends early once it has this many different components for each line of the page.
+// A batch has room for this many different components for each line of the page.
 const components_per_line = 4
+
+// If that isn't enough, it gets room in proportion to the tests that each batch would have to read.
+// Reading them again then costs only a fixed multiple of filling the batch.
+const components_per_test = 2
+const test_components_per_component = 16
 
 pub data Blame { number: ChangeNumber, tests: Size = 0 }
 
@@ -19,12 +24,7 @@ pub fn page(state: State, squad: Name, after: ChangeNumber?, limit: Size) -> Lis
   highest = state.suspected.highest(squad).numbers.first() else return []
   var found = List<Blame>(), rest = Span { after, through: highest }
   while found.size < limit {
-    var batch = Batch {}
-    state.changes.scan(rest, (number, change) => {
-      if change.squad == squad { batch.add(number, change.components) }
-      batch.has_room(limit)
-    })
-
+    var batch = next_batch(state, squad, rest, limit)
     span = batch.span() else break
     state.results.scan_overlapping(span, (test, range) => batch.count(test, range, state.scopes))
     found.extend(batch.blames.filter(blame => blame.tests > 0))
@@ -35,6 +35,33 @@ pub fn page(state: State, squad: Name, after: ChangeNumber?, limit: Size) -> Lis
   found
 }
 
+// Takes the squad's first changes in the span.
+fn next_batch(state: State, squad: Name, rest: Span, page_size: Size) -> Batch {
+  var batch = Batch {}, room = components_per_line * page_size, has_grown = false
+  state.changes.scan(rest, (number, change) => {
+    if change.squad != squad { return true }
+    batch.add(number, change.components)
+    if batch.touching.size >= room and not has_grown {
+      room = room_for_tests(state, batch.span() else panic("a change was just added"))
+      has_grown = true
+    }
+
+    batch.blames.size < min(page_size, 64 * words_per_batch) and batch.touching.size < room
+  })
+
+  batch
+}
+
+fn room_for_tests(state: State, span: Span) -> Int {
+  var tests = 0, components = 0
+  state.results.scan_overlapping(span, (test, _) => {
+    tests += 1
+    components += state.scopes.count_components(test)
+  })
+
+  components_per_test * tests + components / test_components_per_component
+}
+
 // A bit for each of a batch's changes.
 type Bits = [u64; words_per_batch]
 
@@ -42,11 +69,6 @@ type Batch {
   blames: List<Blame> = [],
   // Which of the changes touched each component.
   touching: Map<Name, Bits> = Map(),
-}
-
-fn Batch.has_room(self, page_size: Size) -> Bool {
-  @blames.size < min(page_size, 64 * words_per_batch)
-    and @touching.size < components_per_line * page_size
 }
 
 fn Batch.add(edit self, number: ChangeNumber, components: Set<Name>) {

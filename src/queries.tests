@@ -189,3 +189,15 @@ test "BLAME takes about as long for many changes as for one that has all of thei
   combined = run_of_components(0, changes.size * change_size, pool)
   expect steps_for_blame(changes, tests) < 2 * steps_for_blame([combined], tests)
 }
+
+test "with few tests to read, BLAME doesn't hold all of its changes' components at once" {
+  var state = state_after(["TEST t m0 m9999", "FAIL t 50"])
+  for i in 0..50 {
+    components = run_of_components(i * 200, 200, 10_000)
+    _ = state.publish(:change(i + 1, Change { squad: "a", components }))
+  }
+
+  limits = tasks.Limits { memory: 200 << 10 }
+  expect tasks.isolated(limits: limits, () => answer(state, :blame("a", none), 50))
+    == "OK 2\n1 tests=1 broke=0\n50 tests=1 broke=0"
+}

@@ -37,6 +37,10 @@ pub fn Scopes.is_touched(self, test: Name, touched: Set<Name>) -> Bool {
   @components.read(test, components => components.has_any(touched)) else true
 }
 
+pub fn Scopes.count_components(self, test: Name) -> Size {
+  @components.read(test, components => components.size) else 0
+}
+
 // Calls `visit` on each of the test's components, and returns false if it has none yet.
 pub fn Scopes.scan(self, test: Name, visit: fn(Name)) -> Bool {
   @components.read(test, components => {
