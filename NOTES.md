@@ -1,7 +1,8 @@
 # Notes
 
 ## Open questions
-None.
+- A page of `BLAME` is to take under a second with 1,000 components in each test and change. It does with 20,000 different components, but takes 4 s if there are 300,000 and each test's are scattered among them. Does that need a second too? It's taken not to, since it would probably mean saving an index of components, which costs memory and another upgrade.
+- Rule 17 needs a little free memory. If the broker is started with a limit that its data all but fills, new connections can be reset before it has read a request. Should it refuse to start instead? It's taken not to, since it still answers what it can, and README.md warns against such a limit.
 
 ## Rules that must always hold
 A result or a skip *stands* from when it arrives until a `RETRACT` names it. A *reader* is a connection that has made a request and hasn't signed in. A change is the *culprit* of a test when it's that test's only suspect, the test has a pass that stands, and no change in its range is missing.
