@@ -1,30 +1,20 @@
 # Notes
 
-## Open questions
-- A page of `BLAME` is to take under a second with 1,000 components in each test and change. It does with 20,000 different components, but takes 4 s if there are 300,000 and each test's are scattered among them. Does that need a second too? It's taken not to, since it would probably mean saving an index of components, which costs memory and another upgrade.
-- Rule 17 needs a little free memory. If the broker is started with a limit that its data all but fills, new connections can be reset before it has read a request. Should it refuse to start instead? It's taken not to, since it still answers what it can, and README.md warns against such a limit.
-
 ## Rules that must always hold
 A result or a skip *stands* from when it arrives until a `RETRACT` names it. A *reader* is a connection that has made a request and hasn't signed in. A change is the *culprit* of a test when it's that test's only suspect, the test has a pass that stands, and no change in its range is missing.
 
 1. A test's suspects are exactly the relevant changes after its last pass, up to and including its first failure after that pass. Only the results that stand count.
 2. A squad hears of a failure if one of its changes is a suspect, and not otherwise.
 3. Every squad that was notified hears when it's cleared, even if its subscriber was away or the broker restarted. After a backup is restored, that holds only for a subscriber that drops what it knew and subscribes without a position.
-4. The same standing results leave the same suspects, in whatever order and however often they arrived, and whatever else was retracted.
-5. Testing the suggested change narrows the suspects, whether it passes or fails.
+4. The same standing facts give the same suspects, listings and suggestion, in whatever order and however often they arrived, and whatever else was retracted.
+5. Testing the change that `NEXT` suggests narrows the suspects, whether it passes or fails. It's the change that halves them unless that's skipped, and it's never a skipped change, even after a crash.
 6. Contradictory results reach the channel for unreliable tests, and no other results do. A retracted result is in no new report.
-7. Nothing that the broker answered with OK is lost, except the one result or skip that a `RETRACT` names. But a restore goes back to the moment of the backup, so machines must resend what they've published since.
-8. However many readers are connected, they leave at least a tenth of the broker's connections for build machines.
+7. Nothing that the broker answered with `OK` is lost, except the one result or skip that a `RETRACT` names, and no fact is saved without its notices. That holds even if memory runs out. But a restore goes back to the moment of the backup, so machines must resend what they've published since.
+8. Readers don't shut build machines out, short of a deliberate flood. However many are connected, they leave at least a tenth of the broker's connections for machines. Nor do their queries shut machines out, or subscribers who are catching up.
 9. A squad's last brief is always true, agrees with the listings, and differs from the one before it, even after a crash. One fact gives a squad one brief at most, and a squad that has never had a suspect gets none.
 10. If one relevant change really broke a test, its results are true and its components come in one `TEST`, then no other change is ever called its culprit, in whatever order the facts arrive.
-11. The same standing facts give the same listings, whatever their order, repeats and retractions.
-12. `NEXT` never names a skipped change, even after a crash.
-13. When the change that halves the suspects isn't skipped, `NEXT` names that one.
-14. The same standing facts and skips give the same suggestion, in whatever order they arrived.
-15. Skips affect only `NEXT`, and send no notices.
-16. Readers' queries don't shut build machines out, short of a deliberate flood. Nor do subscribers who are catching up.
-17. A request that the running broker can't finish gets an `ERR`, never a silent reset. Only a client that has been sent part of a line and isn't reading the rest goes without.
-18. Running out of memory loses no fact that got `OK`, and never saves a fact without its notices.
+11. Skips affect only `NEXT`, and send no notices.
+12. A request that the running broker can't finish gets an `ERR`, never a silent reset. Only a client that has been sent part of a line and isn't reading the rest goes without.
 
 ## Other rules
 - Names are case-sensitive, and a squad or a channel exists as soon as it's named.
@@ -43,7 +33,6 @@ A result or a skip *stands* from when it arrives until a `RETRACT` names it. A *
 - The notices that one change causes for different tests come in no particular order.
 - Only neighboring results are reported as contradictory, so which pairs are named can depend on the order of arrival.
 - A retraction withdraws no notice. A contradiction that it uncovers between neighbors is reported, even if it was reported before.
-- The costs under Sizes in README.md are accepted, including the two kinds of fact that briefs made over twice as slow. A long range is read again for each result that moves it, a late change that's too large to save is refused every time, and subscribers with many channels slow publishing.
 - Any first line but a well-formed `AUTH` makes a connection a reader, even if it's rejected. So with no room for a reader, `AUTH` without a token gets `ERR busy` too.
 - A connection can subscribe to 1,000 channels, including those for briefs. Subscribing to one again moves its position, and a position beyond the channel's latest is refused.
 - A connection with no subscription is closed after ten silent minutes. A subscriber that reads nothing for a minute while notices are waiting is disconnected.

@@ -175,11 +175,11 @@ The numbers in parentheses are those of the rules in NOTES.md. A *fact* is anyth
 
 **Suggestions**
 - The test has no result yet at the suggested change. Publishing a pass or a failure of it leaves just the suspects on that side, which is at least one and never all (5).
-- With two or more suspects, the suggestion is the middle one unless that's skipped. Either result then leaves at most half, rounded up (13).
+- With two or more suspects, the suggestion is the middle one unless that's skipped. Either result then leaves at most half, rounded up (5).
 - If the middle one is skipped, it's the nearest change that has been published, isn't skipped and would narrow the suspects. Of two that are as near, it's the later. If there's no such change, there's no suggestion.
-- A skipped change is never suggested (12).
-- Two brokers make the same suggestion if the same facts and skips stand, whatever the order (14).
-- Making or retracting a skip changes nothing else that's saved, and so sends no notice. Suspects, culprits and briefs don't depend on skips (15). That the other replies don't is only tested.
+- A skipped change is never suggested (5).
+- Two brokers make the same suggestion if the same facts and skips stand, whatever the order (4).
+- Making or retracting a skip changes nothing else that's saved, and so sends no notice. Suspects, culprits and briefs don't depend on skips (11). That the other replies don't is only tested.
 
 **Notices**
 - A squad is sent `SUSPECT` just when it has suspects and what the notice would say of them has changed. The notice has the earliest ten and the count of them all. It's sent `CLEARED` just when it had a suspect and has none left, and its own channel gets nothing else (2).
@@ -192,7 +192,7 @@ The numbers in parentheses are those of the rules in NOTES.md. A *fact* is anyth
 - A squad's last brief has its highest ten suspects and culprits across all tests, and says rightly whether there are more. If it has had none, it has no suspects (9).
 - After each fact, a squad gets nothing if its last brief is still true, and otherwise one brief, which differs from the last. A squad with no suspect before or after the fact gets none (9).
 - If a test's results are passes before one change and failures from it on, and that change is relevant or hasn't arrived, then no other change is its culprit (10).
-- Two brokers have the same culprits, and the same last briefs, if the same facts stand (11). That `BLAME`, `WHY` and `CULPRITS` agree with them is only tested.
+- Two brokers have the same culprits, and the same last briefs, if the same facts stand (4). That `BLAME`, `WHY` and `CULPRITS` agree with them is only tested.
 
 **Connections**
 - A connection that stays open after a request counts as a build machine or has a reader's place. A place is refused just if giving it would leave machines under a tenth of the connections (8). Finding how many connections there are, freeing a place and closing a refused connection are only tested.
