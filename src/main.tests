@@ -4,35 +4,31 @@ import sim
 import tasks
 import server/scenarios {
   checkpoint, close, kill, power_loss, send_sigterm, set_disk_fault, start, wait, write_bytes,
-  write_bytes_until,
+}
+import ./scenes/client {
+  break_many_tests, break_test, brief, check_talk, follow_briefs, long_name, news_of_many_tests,
+  no_suspects, publish, read_channel, receive, send, send_with_faults, sign_in, token,
 }
 
 with scenarios
 
-const token = "token-for-these-tests"
 const settings = ["TOKENS=ci:{token}", "--listen", "127.0.0.1:8090"]
 
-fn with_server(scenario: fn()) { scenarios.run(main, settings: settings, scenario) }
+pub fn with_server(scenario: fn()) { scenarios.run(main, settings: settings, scenario) }
 
-// Sends a request on the named connection, which stays open, and returns what comes back.
-fn send(connection: Str, request: Str) -> Text {
-  write_bytes(connection, "{request}\n", 10s).bytes().utf8_lossy().trim_end()
+// Runs a broker with other limits than main's. It calls `options` each time that it starts.
+pub fn with_options(options: concurrent fn() -> listener.Options, scenario: fn()) {
+  scenarios.run(() => {
+    run(options())
+    0
+  }, settings: settings, scenario)
 }
 
-fn receive(connection: Str) -> Text {
-  write_bytes(connection, "", 1s).bytes().utf8_lossy().trim_end()
-}
-
-fn sign_in(connection: Str) { expect send(connection, "AUTH {token}") == "OK" }
-
-fn publish(connection: Str, lines: [Str]) {
-  sign_in(connection)
-  for line in lines { expect send(connection, line) == "OK" }
-}
-
-// Leaves the squads web and pay under suspicion for the test `t`.
-fn break_test() {
-  publish("machine", ["CHANGE 1 web ui", "CHANGE 2 pay bank", "FAIL t 2"])
+// The scenario has to start the server.
+pub fn with_old_data(old_data: [(Str, [u8])], scenario: fn()) {
+  paths = old_data.map(((name, _)) => "data/{name}")
+  files = List.filled_by(paths.size, i => (paths[i][..], old_data[i].1))
+  scenarios.run(main, autostart: false, settings: settings, files: files, scenario)
 }
 
 test "a change can be repeated but not altered, even after a power failure" {
@@ -157,20 +153,11 @@ test "contradictory results reach the subscribers of #unreliable" {
   })
 }
 
-fn long_name(index: Int) -> Text { "t".repeat(197) + index.zero_pad(3) }
-
-// Sends web 700 notices, half of which fill a subscriber's connection, and returns their lines.
-fn fill_connection_with_news() -> List<Text> {
-  publish("machine", ["CHANGE 1 web ui"])
-  requests = List.filled_by(700, i => "FAIL {long_name(i)} 1\n").join("")
-  _ = write_bytes_until("machine", requests, 10s, reply => reply.bytes() == "OK\n".repeat(700))
-  List.filled_by(700, i => "NEWS web {i + 1} SUSPECT {long_name(i)} changes=1")
-}
-
 test "a subscriber that stops reading holds up nobody, and misses nothing" {
   with_server(() => {
     expect send("slow", "SUBSCRIBE web") == "OK 0"
-    news = fill_connection_with_news().join("\n")
+    break_many_tests("web", 700, failure: 1)  // Half of their notices fill a connection.
+    news = news_of_many_tests("web", 700).join("\n")
     expect send("other", "STATUS {long_name(699)}")
       == "OK failing pass=none fail=1 suspects=1 missing=0"
     expect receive("slow") == news
@@ -209,7 +196,8 @@ test "a connection with no subscription is closed after ten silent minutes" {
 test "a subscriber that reads nothing for a minute is disconnected, and can carry on" {
   with_server(() => {
     expect send("slow", "SUBSCRIBE web") == "OK 0"
-    news = fill_connection_with_news()
+    break_many_tests("web", 700, failure: 1)
+    news = news_of_many_tests("web", 700)
     wait(70s)
     expect write_bytes("slow", "", 1s).is_closed()
     expect send("back", "SUBSCRIBE web 150") == "OK 700\n{news[150..].join("\n")}"
@@ -242,14 +230,6 @@ test "machines that publish at once leave the same suspects, and every other squ
   })
 }
 
-// A test that calls this runs many times, each with a different fault: a crash, a power loss, a
-// full disk or a failed sync, at each write and sync in turn.
-fn send_with_faults(request: Str) -> Text {
-  reply = simulate(() => send("machine", request))
-  if reply != "OK" { wait(5s) }  // A write can outlast its connection.
-  reply
-}
-
 test "whatever fails, a result and its notices are saved together, and a retry is safe" {
   with_server(() => {
     break_test()
@@ -266,13 +246,6 @@ test "whatever fails, a result and its notices are saved together, and a retry i
     start([])
     expect send("cy", "SUBSCRIBE web 1") == cleared
   })
-}
-
-// Returns all that the channel has had, on a connection that isn't used again.
-fn read_channel(channel: Str) -> Text {
-  news = send("once", "SUBSCRIBE {channel}")
-  close("once")
-  news
 }
 
 test "whatever fails, a late change is saved with its notices and its reports, once" {
@@ -331,11 +304,6 @@ test "a result that can't be saved is refused, and nobody hears of it" {
 // ## Retractions
 
 const k_is_failing = "OK failing pass=100 fail=102 suspects=2 missing=0"
-
-// Sends each request on the connection "ci", and expects its reply and all of its news.
-fn check_talk(exchanges: [(Str, Str)]) {
-  for (request, expected) in exchanges { expect send("ci", request) == expected }
-}
 
 fn retract_a_mistyped_pass() {
   check_talk([
@@ -485,12 +453,8 @@ test "OK none isn't sent until another machine's retraction of that result is on
 
 // ## Room for build machines
 
-// Runs a broker that has only this many connections.
-fn with_small_server(connections: Int, scenario: fn()) {
-  scenarios.run(() => {
-    run(listener.Options { ..talk.options, max_connections: connections })
-    0
-  }, settings: settings, scenario)
+fn room_for(connections: Int) -> listener.Options {
+  listener.Options { ..talk.options, max_connections: connections }
 }
 
 // Each kind of line that leaves a connection open without signing it in.
@@ -532,71 +496,83 @@ test "whatever readers do, they get nine tenths of the connections and machines 
   acts: List<(Regular, Act)>,
   filler: Reading,
 ) {
-  with_small_server(12, () => {
-    var readers = Set<Text>(), machines = Set<Text>()
-    for i in 0..8 {
-      expect send("r{i}", filler.line) == filler.reply
-      readers.add("r{i}")
-    }
+  with_options(
+    () => room_for(12),
+    () => {
+      var readers = Set<Text>(), machines = Set<Text>()
+      for i in 0..8 {
+        expect send("r{i}", filler.line) == filler.reply
+        readers.add("r{i}")
+      }
 
-    for (regular, act) in acts {
-      name = "c{regular}"
-      is_connected = readers.has(name) or machines.has(name)
-      match act {
-        :reads(:publishes) if machines.has(name) => expect send(name, "PASS u 1") == "OK"
-        :reads(reading) if is_connected or readers.size < 10 => {
-          expect send(name, reading.line) == reading.reply
-          if not is_connected { readers.add(name) }
-        }
-        :reads(reading) => expect_busy(name, reading.line)
-        :signs_in => {
-          sign_in(name)
-          readers.swap_remove(name)
-          machines.add(name)
-        }
-        :leaves(how) => if is_connected {
-          leave(name, how)
-          readers.swap_remove(name)
-          machines.swap_remove(name)
+      for (regular, act) in acts {
+        name = "c{regular}"
+        is_connected = readers.has(name) or machines.has(name)
+        match act {
+          :reads(:publishes) if machines.has(name) => expect send(name, "PASS u 1") == "OK"
+          :reads(reading) if is_connected or readers.size < 10 => {
+            expect send(name, reading.line) == reading.reply
+            if not is_connected { readers.add(name) }
+          }
+          :reads(reading) => expect_busy(name, reading.line)
+          :signs_in => {
+            sign_in(name)
+            readers.swap_remove(name)
+            machines.add(name)
+          }
+          :leaves(how) => if is_connected {
+            leave(name, how)
+            readers.swap_remove(name)
+            machines.swap_remove(name)
+          }
         }
       }
-    }
 
-    for name in machines { close(name) }
-    for i in readers.size..10 { expect send("late{i}", filler.line) == filler.reply }
-    expect_busy("extra", filler.line)
-    for name in ["m1", "m2"] { publish(name, ["FAIL t 1"]) }
-  })
+      for name in machines { close(name) }
+      for i in readers.size..10 { expect send("late{i}", filler.line) == filler.reply }
+      expect_busy("extra", filler.line)
+      for name in ["m1", "m2"] { publish(name, ["FAIL t 1"]) }
+    },
+  )
 }
 
 test "when clients race for the last places, readers get no more and machines get in" {
-  with_small_server(20, () => {
-    for i in 0..17 { expect send("r{i}", "SUBSCRIBE web") == "OK 0" }
+  with_options(
+    () => room_for(20),
+    () => {
+      for i in 0..17 { expect send("r{i}", "SUBSCRIBE web") == "OK 0" }
 
-    lines = ["SUBSCRIBE web", "SUBSCRIBE pay", "AUTH {token}"]
-    replies = simulate(only: [], () => tasks.map(lines, line => send(line, line)))
-    expect replies.sorted() == ["ERR busy", "OK", "OK 0"]
-  })
+      lines = ["SUBSCRIBE web", "SUBSCRIBE pay", "AUTH {token}"]
+      replies = simulate(only: [], () => tasks.map(lines, line => send(line, line)))
+      expect replies.sorted() == ["ERR busy", "OK", "OK 0"]
+    },
+  )
 }
 
 test "a connection isn't a reader until its first request, and a silent reader's place is freed" {
-  with_small_server(3, () => {
-    expect receive("early") == ""
-    expect send("ann", "SUBSCRIBE web") == "OK 0" and send("bo", "STATUS t") == "OK untested"
-    expect_busy("early", "STATUS t")
-    expect_busy("stranger", "HELLO")
-    wait(11m)
-    expect send("cy", "STATUS t") == "OK untested"
-  })
+  with_options(
+    () => room_for(3),
+    () => {
+      expect receive("early") == ""
+      expect send("ann", "SUBSCRIBE web") == "OK 0" and send("bo", "STATUS t") == "OK untested"
+      expect_busy("early", "STATUS t")
+      expect_busy("stranger", "HELLO")
+      wait(11m)
+      expect send("cy", "STATUS t") == "OK untested"
+    },
+  )
 }
 
 test "machines can have every connection, and one more is told that the broker is busy" {
-  with_small_server(3, () => {
-    for i in 0..3 { sign_in("m{i}") }
+  with_options(
+    () => room_for(3),
+    () => {
+      for i in 0..3 { sign_in("m{i}") }
 
-    expect_busy("extra", "AUTH {token}")
-    expect send("m0", "PASS t 1") == "OK"
-  })
+      expect_busy("extra", "AUTH {token}")
+      expect send("m0", "PASS t 1") == "OK"
+    },
+  )
 }
 
 test "readers that ask at once are all answered, while one leaves and a machine publishes" {
@@ -629,25 +605,14 @@ test "readers that ask at once are all answered, while one leaves and a machine 
 
 // ## Requests that can't be finished
 
-// Runs a broker whose connections may each use as many bytes as the variable LIMIT says.
-fn with_limited_server(scenario: fn()) {
-  scenarios.run(() => {
-    memory = Env.get("LIMIT")?.to_int() else Size.max_items()
-    run(listener.Options { ..talk.options, limits: tasks.Limits { memory } })
-    0
-  }, settings: settings, scenario)
+// Lets each connection use as many bytes as the variable LIMIT says.
+fn memory_from_env() -> listener.Options {
+  memory = Env.get("LIMIT")?.to_int() else Size.max_items()
+  listener.Options { ..talk.options, limits: tasks.Limits { memory } }
 }
 
 const wide_count = 200
 const wide_squad = "s".repeat(200)
-
-// Leaves many failing tests with long names, for which change 2 is missing.
-fn break_many_tests() {
-  publish("machine", ["CHANGE 1 {wide_squad} x"])
-  requests = List.filled_by(wide_count, i => "FAIL {long_name(i)} 2\n").join("")
-  _ = write_bytes_until("machine", requests, 10s, reply => reply.bytes().size == 3 * wide_count)
-  close("machine")
-}
 
 // Each way for a request to need memory: to be read, parsed, saved, answered or sent.
 fn costly_exchanges() -> List<(Text, Text)> {
@@ -660,7 +625,7 @@ fn costly_exchanges() -> List<(Text, Text)> {
     ("BLAME {wide_squad}", "OK 1\n1 tests={wide_count} broke=0"),
     (
       "SUBSCRIBE {wide_squad}",
-      wide_reply(i => "NEWS {wide_squad} {i + 1} SUSPECT {long_name(i)} changes=1"),
+      "OK {wide_count}\n{news_of_many_tests(wide_squad, wide_count).join("\n")}",
     ),
   ]
 }
@@ -673,8 +638,8 @@ test "whatever memory a request has, it gets its reply or ERR down, and no fact 
   sim.allow_panics(1)
   limit = each(32 << 10, 128 << 10, 512 << 10, 16 << 20)
   (request, expected) = each(costly_exchanges())
-  with_limited_server(() => {
-    break_many_tests()
+  with_options(memory_from_env, () => {
+    break_many_tests(wide_squad, wide_count, failure: 2)  // Change 2 is missing.
     kill()
     start(["LIMIT={limit}"])
     sign_in("ci")
@@ -696,18 +661,6 @@ test "whatever memory a request has, it gets its reply or ERR down, and no fact 
 }
 
 // ## Briefs
-
-const no_suspects = "suspects=none culprits=none"
-
-fn brief(squad: Str, position: Int, lists: Str) -> Text {
-  "\nNEWS #brief:{squad} {position} BRIEF {lists}"
-}
-
-// Connects "ci" to the briefs of the squads a and b, which have had this many.
-fn follow_briefs(a: Int, b: Int) {
-  sign_in("ci")
-  check_talk([("SUBSCRIBE #brief:a {a}", "OK {a}"), ("SUBSCRIBE #brief:b {b}", "OK {b}")])
-}
 
 fn break_two_tests() {
   publish("ci", ["TEST k x", "TEST m x", "PASS k 100", "PASS m 100"])
@@ -838,13 +791,6 @@ test "when machines publish at once, each brief differs from the one before, and
 
 // What that release saved when it was sent the facts of `break_two_tests`, and then FAIL k 101.
 const data_before_briefs: [(Str, [u8])] = embed "before_briefs/"
-
-// The scenario has to start the server.
-fn with_old_data(old_data: [(Str, [u8])], scenario: fn()) {
-  paths = old_data.map(((name, _)) => "data/{name}")
-  files = List.filled_by(paths.size, i => (paths[i][..], old_data[i].1))
-  scenarios.run(main, autostart: false, settings: settings, files: files, scenario)
-}
 
 fn expect_one_brief_each() {
   expect read_channel("#brief:a") == "OK 1" + brief("a", 1, "suspects=103,101 culprits=101")
