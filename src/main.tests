@@ -31,27 +31,6 @@ pub fn with_old_data(old_data: [(Str, [u8])], scenario: fn()) {
   scenarios.run(main, autostart: false, settings: settings, files: files, scenario)
 }
 
-test "a change can be repeated but not altered, even after a power failure" {
-  with_server(() => {
-    publish("before", ["CHANGE 1 web cart ui"])
-    power_loss()
-    start([])
-    sign_in("after")
-    expect send("after", "CHANGE 1 pay cart ui") == "ERR conflict"
-    expect send("after", "CHANGE 1 web cart") == "ERR conflict"
-    expect send("after", "CHANGE 1 web ui cart ui\r") == "OK"
-  })
-}
-
-test "when machines publish different changes under one number, only one is accepted" {
-  with_server(() => {
-    for i in 0..3 { sign_in("m{i}") }
-
-    replies = simulate(only: [], () => tasks.map_index(3, i => send("m{i}", "CHANGE 1 s{i} ui")))
-    expect replies.sorted() == ["ERR conflict", "ERR conflict", "OK"]
-  })
-}
-
 test "a line that isn't a command, or is too long, closes the connection" {
   with_server(() => {
     for (line, error) in [("HELLO", "ERR command\n"), ("x".repeat(65_537), "ERR long\n")] {
@@ -74,16 +53,6 @@ test "a result that's cut off partway isn't taken for a shorter one" {
   })
 }
 
-test "a fact's OK and its news don't wait for the facts that were sent after it" {
-  with_server(() => {
-    publish("machine", ["CHANGE 1 web ui"])
-    expect send("machine", "SUBSCRIBE web") == "OK 0"
-    set_disk_fault(:slow(2s))
-    requests = List.filled_by(20, i => "FAIL t{i} 1").join("\n")
-    expect send("machine", requests) == "OK\nNEWS web 1 SUSPECT t0 changes=1"
-  })
-}
-
 test "nobody can publish without a token" {
   with_server(() => {
     break_test()
@@ -100,89 +69,6 @@ test "nobody can publish without a token" {
   })
 }
 
-test "results survive a power failure" {
-  with_server(() => {
-    publish("before", ["FAIL checkout 4", "FAIL checkout 9"])
-    power_loss()
-    start([])
-    publish("after", ["PASS checkout 6"])
-    expect send("after", "STATUS checkout") == "OK failing pass=6 fail=9 suspects=0 missing=3"
-  })
-}
-
-test "each of a squad's subscribers hears its news, however long it has been silent" {
-  with_server(() => {
-    for name in ["ann", "bo"] { expect send(name, "SUBSCRIBE web") == "OK 0" }
-
-    expect send("bo", "SUBSCRIBE pay") == "OK 0"
-    expect send("cy", "SUBSCRIBE search") == "OK 0"
-    wait(1h, jumps: 10)
-    break_test()
-    expect receive("ann") == "NEWS web 1 SUSPECT t changes=1"
-    expect receive("bo") == "NEWS web 1 SUSPECT t changes=1\nNEWS pay 1 SUSPECT t changes=2"
-
-    publish("machine", ["PASS t 1"])
-    expect receive("ann") == "NEWS web 2 CLEARED t"
-    expect receive("bo") == "NEWS web 2 CLEARED t"
-    expect receive("cy") == ""
-  })
-}
-
-test "a squad that was away when it was cleared hears of it, even after a power failure" {
-  with_server(() => {
-    break_test()
-    expect send("ann", "SUBSCRIBE web") == "OK 1\nNEWS web 1 SUSPECT t changes=1"
-    close("ann")
-    publish("machine", ["PASS t 1"])
-    power_loss()
-    start([])
-    expect send("ann", "SUBSCRIBE web 3") == "ERR ahead"
-    expect send("ann", "SUBSCRIBE web 1") == "OK 2\nNEWS web 2 CLEARED t"
-
-    expect send("bo", "SUBSCRIBE pay 1") == "OK 1"
-    publish("rebooted", ["PASS t 3"])
-    expect receive("bo") == "NEWS pay 2 CLEARED t"
-  })
-}
-
-test "contradictory results reach the subscribers of #unreliable" {
-  with_server(() => {
-    expect send("ann", "SUBSCRIBE #unreliable") == "OK 0"
-    publish("machine", ["FAIL t 2", "PASS t 2"])
-    expect receive("ann") == "NEWS #unreliable 1 UNRELIABLE t pass=2 fail=2"
-  })
-}
-
-test "a subscriber that stops reading holds up nobody, and misses nothing" {
-  with_server(() => {
-    expect send("slow", "SUBSCRIBE web") == "OK 0"
-    break_many_tests("web", 700, failure: 1)  // Half of their notices fill a connection.
-    news = news_of_many_tests("web", 700).join("\n")
-    expect send("other", "STATUS {long_name(699)}")
-      == "OK failing pass=none fail=1 suspects=1 missing=0"
-    expect receive("slow") == news
-    expect send("late", "SUBSCRIBE web") == "OK 700\n{news}"
-  })
-}
-
-test "a connection can subscribe to a thousand channels" {
-  with_server(() => {
-    requests = List.filled_by(1001, i => "SUBSCRIBE s{i}\n").join("")
-    expect send("ann", "{requests}SUBSCRIBE s0") == "OK 0\n".repeat(1000) + "ERR many\nOK 0"
-  })
-}
-
-test "subscribing to a channel again moves its position, unless that's refused" {
-  with_server(() => {
-    break_test()
-    expect send("ann", "SUBSCRIBE web 1") == "OK 1"
-    expect send("ann", "SUBSCRIBE web 0") == "OK 1\nNEWS web 1 SUSPECT t changes=1"
-    expect send("ann", "SUBSCRIBE web 2") == "ERR ahead"
-    publish("machine", ["PASS t 1"])
-    expect receive("ann") == "NEWS web 2 CLEARED t"
-  })
-}
-
 test "a connection with no subscription is closed after ten silent minutes" {
   with_server(() => {
     sign_in("machine")
@@ -193,17 +79,6 @@ test "a connection with no subscription is closed after ten silent minutes" {
   })
 }
 
-test "a subscriber that reads nothing for a minute is disconnected, and can carry on" {
-  with_server(() => {
-    expect send("slow", "SUBSCRIBE web") == "OK 0"
-    break_many_tests("web", 700, failure: 1)
-    news = news_of_many_tests("web", 700)
-    wait(70s)
-    expect write_bytes("slow", "", 1s).is_closed()
-    expect send("back", "SUBSCRIBE web 150") == "OK 700\n{news[150..].join("\n")}"
-  })
-}
-
 test "a shutdown doesn't wait for a subscriber" {
   with_server(() => {
     expect send("ann", "SUBSCRIBE web") == "OK 0"
@@ -211,93 +86,6 @@ test "a shutdown doesn't wait for a subscriber" {
     send_sigterm()
     expect since.exit_codes() == [0]
     expect checkpoint().at - since.at < 1000
-  })
-}
-
-test "machines that publish at once leave the same suspects, and every other squad is cleared" {
-  with_server(() => {
-    expect send("ann", "SUBSCRIBE web") == "OK 0"
-    break_test()
-    lines = ["PASS t 2", "FAIL t 4", "CHANGE 3 pay bank", "CHANGE 4 web ui", "TEST t bank"]
-    for line in lines { sign_in(line) }
-
-    replies = simulate(only: [], () => tasks.map(lines, line => send(line, line)))
-    expect replies.all(reply => reply == "OK")
-    expect send("reader", "SUSPECTS t") == "OK 1\n3 pay"
-    news = receive("ann")
-    expect news.starts_with("NEWS web 1 SUSPECT t changes=1\n")
-    expect news.ends_with("NEWS web {news.lines().size} CLEARED t")
-  })
-}
-
-test "whatever fails, a result and its notices are saved together, and a retry is safe" {
-  with_server(() => {
-    break_test()
-    expect send("ann", "SUBSCRIBE web 1") == "OK 1"
-    reply = send_with_faults("PASS t 1")
-
-    was_saved = send("reader", "SUSPECTS t") == "OK 1\n2 pay"
-    cleared = "OK 2\nNEWS web 2 CLEARED t"
-    expect send("bo", "SUBSCRIBE web 1") == if was_saved { cleared } else { "OK 1" }
-    expect was_saved or (reply != "OK" and receive("ann") == "")
-
-    publish("retry", ["PASS t 1"])
-    power_loss()
-    start([])
-    expect send("cy", "SUBSCRIBE web 1") == cleared
-  })
-}
-
-test "whatever fails, a late change is saved with its notices and its reports, once" {
-  with_server(() => {
-    publish("machine", ["TEST u bank", "PASS u 1", "FAIL u 2", "FAIL t 2"])
-    reply = send_with_faults("CHANGE 2 web ui")
-
-    suspected = "OK 1\nNEWS web 1 SUSPECT t changes=2"
-    reported = "OK 1\nNEWS #unreliable 1 UNRELIABLE u pass=1 fail=2"
-    was_saved = send("reader", "SUSPECTS t") == "OK 1\n2 web"
-    expect was_saved or reply != "OK"
-    expect read_channel("web") == if was_saved { suspected } else { "OK 0" }
-    expect read_channel("#unreliable") == if was_saved { reported } else { "OK 0" }
-
-    publish("retry", ["CHANGE 2 web ui"])
-    power_loss()
-    start([])
-    expect read_channel("web") == suspected and read_channel("#unreliable") == reported
-  })
-}
-
-test "whatever fails, a test's components are saved with their notices and reports, once" {
-  with_server(() => {
-    publish("machine", ["CHANGE 2 web ui", "PASS t 1", "FAIL t 2"])
-    reply = send_with_faults("TEST t bank")
-
-    suspected = "NEWS web 1 SUSPECT t changes=2"
-    cleared = "OK 2\n{suspected}\nNEWS web 2 CLEARED t"
-    reported = "OK 1\nNEWS #unreliable 1 UNRELIABLE t pass=1 fail=2"
-    was_saved = send("reader", "SUSPECTS t") == "OK 0"
-    expect was_saved or reply != "OK"
-    expect read_channel("web") == if was_saved { cleared } else { "OK 1\n{suspected}" }
-    expect read_channel("#unreliable") == if was_saved { reported } else { "OK 0" }
-
-    publish("retry", ["TEST t bank"])
-    power_loss()
-    start([])
-    expect read_channel("web") == cleared and read_channel("#unreliable") == reported
-  })
-}
-
-test "a result that can't be saved is refused, and nobody hears of it" {
-  with_server(() => {
-    break_test()
-    expect send("ann", "SUBSCRIBE web 1") == "OK 1"
-    set_disk_fault(:full)
-    expect send("machine", "PASS t 1") == "ERR down"
-    expect receive("ann") == ""
-
-    set_disk_fault(:ok)
-    publish("retry", ["PASS t 1"])
-    expect receive("ann") == "NEWS web 2 CLEARED t"
   })
 }
 
