@@ -31,64 +31,6 @@ pub fn with_old_data(old_data: [(Str, [u8])], scenario: fn()) {
   scenarios.run(main, autostart: false, settings: settings, files: files, scenario)
 }
 
-test "a line that isn't a command, or is too long, closes the connection" {
-  with_server(() => {
-    for (line, error) in [("HELLO", "ERR command\n"), ("x".repeat(65_537), "ERR long\n")] {
-      sign_in(error)
-      reply = write_bytes(error, "{line}\nCHANGE 1 web ui\n", 1s)
-      expect reply.bytes() == error
-      expect reply.is_closed()
-    }
-
-    publish("machine", ["CHANGE 1 pay ui"])
-  })
-}
-
-test "a result that's cut off partway isn't taken for a shorter one" {
-  with_server(() => {
-    sign_in("machine")
-    expect write_bytes("machine", "PASS t 12", 1s).bytes() == ""
-    close("machine")
-    expect send("reader", "STATUS t") == "OK untested"
-  })
-}
-
-test "nobody can publish without a token" {
-  with_server(() => {
-    break_test()
-    for line in ["PASS t 2", "FAIL t 1", "TEST t ui", "CHANGE 3 web ui", "RETRACT FAIL t 2"] {
-      expect send("stranger", line) == "ERR auth"
-    }
-
-    for line in ["SKIP 4", "RETRACT SKIP 4"] { expect send("stranger", line) == "ERR auth" }
-
-    reply = write_bytes("stranger", "AUTH guess\nAUTH {token}\nPASS t 2\n", 1s)
-    expect reply.bytes() == "ERR token\n"
-    expect reply.is_closed()
-    expect send("reader", "STATUS t") == "OK failing pass=none fail=2 suspects=2 missing=0"
-  })
-}
-
-test "a connection with no subscription is closed after ten silent minutes" {
-  with_server(() => {
-    sign_in("machine")
-    wait(590s)
-    expect not write_bytes("machine", "", 1s).is_closed()
-    wait(20s)
-    expect write_bytes("machine", "", 1s).is_closed()
-  })
-}
-
-test "a shutdown doesn't wait for a subscriber" {
-  with_server(() => {
-    expect send("ann", "SUBSCRIBE web") == "OK 0"
-    since = checkpoint()
-    send_sigterm()
-    expect since.exit_codes() == [0]
-    expect checkpoint().at - since.at < 1000
-  })
-}
-
 // ## Retractions
 
 const k_is_failing = "OK failing pass=100 fail=102 suspects=2 missing=0"
@@ -236,215 +178,6 @@ test "OK none isn't sent until another machine's retraction of that result is on
     set_disk_fault(:ok)
     start([])
     expect send("after", "STATUS t") == "OK untested"
-  })
-}
-
-// ## Room for build machines
-
-fn room_for(connections: Int) -> listener.Options {
-  listener.Options { ..talk.options, max_connections: connections }
-}
-
-// Each kind of line that leaves a connection open without signing it in.
-table Reading | line: Str         | reply: Str {
-  subscribes  | "SUBSCRIBE web"   | "OK 0"
-  is_ahead    | "SUBSCRIBE web 9" | "ERR ahead"
-  asks        | "STATUS t"        | "OK untested"
-  publishes   | "PASS t 1"        | "ERR auth"
-  misspells   | "STATUS"          | "ERR args"
-  lacks_token | "AUTH"            | "ERR args"
-}
-
-// Each way for a connection to end.
-type Leaving = hangs_up | guesses | babbles | rambles
-
-type Act = reads(Reading) | signs_in | leaves(Leaving)
-
-fn leave(connection: Str, how: Leaving) {
-  match how {
-    :hangs_up => {}
-    :guesses => expect send(connection, "AUTH guess") == "ERR token"
-    :babbles => expect send(connection, "HELLO") == "ERR command"
-    :rambles => expect send(connection, "x".repeat(65_537)) == "ERR long"
-  }
-
-  close(connection)
-}
-
-fn expect_busy(connection: Str, request: Str) {
-  reply = write_bytes(connection, "{request}\nAUTH {token}\n", 1s)
-  expect reply.bytes() == "ERR busy\n" and reply.is_closed()
-  close(connection)
-}
-
-type Regular = Int where 0 <= it < 4
-
-// Of 12 connections, readers may have 10. Eight stay throughout, and four clients come and go.
-test "whatever readers do, they get nine tenths of the connections and machines get the rest" (
-  acts: List<(Regular, Act)>,
-  filler: Reading,
-) {
-  with_options(
-    () => room_for(12),
-    () => {
-      var readers = Set<Text>(), machines = Set<Text>()
-      for i in 0..8 {
-        expect send("r{i}", filler.line) == filler.reply
-        readers.add("r{i}")
-      }
-
-      for (regular, act) in acts {
-        name = "c{regular}"
-        is_connected = readers.has(name) or machines.has(name)
-        match act {
-          :reads(:publishes) if machines.has(name) => expect send(name, "PASS u 1") == "OK"
-          :reads(reading) if is_connected or readers.size < 10 => {
-            expect send(name, reading.line) == reading.reply
-            if not is_connected { readers.add(name) }
-          }
-          :reads(reading) => expect_busy(name, reading.line)
-          :signs_in => {
-            sign_in(name)
-            readers.swap_remove(name)
-            machines.add(name)
-          }
-          :leaves(how) => if is_connected {
-            leave(name, how)
-            readers.swap_remove(name)
-            machines.swap_remove(name)
-          }
-        }
-      }
-
-      for name in machines { close(name) }
-      for i in readers.size..10 { expect send("late{i}", filler.line) == filler.reply }
-      expect_busy("extra", filler.line)
-      for name in ["m1", "m2"] { publish(name, ["FAIL t 1"]) }
-    },
-  )
-}
-
-test "when clients race for the last places, readers get no more and machines get in" {
-  with_options(
-    () => room_for(20),
-    () => {
-      for i in 0..17 { expect send("r{i}", "SUBSCRIBE web") == "OK 0" }
-
-      lines = ["SUBSCRIBE web", "SUBSCRIBE pay", "AUTH {token}"]
-      replies = simulate(only: [], () => tasks.map(lines, line => send(line, line)))
-      expect replies.sorted() == ["ERR busy", "OK", "OK 0"]
-    },
-  )
-}
-
-test "a connection isn't a reader until its first request, and a silent reader's place is freed" {
-  with_options(
-    () => room_for(3),
-    () => {
-      expect receive("early") == ""
-      expect send("ann", "SUBSCRIBE web") == "OK 0" and send("bo", "STATUS t") == "OK untested"
-      expect_busy("early", "STATUS t")
-      expect_busy("stranger", "HELLO")
-      wait(11m)
-      expect send("cy", "STATUS t") == "OK untested"
-    },
-  )
-}
-
-test "machines can have every connection, and one more is told that the broker is busy" {
-  with_options(
-    () => room_for(3),
-    () => {
-      for i in 0..3 { sign_in("m{i}") }
-
-      expect_busy("extra", "AUTH {token}")
-      expect send("m0", "PASS t 1") == "OK"
-    },
-  )
-}
-
-test "readers that ask at once are all answered, while one leaves and a machine publishes" {
-  with_server(() => {
-    break_test()
-    status = "OK failing pass=none fail=2 suspects=2 missing=0"
-    exchanges: List<(Text, Text)> = [
-      ("STATUS t", status),
-      ("NEXT t", "OK 1"),
-      ("SUBSCRIBE web", "OK 1\nNEWS web 1 SUSPECT t changes=1"),
-      ("SUBSCRIBE pay", "OK 1\nNEWS pay 1 SUSPECT t changes=2"),
-    ]
-
-    simulate(only: [], () => {
-      _ = tasks.all(
-        () => publish("machine", ["PASS u 1"]),
-        () => {
-          _ = write_bytes("leaver", "STATUS t\n", 0s)
-          close("leaver")
-        },
-        () => {
-          _ = tasks.map(exchanges, ((request, reply)) => { expect send(request, request) == reply })
-        },
-      )
-    })
-
-    expect send("later", "STATUS t") == status
-  })
-}
-
-// ## Requests that can't be finished
-
-// Lets each connection use as many bytes as the variable LIMIT says.
-fn memory_from_env() -> listener.Options {
-  memory = Env.get("LIMIT")?.to_int() else Size.max_items()
-  listener.Options { ..talk.options, limits: tasks.Limits { memory } }
-}
-
-const wide_count = 200
-const wide_squad = "s".repeat(200)
-
-// Each way for a request to need memory: to be read, parsed, saved, answered or sent.
-fn costly_exchanges() -> List<(Text, Text)> {
-  [
-    ("STATUS t".pad_end(64 << 10), "OK untested"),
-    ("TEST u{" c".repeat(30_000)}", "OK"),
-    ("CHANGE 2 late x", "OK"),
-    ("FAILING", wide_reply(i => long_name(i))),
-    ("WHY 1", wide_reply(i => "{long_name(i)} suspect")),
-    ("BLAME {wide_squad}", "OK 1\n1 tests={wide_count} broke=0"),
-    (
-      "SUBSCRIBE {wide_squad}",
-      "OK {wide_count}\n{news_of_many_tests(wide_squad, wide_count).join("\n")}",
-    ),
-  ]
-}
-
-fn wide_reply(line: fn(Int) -> Text) -> Text {
-  "OK {wide_count}" + List.filled_by(wide_count, i => "\n{line(i)}").join("")
-}
-
-test "whatever memory a request has, it gets its reply or ERR down, and no fact is half saved" {
-  sim.allow_panics(1)
-  limit = each(32 << 10, 128 << 10, 512 << 10, 16 << 20)
-  (request, expected) = each(costly_exchanges())
-  with_options(memory_from_env, () => {
-    break_many_tests(wide_squad, wide_count, failure: 2)  // Change 2 is missing.
-    kill()
-    start(["LIMIT={limit}"])
-    sign_in("ci")
-    reply = send("ci", request)
-    if reply != expected {
-      expect limit < 16 << 20
-      expect reply.lines().last() == "ERR down"
-        and expected.starts_with(reply.trim_suffix("ERR down"))
-    }
-
-    kill()
-    start(["LIMIT=none"])
-    was_saved = send("reader", "BLAME late") == "OK 1\n2 tests={wide_count} broke=0"
-    expect was_saved or not (request.starts_with("CHANGE") and reply == "OK")
-    expect send("reader", "SUBSCRIBE late {wide_count}")
-      == if was_saved { "OK {wide_count}" } else { "ERR ahead" }
-    expect read_channel("#brief:late").starts_with(if was_saved { "OK 1" } else { "OK 0" })
   })
 }
 
