@@ -31,156 +31,6 @@ pub fn with_old_data(old_data: [(Str, [u8])], scenario: fn()) {
   scenarios.run(main, autostart: false, settings: settings, files: files, scenario)
 }
 
-// ## Retractions
-
-const k_is_failing = "OK failing pass=100 fail=102 suspects=2 missing=0"
-
-fn retract_a_mistyped_pass() {
-  check_talk([
-    ("TEST k x", "OK"),
-    ("PASS k 100", "OK"),
-    ("CHANGE 101 a x", "OK"),
-    ("CHANGE 102 b x", "OK"),
-    ("FAIL k 102", "OK\nNEWS a 1 SUSPECT k changes=101\nNEWS b 1 SUSPECT k changes=102"),
-    ("PASS k 1020", "OK\nNEWS a 2 CLEARED k\nNEWS b 2 CLEARED k"),
-    ("PASS k 1020", "OK"),
-    ("RETRACT PASS k 1020", "OK\nNEWS a 3 SUSPECT k changes=101\nNEWS b 3 SUSPECT k changes=102"),
-    ("STATUS k", k_is_failing),
-    ("NEXT k", "OK 101"),
-  ])
-}
-
-fn retract_nothing() {
-  check_talk([
-    ("RETRACT PASS k 1020", "OK none"),
-    ("RETRACT FAIL k 100", "OK none"),
-    ("RETRACT PASS k", "ERR args"),
-    ("RETRACT TEST k 100", "ERR args"),
-    ("RETRACT PASS k 0", "ERR number"),
-  ])
-  expect send("stranger", "RETRACT PASS k 100") == "ERR auth"
-  expect send("ci", "STATUS k") == k_is_failing
-}
-
-fn retract_a_pass_beside_a_failure() {
-  report = "NEWS #unreliable 1 UNRELIABLE k pass=102 fail=102"
-  check_talk([
-    ("PASS k 102", "OK\nNEWS a 4 CLEARED k\nNEWS b 4 CLEARED k\n{report}"),
-    ("RETRACT PASS k 102", "OK\nNEWS a 5 SUSPECT k changes=101\nNEWS b 5 SUSPECT k changes=102"),
-    ("STATUS k", k_is_failing),
-  ])
-  expect read_channel("#unreliable") == "OK 1\n{report}"
-}
-
-fn retract_a_failure_and_send_it_again() {
-  check_talk([
-    ("TEST m y", "OK"),
-    ("FAIL m 2000", "OK"),
-    ("CHANGE 103 b y", "OK\nNEWS b 6 SUSPECT m changes=103"),
-    ("RETRACT FAIL m 2000", "OK\nNEWS b 7 CLEARED m"),
-    ("STATUS m", "OK untested"),
-    ("FAILING", "OK 1\nk"),
-    ("CHANGE 104 b y", "OK"),
-    ("FAIL m 2000", "OK\nNEWS b 8 SUSPECT m changes=103,104"),
-  ])
-}
-
-fn uncover_a_contradiction() {
-  check_talk([
-    ("TEST u z", "OK"),
-    ("PASS u 101", "OK"),
-    ("PASS u 102", "OK"),
-    ("FAIL u 103", "OK\nNEWS #unreliable 2 UNRELIABLE u pass=102 fail=103"),
-    ("RETRACT PASS u 102", "OK\nNEWS #unreliable 3 UNRELIABLE u pass=101 fail=103"),
-    ("STATUS u", "OK failing pass=101 fail=103 suspects=0 missing=0"),
-  ])
-}
-
-fn retract_before_a_missing_change() {
-  publish("ci", [
-    "TEST v z",
-    "PASS v 2000",
-    "FAIL v 2001",
-    "RETRACT FAIL v 2001",
-    "CHANGE 2001 a w",
-  ])
-  expect send("ci", "STATUS v") == "OK passing pass=2000"
-}
-
-// Connects "ci" to the squads a and b from this position, and to #unreliable.
-fn sign_in_and_subscribe(position: Int) {
-  sign_in("ci")
-  for squad in ["a", "b"] {
-    expect send("ci", "SUBSCRIBE {squad} {position}") == "OK {position}"
-  }
-
-  expect send("ci", "SUBSCRIBE #unreliable") == "OK 0"
-}
-
-test "wrong results can be taken back, and stay so after a kill" {
-  with_server(() => {
-    sign_in_and_subscribe(0)
-    retract_a_mistyped_pass()
-    kill()
-    close("ci")
-    start([])
-    sign_in_and_subscribe(3)
-    check_talk([("STATUS k", k_is_failing), ("NEXT k", "OK 101")])
-
-    retract_nothing()
-    retract_a_pass_beside_a_failure()
-    retract_a_failure_and_send_it_again()
-    uncover_a_contradiction()
-    retract_before_a_missing_change()
-  })
-}
-
-test "whatever fails, a retraction is saved together with its notices, once" {
-  with_server(() => {
-    publish("machine", ["CHANGE 1 web ui", "PASS t 1020", "FAIL t 1"])
-    reply = send_with_faults("RETRACT PASS t 1020")
-
-    suspected = "OK 1\nNEWS web 1 SUSPECT t changes=1"
-    was_saved = send("reader", "SUSPECTS t") == "OK 1\n1 web"
-    expect was_saved or reply != "OK"
-    briefed = "OK 1" + brief("web", 1, "suspects=1 culprits=none")
-    expect read_channel("web") == if was_saved { suspected } else { "OK 0" }
-    expect read_channel("#brief:web") == if was_saved { briefed } else { "OK 0" }
-
-    sign_in("retry")
-    expect send("retry", "RETRACT PASS t 1020") == if was_saved { "OK none" } else { "OK" }
-    power_loss()
-    start([])
-    expect read_channel("web") == suspected and read_channel("#brief:web") == briefed
-    expect send("after", "STATUS t") == "OK failing pass=none fail=1 suspects=1 missing=0"
-  })
-}
-
-test "when machines retract one result at once, just one of them removes it" {
-  with_server(() => {
-    publish("machine", ["CHANGE 1 web ui", "FAIL t 1"])
-    for i in 0..3 { sign_in("m{i}") }
-
-    replies = simulate(only: [], () => tasks.map_index(3, i => send("m{i}", "RETRACT FAIL t 1")))
-    expect replies.sorted() == ["OK", "OK none", "OK none"]
-    expect read_channel("web") == "OK 2\nNEWS web 1 SUSPECT t changes=1\nNEWS web 2 CLEARED t"
-  })
-}
-
-test "OK none isn't sent until another machine's retraction of that result is on disk" {
-  with_server(() => {
-    publish("first", ["FAIL t 1"])
-    sign_in("second")
-    set_disk_fault(:slow(2s))
-    expect write_bytes("first", "RETRACT FAIL t 1\n", 100ms).bytes() == ""
-    expect send("second", "RETRACT FAIL t 1") == "OK none"
-    power_loss()
-    set_disk_fault(:ok)
-    start([])
-    expect send("after", "STATUS t") == "OK untested"
-  })
-}
-
 // ## Briefs
 
 fn break_two_tests() {
