@@ -9,6 +9,7 @@ import ./scenes/client {
   break_many_tests, break_test, brief, check_talk, follow_briefs, long_name, news_of_many_tests,
   no_suspects, publish, read_channel, receive, send, send_with_faults, sign_in, token,
 }
+import ./scenes/skips { check_three_skips }
 
 with scenarios
 
@@ -123,127 +124,7 @@ test "an upgrade that finds the disk full doesn't blame memory" {
   })
 }
 
-// ## Skips
-
-test "a skip can come before its change, and stands until one retraction, however often it's sent" {
-  with_server(() => {
-    publish("before", ["SKIP 4", "SKIP 4", "SKIP 5", "CHANGE 4 a x", "PASS t 4", "RETRACT SKIP 5"])
-    power_loss()
-    start([])
-    sign_in("ci")
-    check_talk([
-      ("RETRACT SKIP 5", "OK none"),
-      ("RETRACT SKIP 4", "OK"),
-      ("RETRACT SKIP 4", "OK none"),
-    ])
-  })
-}
-
-const eight_suspects = "OK failing pass=100 fail=108 suspects=8 missing=0"
-
-fn suspect_eight_changes() {
-  publish("ci", ["TEST k x", "PASS k 100"])
-  for n in 101..=108 { publish("ci", ["CHANGE {n} a x"]) }
-  publish("ci", ["FAIL k 108"])
-}
-
-// The subscriptions would show any notice.
-fn skip_three_changes() {
-  check_talk([
-    ("SUBSCRIBE a 1", "OK 1"),
-    ("SUBSCRIBE #brief:a 1", "OK 1"),
-    ("NEXT k", "OK 104"),
-    ("SKIP 104", "OK"),
-    ("NEXT k", "OK 105"),
-    ("SKIP 105", "OK"),
-    ("NEXT k", "OK 103"),
-    ("SKIP 103", "OK"),
-    ("NEXT k", "OK 106"),
-    ("SKIP 104", "OK"),
-    ("NEXT k", "OK 106"),
-    ("STATUS k", eight_suspects),
-  ])
-}
-
-fn take_a_skip_back() {
-  check_talk([
-    ("NEXT k", "OK 106"),
-    ("RETRACT SKIP 104", "OK"),
-    ("NEXT k", "OK 104"),
-    ("RETRACT SKIP 104", "OK none"),
-  ])
-}
-
-fn convict_a_skipped_change() {
-  check_talk([
-    ("FAIL k 103", "OK"),
-    ("NEXT k", "OK 101"),
-    ("PASS k 102", "OK"),
-    ("NEXT k", "OK none"),
-    ("CULPRITS", "OK 1\n103 a broke=1"),
-    ("RETRACT SKIP 103", "OK"),
-  ])
-}
-
-test "NEXT steps around skips, even after a kill, and nothing else heeds them" {
-  with_server(() => {
-    suspect_eight_changes()
-    skip_three_changes()
-    kill()
-    close("ci")
-    start([])
-    sign_in("ci")
-    take_a_skip_back()
-    convict_a_skipped_change()
-  })
-}
-
-test "whatever fails, a skip or its retraction that got OK has been saved, and a retry is safe" {
-  (setup, fact, before, after, repeated) = each(
-    ("SKIP 108", "SKIP 104", "OK 104", "OK 105", "OK"),
-    ("SKIP 104", "RETRACT SKIP 104", "OK 105", "OK 104", "OK none"),
-  )
-  with_server(() => {
-    suspect_eight_changes()
-    publish("machine", [setup])
-    reply = send_with_faults(fact)
-
-    next = send("reader", "NEXT k")
-    expect next == after or (next == before and reply != "OK")
-    sign_in("retry")
-    expect send("retry", fact) == if next == after { repeated } else { "OK" }
-    power_loss()
-    start([])
-    expect send("after", "NEXT k") == after
-  })
-}
-
-test "when machines skip and retract at once, each is heeded, and one removes a skip" {
-  with_server(() => {
-    suspect_eight_changes()
-    publish("ci", ["SKIP 103"])
-    lines = ["SKIP 104", "SKIP 104", "SKIP 105", "RETRACT SKIP 103", "RETRACT SKIP 103"]
-    for i in 0..lines.size { sign_in("m{i}") }
-
-    replies = simulate(only: [], () => tasks.map_index(lines.size, i => send("m{i}", lines[i])))
-    expect replies[..3] == ["OK", "OK", "OK"] and replies[3..].sorted() == ["OK", "OK none"]
-    expect send("reader", "NEXT k") == "OK 103"
-  })
-}
-
-test "a repeated skip doesn't get OK until the first is on disk" {
-  with_server(() => {
-    suspect_eight_changes()
-    sign_in("second")
-    set_disk_fault(:slow(2s))
-    expect write_bytes("ci", "SKIP 104\n", 100ms).bytes() == ""
-    expect send("second", "SKIP 104") == "OK"
-    power_loss()
-    set_disk_fault(:ok)
-    start([])
-    expect send("after", "NEXT k") == "OK 105"
-  })
-}
+// ## Data from before there were skips
 
 // What the release before skips saved when it was sent the facts of `suspect_eight_changes`.
 const data_before_skips: [(Str, [u8])] = embed "before_skips/"
@@ -252,7 +133,7 @@ test "data from before there were skips has none, and can be given some" {
   with_old_data(data_before_skips, () => {
     start(settings[1..])
     sign_in("ci")
-    skip_three_changes()
+    check_three_skips()
     kill()
     start([])
     expect send("after", "NEXT k") == "OK 106"
