@@ -14,7 +14,7 @@ test "a brief has the highest ten suspects, and is only sent when it changes" {
   ]
 }
 
-test "it has the highest ten culprits too, and an older one comes back when a newer is fixed" {
+test "a brief has the highest ten culprits, and an older one comes back when a newer is fixed" {
   var state = State.new()
   for n in 2..=12 {
     publish(edit state, ["CHANGE {n} a x", "PASS t{n} {n - 1}", "FAIL t{n} {n}"])

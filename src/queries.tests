@@ -120,7 +120,7 @@ test "no query's memory grows with the number of suspects or failing tests" {
   }
 }
 
-test "nor does BLAME's, with the number of a squad's changes or of the tests that suspect them" {
+test "BLAME's memory doesn't grow with a squad's changes, or with the tests that suspect them" {
   var state = State.new()
   for i in 1..=5_000 {
     name: Name = i.zero_pad(200)

@@ -20,7 +20,11 @@ test "a span is found once for each of its changes, and never for another" {
   }
 }
 
-test "so is a span of any length" (after: ChangeNumber, through: ChangeNumber, at: ChangeNumber) {
+test "a span of any length is found once for a change in it, and never for another" (
+  after: ChangeNumber,
+  through: ChangeNumber,
+  at: ChangeNumber,
+) {
   for number in [after, through, at] { check_span(after, through, number) }
 }
 

@@ -409,11 +409,14 @@ test "replies and notices match the model after every step" (steps: List<Step>) 
   check_against_model(steps.map(step => step.event()))
 }
 
-test "they match it when every change arrives at some point" (steps: List<Step>, seed: u64) {
+test "replies and notices match the model when every change arrives at some point" (
+  steps: List<Step>,
+  seed: u64,
+) {
   check_against_model(with_every_change(steps, 1, seed))
 }
 
-test "they match it when a squad has more suspects than a notice lists" (
+test "replies and notices match the model when a squad has more suspects than a notice lists" (
   steps: List<Step>,
   seed: u64,
 ) {
@@ -432,7 +435,10 @@ test "the same facts give the same answers in any order, and with repeats" (
   expect_same_answers(state_from(events), state_from(repeated))
 }
 
-test "they match the model when results are retracted" (steps: List<Step>, seed: u64) {
+test "replies and notices match the model when results are retracted" (
+  steps: List<Step>,
+  seed: u64,
+) {
   set_time_limit(120s)
   events = if each(false, true) {
     steps.map(step => step.event())
@@ -458,7 +464,7 @@ test "after any retractions, the answers are those of a broker that got only wha
   expect_same_answers(now.state, state_from(others + standing))
 }
 
-test "they match the model when changes are skipped" (steps: List<Step>, seed: u64) {
+test "replies and notices match the model when changes are skipped" (steps: List<Step>, seed: u64) {
   set_time_limit(120s)
   failures = Suite.all.map(suite => Event.ran(suite, last_change * 2, false))
   events = with_retractions(failures + with_every_change(steps, 2, seed), seed)
@@ -483,7 +489,7 @@ test "the same standing facts and skips give the same answers, in any order" (
 }
 
 // Flips wait longest when the components come first and the changes last.
-test "they match the model when results are retracted before their changes arrive" (
+test "replies and notices match the model when results are retracted before their changes arrive" (
   runs: List<(Number, Bool)>,
   seed: u64,
 ) {

@@ -41,7 +41,7 @@ test "a client whose task is stopped between lines gets ERR down, and a clean cl
   )
 }
 
-test "one that has only had part of a line is reset, with nothing added to that line" {
+test "a client whose task is stopped partway through a line is reset, with nothing added to it" {
   sim.allow_panics(1)
   requests = each("go\n", "go\nthe listener holds replies back for this\n")
   line = "x".repeat(each(998, 40_000, 300_000)) + "\n"
