@@ -59,7 +59,7 @@ test "a nearer change is passed over if one of its outcomes would clear no suspe
   expect send(edit state, "NEXT t") == "OK none"
 }
 
-test "nearness is by number, across gaps of any size" {
+test "nearness to a skipped change is by number, across gaps of any size" {
   middle = 1 << 62
   var state = state_after(["TEST t x", "FAIL t {Int.max_value()}", "SKIP {middle}"])
   for n in [1, middle, Int.max_value() - 1, Int.max_value()] {

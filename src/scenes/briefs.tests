@@ -47,7 +47,7 @@ test "briefs and listings follow two tests as they're bisected to one culprit" {
   })
 }
 
-test "after a kill, retractions take a culprit out of the briefs, and passes the suspects" {
+test "after a kill, briefs follow the retraction of a culprit's failures, and then a fix" {
   with_server(() => {
     break_two_tests()
     publish("machine", ["FAIL k 101", "FAIL m 101"])
@@ -78,6 +78,32 @@ test "a change that fills the last gap gives a test its culprit, until a compone
       ("TEST u z", "OK" + both),
     ])
     expect send("stranger", "CULPRITS") == "OK 0"
+  })
+}
+
+test "components that come in parts move the culprit, and a report stays" {
+  with_server(() => {
+    publish("ci", ["TEST t x", "PASS t 1", "CHANGE 2 a y", "CHANGE 3 b x", "FAIL t 3"])
+    check_talk([
+      ("CULPRITS", "OK 1\n3 b broke=1"),
+      ("FAIL t 2", "OK"),
+      ("CULPRITS", "OK 0"),
+      ("TEST t y", "OK"),
+      ("CULPRITS", "OK 1\n2 a broke=1"),
+      ("SUBSCRIBE #unreliable", "OK 1\nNEWS #unreliable 1 UNRELIABLE t pass=1 fail=2"),
+    ])
+  })
+}
+
+test "a flaky pass makes the next change the culprit, until it's retracted" {
+  with_server(() => {
+    publish("ci", ["CHANGE 2 a x", "CHANGE 3 b x", "PASS t 1", "FAIL t 2", "FAIL t 3", "PASS t 2"])
+    check_talk([
+      ("CULPRITS", "OK 1\n3 b broke=1"),
+      ("RETRACT PASS t 2", "OK"),
+      ("CULPRITS", "OK 1\n2 a broke=1"),
+      ("SUBSCRIBE b", "OK 2\nNEWS b 1 SUSPECT t changes=3\nNEWS b 2 CLEARED t"),
+    ])
   })
 }
 

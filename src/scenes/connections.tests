@@ -28,6 +28,21 @@ test "nobody can publish without a token" {
   })
 }
 
+test "machines with different tokens share the facts, and a blank line ends a connection" {
+  with_server(() => {
+    kill()
+    start(["TOKENS=ci:{token},nightly:another-token-for-these-tests"])
+    publish("first", ["FAIL t 1"])
+    expect send("second", "AUTH another-token-for-these-tests") == "OK"
+    expect send("second", "RETRACT FAIL t 1") == "OK"
+    expect send("first", "STATUS t") == "OK untested"
+
+    reply = write_bytes("first", "\nPASS t 1\n", 1s)
+    expect reply.bytes() == "ERR command\n" and reply.is_closed()
+    expect send("second", "STATUS t") == "OK untested"
+  })
+}
+
 test "a line that isn't a command, or is too long, closes the connection" {
   with_server(() => {
     for (line, error) in [("HELLO", "ERR command\n"), ("x".repeat(65_537), "ERR long\n")] {

@@ -2,7 +2,9 @@
 import tasks
 import server/scenarios { power_loss, set_disk_fault, start }
 import /src/main { with_server }
-import ./client { break_test, publish, read_channel, receive, send, send_with_faults, sign_in }
+import ./client {
+  break_test, check_talk, publish, read_channel, receive, send, send_with_faults, sign_in,
+}
 
 with scenarios
 
@@ -15,6 +17,31 @@ test "a change can be repeated but not altered, even after a power failure" {
     expect send("after", "CHANGE 1 pay cart ui") == "ERR conflict"
     expect send("after", "CHANGE 1 web cart") == "ERR conflict"
     expect send("after", "CHANGE 1 web ui cart ui\r") == "OK"
+  })
+}
+
+test "a refused TEST adds none of its components" {
+  with_server(() => {
+    components = List.filled_by(999, i => "c{i}").join(" ")
+    publish("ci", ["TEST t {components}", "CHANGE 1 a y", "FAIL t 1"])
+    check_talk([
+      ("TEST t y z", "ERR many"),
+      ("SUBSCRIBE a", "OK 0"),
+      ("FAILING", "OK 1\nt"),
+      ("TEST t y c0", "OK\nNEWS a 1 SUSPECT t changes=1"),
+    ])
+  })
+}
+
+test "the protocol's words can be names, and a number can have leading zeros" {
+  with_server(() => {
+    publish("ci", ["CHANGE 007 none", "PASS PASS 6", "FAIL PASS 7"])
+    check_talk([
+      ("CULPRITS", "OK 1\n7 none broke=1"),
+      ("STATUS pass", "OK untested"),
+      ("RETRACT FAIL PASS 7", "OK"),
+      ("STATUS PASS", "OK passing pass=6"),
+    ])
   })
 }
 

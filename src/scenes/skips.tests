@@ -76,6 +76,19 @@ test "a result at a skipped change counts, and can make it the culprit without l
   })
 }
 
+test "a skip doesn't fill a gap" {
+  with_server(() => {
+    publish("ci", ["TEST t x", "PASS t 1", "CHANGE 3 a x", "FAIL t 3", "SKIP 2"])
+    check_talk([
+      ("STATUS t", "OK failing pass=1 fail=3 suspects=1 missing=1"),
+      ("NEXT t", "OK none"),
+      ("CULPRITS", "OK 0"),
+      ("CHANGE 2 b y", "OK"),
+      ("CULPRITS", "OK 1\n3 a broke=1"),
+    ])
+  })
+}
+
 // ## Races and faults
 
 test "when machines skip and retract at once, each is heeded, and one removes a skip" {
