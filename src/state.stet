@@ -1,5 +1,6 @@
 // All that the broker saves, and how each published fact changes it.
-part briefing, proofs/briefs, proofs/suspects, proofs/reports
+part state/rosters, state/briefing, upgrade_steps
+part proofs/briefs, proofs/suspects, proofs/reports
 
 import server/saved_state
 import server/store
@@ -117,7 +118,12 @@ pub fn State.publish(edit self, fact: Fact) -> Receipt {
     :change(number, change) => @add_change(number, change, edit affected)
     :scope(test, components) => @add_components(test, components, edit affected)
     :outcome(test, number, outcome) => @add_result(test, number, outcome, edit affected)
-    :retraction(test, number, outcome) => if not @retract(test, number, outcome, edit affected) {
+    :retraction(test, number, outcome) => if not @retract_result(
+      test,
+      number,
+      outcome,
+      edit affected,
+    ) {
       return :nothing_to_retract
     }
     :skip(number) => @skips.add(number)
@@ -209,7 +215,7 @@ fn State.add_components(edit self, test: Name, components: Set<Name>, edit affec
 
   is_first = @scopes.of(test) is :everything
   if not @scopes.add(test, components) { return }
-  @update_squads(test, edit affected)
+  @update_squads_and_rosters(test, edit affected)
 
   // The first components narrow the scope, which can leave any flip unexplained. Others widen it.
   scope = @scopes.of(test)
@@ -244,13 +250,13 @@ fn State.add_result(
 
   span_before = @results.window(test).span()
   if not @results.add(test, number, outcome) { return }
-  if @results.window(test).span() != span_before { @update_squads(test, edit affected) }
+  if @results.window(test).span() != span_before { @update_squads_and_rosters(test, edit affected) }
   prove if (old self).misses_no_flip() { @misses_only(test, number) }
   @review_result(test, number)
 }
 
 // Returns false if there's no such result.
-fn State.retract(
+fn State.retract_result(
   edit self,
   test: Name,
   number: ChangeNumber,
@@ -270,7 +276,7 @@ fn State.retract(
 
   span_before = @results.window(test).span()
   if not @results.remove(test, number, outcome) { return false }
-  if @results.window(test).span() != span_before { @update_squads(test, edit affected) }
+  if @results.window(test).span() != span_before { @update_squads_and_rosters(test, edit affected) }
 
   // Flips are between neighbors, so only these two can name the result.
   @flips.forget(test, number)
@@ -300,7 +306,9 @@ fn State.review_result(edit self, test: Name, number: ChangeNumber) {
   proof channels.new_notices_add_up((old self).channels, halfway, @channels)
 }
 
-fn State.update_squads(edit self, test: Name, edit affected: Set<Name>) {
+// Finds the test's suspects afresh, tells the squads what has changed, and enters them in the
+// rosters.
+fn State.update_squads_and_rosters(edit self, test: Name, edit affected: Set<Name>) {
   claim @has_announced(old self)
   claim @channels.has_reported_nothing((old self).channels)
   claim identical(self, State {
@@ -398,8 +406,9 @@ pub spec fn State.has_suspect(self, test: Name, squad: Name) -> Bool {
   any number: ChangeNumber { @is_suspect(test, number, squad) }
 }
 
-// Whether all that the broker has worked out agrees with the facts. proofs/ draws the spec's
-// promises from this.
+// Whether the windows, the squads' shares, the waiting flips and their notices agree with the
+// facts. proofs/ draws the spec's promises from this. The rosters and briefs are left to
+// `has_true_briefs`, since old data is consistent before it's upgraded.
 pub spec fn State.is_consistent(self) -> Bool {
   @has_right_suspects()
     and @has_right_flips()

@@ -3,6 +3,7 @@
 //
 // Each step is a write of its own, since all of them together could be too large for one. The data
 // itself shows which steps are left, so a start that's cut short is carried on by the next.
+// upgrade_steps.stet has the steps.
 import error
 import tasks
 import server/config

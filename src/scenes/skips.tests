@@ -46,7 +46,7 @@ test "a skip can come before its change, and stands until one retraction, howeve
   })
 }
 
-test "NEXT steps around skips until they're retracted, even after a kill, and they send no notices" {
+test "NEXT steps around the skips that stand, even after a kill, and they send no notices" {
   with_server(() => {
     suspect_eight_changes()
     check_three_skips()

@@ -1,4 +1,5 @@
-// Keeps the rosters of suspects and culprits up to date, and briefs the squads from them.
+// Keeps the rosters of suspects and culprits up to date. Each function adds to `affected` the
+// squads whose brief may now be out of date.
 part of state
 
 // Enters all of a test's suspects in the rosters.
@@ -123,72 +124,6 @@ fn State.culprit(self, test: Name, can_convict: Bool) -> Suspect? {
   @suspected.only(test)
 }
 
-// Brings these squads' briefs up to date. One whose last brief is still true hears nothing.
-fn State.send_briefs(edit self, squads: Set<Name>) {
-  claim identical(self, State { ..old self, briefs: @briefs, channels: @channels })
-  claim @has_briefed(old self) and @channels.has_only_briefed((old self).channels)
-  claim if (old self).has_true_briefs_but_for(squads) { @has_true_briefs() }
-  claim if squads.is_empty() { identical(self, old self) }
-
-  for squad in squads {
-    invariant if squads.is_empty() { identical(self, old self) }
-    invariant @has_briefed(old self) and @channels.has_only_briefed((old self).channels)
-    invariant if (old self).has_true_briefs_but_for(squads) { @briefs.match_channels(@channels) }
-    invariant every other: Name {
-      if squads.has(other) and not _rest.has(other) {
-        @follows_rosters(@briefs.last(other), other)
-      } else {
-        @briefs.last(other) == (old self).briefs.last(other)
-      }
-    }
-
-    @briefs.update(edit @channels, squad, @brief(squad))
-  }
-}
-
-fn State.brief(self, squad: Name) -> Brief {
-  claim @follows_rosters(result, squad)
-
-  Brief { suspects: @suspected.highest(squad), culprits: @culprits.highest(squad) }
-}
-
-// ## Data from before there were briefs
-
-// Returns the tests that have suspects, but aren't in the rosters.
-pub fn State.tests_to_enter(self) -> List<Name> {
-  @results.failing_tests_where(none, Int.max_value(), (test, _) => {
-    not @suspected.has_test(test) and @squads.has_test(test)
-  })
-}
-
-pub fn State.enter_old_test(edit self, test: Name) {
-  claim identical(self, State { ..old self, suspected: @suspected, culprits: @culprits })
-  claim if (old self).has_true_briefs() { @has_true_briefs() }
-
-  var affected = Set<Name>()
-  @enter_test(test, @suspects(test), edit affected)
-  prove every squad: Name {
-    if (old self).has_true_briefs() { @follows_rosters(@briefs.last(squad), squad) }
-  } by {
-    the_same_cases_give_the_same_brief(old self, self, @briefs.last(squad), squad)
-    right_rosters_give_true_briefs(self, @briefs.last(squad), squad)
-  }
-}
-
-pub fn State.squads_to_brief(self) -> List<Name> {
-  @suspected.squads().keys().filter(squad => @brief(squad) != @briefs.last(squad))
-}
-
-pub fn State.brief_old_squad(edit self, squad: Name) {
-  claim identical(self, State { ..old self, briefs: @briefs, channels: @channels })
-  claim @has_briefed(old self) and @has_announced(old self)
-  claim if (old self).has_true_briefs() { @has_true_briefs() }
-  claim if (old self).is_consistent() { @is_consistent() and @has_reported_rightly(old self) }
-
-  @send_briefs(Set.of([squad]))
-  proof briefs_keep_the_rest_true(old self, old self, self)
-}
-
 // ## What the claims mean
 
 type Role = suspect | culprit
@@ -310,31 +245,4 @@ spec fn State.has_entered(
     and @channels.has_briefed_nobody(earlier.channels)
     and @suspected.has_noted(earlier.suspected, affected, earlier_affected)
     and @culprits.has_noted(earlier.culprits, affected, earlier_affected)
-}
-
-spec fn State.follows_rosters(self, brief: Brief, squad: Name) -> Bool {
-  brief.suspects.sums_up(number => @suspected.is_member(squad, number))
-    and brief.culprits.sums_up(number => @culprits.is_member(squad, number))
-}
-
-// Whether the rosters agree with the facts, and the briefs with the rosters. proofs/briefs.stet
-// draws the promises about briefs from this.
-pub spec fn State.has_true_briefs(self) -> Bool {
-  @has_right_rosters()
-    and @channels.is_valid()
-    and @briefs.match_channels(@channels)
-    and every squad: Name { @follows_rosters(@briefs.last(squad), squad) }
-}
-
-spec fn State.has_true_briefs_but_for(self, squads: Set<Name>) -> Bool {
-  @has_right_rosters()
-    and @channels.is_valid()
-    and @briefs.match_channels(@channels)
-    and every squad: Name {
-      squads.has(squad) or @follows_rosters(@briefs.last(squad), squad)
-    }
-}
-
-pub spec fn State.has_briefed(self, earlier: State) -> Bool {
-  @briefs.has_sent(earlier.briefs, @channels, earlier.channels)
 }
