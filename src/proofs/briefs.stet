@@ -264,6 +264,21 @@ proof fn a_new_change_is_awaited(
   }
 }
 
+proof fn a_fact_leaves_only_briefs_to_send(
+  before: State,
+  after: State,
+  fact: Fact,
+  affected: Set<Name>,
+) {
+  require after.has_applied(before, fact, affected, Set())
+  claim if before.is_consistent() { after.is_consistent() and after.has_reported_rightly(before) }
+  claim if before.has_true_briefs() { after.has_true_briefs_but_for(affected) }
+
+  if before.is_consistent() {
+    squads.announcing_keeps_last_words(before.squads, after.squads, before.channels, after.channels)
+  }
+}
+
 // Briefs have channels of their own, so they disturb nothing that holds of the others.
 proof fn briefs_keep_the_rest_true(before: State, applied: State, after: State) {
   require applied.has_announced(before), after.channels.has_only_briefed(applied.channels)

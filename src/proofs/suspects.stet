@@ -126,11 +126,6 @@ pub proof fn the_last_notice_is_true(state: State, test: Name, squad: Name) {
   }
 }
 
-proof fn skips_disturb_nothing(before: State, after: State) {
-  require identical(after, State { ..before, skips: after.skips })
-  claim if before.is_consistent() { after.is_consistent() and after.has_reported_rightly(before) }
-}
-
 spec fn State.agrees_but_for_skips(self, other: State) -> Bool {
   every detail: Detail {
     detail is :skipped(_) or @knows(detail) == other.knows(detail)

@@ -39,6 +39,19 @@ pub fn State.publish(edit self, fact: Fact) -> Receipt {
   claim if succeeds and (old self).is_consistent() { @is_consistent() }
 
   var affected = Set<Name>()  // the squads whose brief may be out of date
+  receipt = @apply(fact, edit affected)
+  proof a_fact_leaves_only_briefs_to_send(old self, self, fact, affected)
+  spec applied = self
+  @send_briefs(affected)
+  proof briefs_keep_the_rest_true(old self, applied, self)
+  receipt
+}
+
+// Does all that the fact calls for, except to send briefs. It's inline so that it needn't repeat
+// the claims of `publish`.
+inline fn State.apply(edit self, fact: Fact, edit affected: Set<Name>) -> Receipt {
+  claim if succeeds { @has_applied(old self, fact, affected, old affected) }
+
   match fact {
     :change(number, change) => @add_change(number, change, edit affected)
     :scope(test, components) => @add_components(test, components, edit affected)
@@ -55,36 +68,15 @@ pub fn State.publish(edit self, fact: Fact) -> Receipt {
     :skip_retraction(number) => if not @skips.remove(number) { return :nothing_to_retract }
   }
 
-  prove if (old self).is_consistent() { @squads.match_last_words(@channels) } by {
-    squads.announcing_keeps_last_words((old self).squads, @squads, (old self).channels, @channels)
-  }
-
-  spec applied = self
-  prove if fact is :skip(_) | :skip_retraction(_) and (old self).is_consistent() {
-    @is_consistent() and @has_reported_rightly(old self)
-  } by {
-    skips_disturb_nothing(old self, self)
-  }
-
-  prove if (old self).is_consistent() { @is_consistent() and @has_reported_rightly(old self) }
-  prove @has_announced(old self) and @has_entered(old self, affected, Set())
-  prove if (old self).has_true_briefs() { @has_true_briefs_but_for(affected) }
-  @send_briefs(affected)
-  proof briefs_keep_the_rest_true(old self, applied, self)
   :accepted
 }
 
 fn State.add_change(edit self, number: ChangeNumber, change: Change, edit affected: Set<Name>) {
   claim fails == (old self).changes.conflicts_with(number, change)
-  claim if fails { identical(self, old self) }
-
-  claim if succeeds { @has_recorded(old self, :change(number, change)) }
-  claim @has_announced(old self)
-  claim if succeeds and (old self).has_right_suspects() { @has_right_suspects() }
-  claim if succeeds and (old self).has_right_flips() { @has_reported_rightly(old self) }
-  claim if succeeds and (old self).misses_no_flip() { @misses_no_flip() }
-  claim @has_entered(old self, affected, old affected)
-  claim if succeeds and (old self).has_right_rosters() { @has_right_rosters() }
+  claim if fails { identical((self, affected), old (self, affected)) }
+  claim if succeeds {
+    @has_applied(old self, :change(number, change), affected, old affected)
+  }
 
   if not @changes.add(number, change) { return }
   tests = @results.tests_spanning(number)
@@ -128,19 +120,15 @@ fn State.add_components(edit self, test: Name, components: Set<Name>, edit affec
     fails == (old self).scopes.has_too_many(test, components)
   }
 
-  claim if fails { identical(self, old self) }
-
-  claim if succeeds { @has_recorded(old self, :scope(test, components)) }
-  claim @has_announced(old self)
-  claim if succeeds and (old self).has_right_suspects() { @has_right_suspects() }
-  claim if succeeds and (old self).has_right_flips() { @has_reported_rightly(old self) }
-  claim if succeeds and (old self).misses_no_flip() { @misses_no_flip() }
-  claim @has_entered(old self, affected, old affected)
-  claim if succeeds and (old self).has_right_rosters() { @has_right_rosters() }
+  claim if fails { identical((self, affected), old (self, affected)) }
+  claim if succeeds {
+    @has_applied(old self, :scope(test, components), affected, old affected)
+  }
 
   is_first = @scopes.of(test) is :everything
   if not @scopes.add(test, components) { return }
   @update_squads_and_rosters(test, edit affected)
+  prove if (old self).has_right_rosters() { @has_right_rosters() }  // This saves a long search.
 
   // The first components narrow the scope, which can leave any flip unexplained. Others widen it.
   scope = @scopes.of(test)
@@ -156,6 +144,8 @@ fn State.add_components(edit self, test: Name, components: Set<Name>, edit affec
   } else {
     @flips.drop_explained(@changes, test, scope)
   }
+
+  prove if (old self).misses_no_flip() { @misses_no_flip() }  // This saves a long search.
 }
 
 fn State.add_result(
@@ -165,13 +155,7 @@ fn State.add_result(
   outcome: Outcome,
   edit affected: Set<Name>,
 ) {
-  claim @has_recorded(old self, :outcome(test, number, outcome))
-  claim @has_announced(old self)
-  claim if (old self).has_right_suspects() { @has_right_suspects() }
-  claim if (old self).has_right_flips() { @has_reported_rightly(old self) }
-  claim if (old self).misses_no_flip() { @misses_no_flip() }
-  claim @has_entered(old self, affected, old affected)
-  claim if (old self).has_right_rosters() { @has_right_rosters() }
+  claim @has_applied(old self, :outcome(test, number, outcome), affected, old affected)
 
   span_before = @results.window(test).span()
   if not @results.add(test, number, outcome) { return }
@@ -189,15 +173,8 @@ fn State.retract_result(
   edit affected: Set<Name>,
 ) -> Bool {
   claim result == (old self).knows(:ran(test, number, outcome))
-  claim if not result { identical(self, old self) }
-
-  claim @has_recorded(old self, :retraction(test, number, outcome))
-  claim @has_announced(old self)
-  claim if (old self).has_right_suspects() { @has_right_suspects() }
-  claim if (old self).has_right_flips() { @has_reported_rightly(old self) }
-  claim if (old self).misses_no_flip() { @misses_no_flip() }
-  claim @has_entered(old self, affected, old affected)
-  claim if (old self).has_right_rosters() { @has_right_rosters() }
+  claim if not result { identical((self, affected), old (self, affected)) }
+  claim @has_applied(old self, :retraction(test, number, outcome), affected, old affected)
 
   span_before = @results.window(test).span()
   if not @results.remove(test, number, outcome) { return false }
@@ -209,6 +186,7 @@ fn State.retract_result(
   prove if (old self).has_right_flips() { @has_right_flips_but_for(test, number) }
   prove if (old self).misses_no_flip() { @misses_only(test, number) }
   @review_result(test, number)
+  prove if (old self).has_right_rosters() { @has_right_rosters() }  // This saves a long search.
   true
 }
 
@@ -258,4 +236,25 @@ fn State.update_squads_and_rosters(edit self, test: Name, edit affected: Set<Nam
   suspects = @suspects(test)
   @squads.set_suspects(edit @channels, test, suspects)
   @enter_test(test, suspects, edit affected)
+}
+
+// ## What the claims mean
+
+// Whether the fact has been recorded, its notices have been sent, and all that agreed with the
+// facts in `earlier` still does. Only the briefs are left, and `affected` has grown by who may need
+// one.
+spec fn State.has_applied(
+  self,
+  earlier: State,
+  fact: Fact,
+  affected: Set<Name>,
+  earlier_affected: Set<Name>,
+) -> Bool {
+  @has_recorded(earlier, fact)
+    and @has_announced(earlier)
+    and @has_entered(earlier, affected, earlier_affected)
+    and (if earlier.has_right_suspects() { @has_right_suspects() })
+    and (if earlier.has_right_flips() { @has_reported_rightly(earlier) })
+    and (if earlier.misses_no_flip() { @misses_no_flip() })
+    and if earlier.has_right_rosters() { @has_right_rosters() }
 }
