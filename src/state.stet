@@ -1,7 +1,7 @@
 // All that the broker saves, and what has to stay true of it. The code that changes it is in
 // state/.
 part state/publishing, state/rosters, state/briefing, upgrade_steps
-part proofs/briefs, proofs/suspects, proofs/reports
+part proofs/suspects, proofs/suggestions, proofs/reports, proofs/briefs, proofs/order
 
 import server/saved_state
 import server/store

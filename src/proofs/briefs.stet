@@ -124,67 +124,6 @@ pub proof fn culprits_are_exact(state: State, test: Name, number: ChangeNumber, 
   prove state.results.has_right_window(test)
 }
 
-proof fn same_details_give_same_role(
-  first: State,
-  second: State,
-  role: Role,
-  test: Name,
-  number: ChangeNumber,
-  squad: Name,
-) {
-  require first.is_consistent(), second.is_consistent()
-  require first.agrees_but_for_skips(second)
-  claim first.case(test).has_role(role, number, squad)
-    == second.case(test).has_role(role, number, squad)
-
-  prove every at: ChangeNumber, name: Name {
-    first.case(test).is_suspect(at, name) == second.case(test).is_suspect(at, name)
-  } by {
-    same_details_give_same_suspect(first, second, test, at, name)
-  }
-
-  prove every at: ChangeNumber, outcome: Outcome {
-    first.results.has(test, at, outcome) == second.results.has(test, at, outcome)
-  } by {
-    prove first.knows(:ran(test, at, outcome)) == second.knows(:ran(test, at, outcome))
-  }
-
-  results.same_results_give_same_window(first.results, second.results, test)
-  prove every at: ChangeNumber {
-    (first.changes.at(at) is none) == (second.changes.at(at) is none)
-  } by {
-    prove if first.changes.at(at) is some(change) { first.knows(:owned(at, change.squad)) }
-    prove if second.changes.at(at) is some(change) { second.knows(:owned(at, change.squad)) }
-  }
-}
-
-// **Only what stands.** Two brokers have the same culprits, and leave each squad with the same
-// brief, if the same details stand, skips aside. `state_after_facts` says which those are, whatever
-// the order.
-pub proof fn same_details_give_same_verdicts(first: State, second: State, squad: Name) {
-  require first.is_consistent(),
-    first.has_true_briefs(),
-    second.is_consistent(),
-    second.has_true_briefs()
-  require first.agrees_but_for_skips(second)
-  claim every test: Name, number: ChangeNumber {
-    first.is_culprit(test, number, squad) == second.is_culprit(test, number, squad)
-  }
-
-  claim first.briefs.last(squad) == second.briefs.last(squad)
-
-  prove every test: Name, role: Role, number: ChangeNumber {
-    first.case(test).has_role(role, number, squad)
-      == second.case(test).has_role(role, number, squad)
-  } by {
-    same_details_give_same_role(first, second, role, test, number, squad)
-  }
-
-  the_last_brief_is_true(first, squad)
-  the_same_cases_give_the_same_brief(first, second, first.briefs.last(squad), squad)
-  one_brief_is_true(second, first.briefs.last(squad), second.briefs.last(squad), squad)
-}
-
 // **No false verdict.** Say that a test passes before one change and fails from it on, and that the
 // change is relevant once it has arrived. Then whichever facts have arrived, no other change is the
 // test's culprit.
