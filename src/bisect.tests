@@ -13,14 +13,14 @@ test "following the suggestions finds any one of 32 suspects in five runs" {
     publish(edit state, ["CHANGE {3 * i} web cart", "CHANGE {3 * i + 1} pay bank"])
   }
 
-  culprit = 3 * each(1..=32)
+  breaker = 3 * each(1..=32)
   for _ in 0..5 {
     next = send(edit state, "NEXT t").trim_prefix("OK ").to_int() else panic("no suggestion")
-    publish(edit state, [if next >= culprit { "FAIL t {next}" } else { "PASS t {next}" }])
+    publish(edit state, [if next >= breaker { "FAIL t {next}" } else { "PASS t {next}" }])
   }
 
   expect send(edit state, "NEXT t") == "OK none"
-  expect send(edit state, "SUSPECTS t") == "OK 1\n{culprit} web"
+  expect send(edit state, "SUSPECTS t") == "OK 1\n{breaker} web"
 }
 
 test "a skipped change gives way to the nearest published one, which needn't be a suspect" {
@@ -75,22 +75,22 @@ test "nearness to a skipped change is by number, across gaps of any size" {
 test "a machine that skips what it can't build gets no change twice, and learns all that it can" (
   changes: [(Bool, Bool); 8],
 ) {
-  culprit = each(2..=9)
+  breaker = each(2..=9)
   var state = state_after(["TEST t x", "PASS t 1", "FAIL t 9"]), tried = Set.of([1, 9])
-  relevant = List.filled_by(8, i => i + 2).filter(n => n == culprit or changes[n - 2].0)
+  relevant = List.filled_by(8, i => i + 2).filter(n => n == breaker or changes[n - 2].0)
   for n in 2..=9 {
     publish(edit state, ["CHANGE {n} a {if relevant.has(n) { "x" } else { "y" }}"])
   }
 
   while send(edit state, "NEXT t").trim_prefix("OK ").to_int() is some(next) {
     expect tried.add(next)
-    result = if next < culprit { "PASS t {next}" } else { "FAIL t {next}" }
+    result = if next < breaker { "PASS t {next}" } else { "FAIL t {next}" }
     publish(edit state, [if changes[next - 2].1 { result } else { "SKIP {next}" }])
   }
 
-  // What's left is just the changes that no build could tell from the culprit.
+  // What's left is just the changes that no build could tell from the breaker.
   left = relevant.filter(n => {
-    not changes[min(n, culprit) - 2..max(n, culprit) - 2].any(change => change.1)
+    not changes[min(n, breaker) - 2..max(n, breaker) - 2].any(change => change.1)
   })
 
   expect state.suspects("t").map(suspect => Int(suspect.number)) == left

@@ -124,7 +124,7 @@ pub proof fn culprits_are_exact(state: State, test: Name, number: ChangeNumber, 
   prove state.results.has_right_window(test)
 }
 
-// **No false verdict.** Say that a test passes before one change and fails from it on, and that the
+// **No false culprit.** Say that a test passes before one change and fails from it on, and that the
 // change is relevant once it has arrived. Then whichever facts have arrived, no other change is the
 // test's culprit.
 pub proof fn no_other_change_is_the_culprit(
@@ -136,10 +136,7 @@ pub proof fn no_other_change_is_the_culprit(
 ) {
   require state.is_consistent(), state.is_culprit(test, number, squad)
   require state.changes.at(breaker) is none or state.is_relevant(test, breaker)
-  require every at: ChangeNumber {
-    not state.results.has(test, at, if at < breaker { :failed } else { :passed })
-  }
-
+  require state.results_point_to(test, breaker)
   claim number == breaker
 
   scope_decides_relevance(state, test, breaker)

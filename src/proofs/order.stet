@@ -49,7 +49,7 @@ pub fn the_suggestion_ignores_order(first: [Fact], second: [Fact], test: Name) -
 // **The same culprits and briefs.** Two brokers have the same culprits, and leave each squad with
 // the same brief, if the same details stand, skips aside. `state_after_facts` says which those are,
 // whatever the order.
-pub proof fn same_details_give_same_verdicts(first: State, second: State, squad: Name) {
+pub proof fn same_details_give_same_culprits_and_briefs(first: State, second: State, squad: Name) {
   require first.is_consistent(),
     first.has_true_briefs(),
     second.is_consistent(),

@@ -48,25 +48,28 @@ pub proof fn suspects_are_exact(state: State, test: Name, number: ChangeNumber, 
   scope_decides_relevance(state, test, number)
 }
 
+// Whether the test has only passes before this change, and only failures from it on. The *breaker*
+// is the change that really broke it, which the broker may not yet be able to name as the culprit.
+spec fn State.results_point_to(self, test: Name, breaker: ChangeNumber) -> Bool {
+  every at: ChangeNumber {
+    not @results.has(test, at, if at < breaker { :failed } else { :passed })
+  }
+}
+
 // If one change really broke a test, no run of results lets its squad off.
-pub proof fn the_culprit_is_never_cleared(
+pub proof fn the_breaker_is_never_cleared(
   state: State,
   test: Name,
-  culprit: ChangeNumber,
+  breaker: ChangeNumber,
   squad: Name,
   failure: ChangeNumber,
 ) {
-  require state.is_consistent(),
-    state.knows(:owned(culprit, squad)),
-    state.is_relevant(test, culprit)
-  require state.results.has(test, failure, :failed)
-  require every at: ChangeNumber {
-    not state.results.has(test, at, if at < culprit { :failed } else { :passed })
-  }
-
+  require state.is_consistent()
+  require state.knows(:owned(breaker, squad)), state.is_relevant(test, breaker)
+  require state.results.has(test, failure, :failed), state.results_point_to(test, breaker)
   claim state.squads.is_suspected(test, squad)
 
-  scope_decides_relevance(state, test, culprit)
+  scope_decides_relevance(state, test, breaker)
 }
 
 proof fn a_new_suspect_keeps_its_share_right(

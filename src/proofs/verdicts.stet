@@ -1,4 +1,5 @@
-// Lemmas on how a new fact changes the verdicts on flips.
+// Lemmas on how a new fact changes the verdicts on flips, which say whether they are
+// contradictions.
 part of flips
 
 pub proof fn one_change_settles_flips(
