@@ -56,13 +56,9 @@ inline fn State.apply(edit self, fact: Fact, edit affected: Set<Name>) -> Receip
     :change(number, change) => @add_change(number, change, edit affected)
     :scope(test, components) => @add_components(test, components, edit affected)
     :outcome(test, number, outcome) => @add_result(test, number, outcome, edit affected)
-    :retraction(test, number, outcome) => if not @retract_result(
-      test,
-      number,
-      outcome,
-      edit affected,
-    ) {
-      return :nothing_to_retract
+    :retraction(test, number, outcome) => {
+      was_standing = @retract_result(test, number, outcome, edit affected)
+      if not was_standing { return :nothing_to_retract }
     }
     :skip(number) => @skips.add(number)
     :skip_retraction(number) => if not @skips.remove(number) { return :nothing_to_retract }
