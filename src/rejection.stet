@@ -1,16 +1,26 @@
-// Why a request was rejected. The client gets "ERR" and the case's name, and nothing has changed.
-pub type Rejection =
-  | command   // There's no such command.
-  | token     // The token is wrong, or this address has sent too many wrong ones.
-  | auth      // Publishing needs AUTH first.
-  | args      // It has the wrong number of arguments, or RETRACT doesn't name PASS, FAIL or SKIP.
-  | number    // A number is malformed or out of range.
-  | name      // A name is malformed or too long.
-  | conflict  // That change was already published, with another squad or other components.
-  | ahead     // The channel has no notice at that position yet.
-  | many      // The request would go over a limit on how many of something there may be.
-  | busy      // There's no room for another reader.
+// Every error that a client can get. README.md explains each of them, under Errors. Nothing has
+// changed, except that after `down` a fact may have been saved.
+//
+// Each reply is a literal, so that sending it takes no memory when there's none left.
+//
+// A fatal error ends the connection. The client may be guessing tokens or speaking another
+// protocol, so its later lines mustn't run as commands. Or it's using room that it can't have, or
+// its request was broken off.
+pub table Rejection | reply: Str       | is_fatal: Bool {
+  auth              | "ERR auth\n"     | false  // Publishing needs AUTH first.
+  args              | "ERR args\n"     | false  // The arguments don't fit the command.
+  number            | "ERR number\n"   | false  // A number is malformed or out of range.
+  name              | "ERR name\n"     | false  // A name is malformed or too long.
+  conflict          | "ERR conflict\n" | false  // That change was published differently.
+  ahead             | "ERR ahead\n"    | false  // The channel hasn't reached that position.
+  many              | "ERR many\n"     | false  // There would be too many components or channels.
+  command           | "ERR command\n"  | true   // There's no such command.
+  token             | "ERR token\n"    | true   // The token is wrong, or too many were.
+  long              | "ERR long\n"     | true   // The line is too long.
+  busy              | "ERR busy\n"     | true   // There's no room for another connection or reader.
+  down              | "ERR down\n"     | true   // The broker couldn't finish the request.
+}
 
-// Whether the connection ends after this. The client may be guessing tokens or speaking another
-// protocol, so its later lines mustn't run as commands. Or it's using room that it can't have.
-pub fn Rejection.is_fatal(self) -> Bool { self is :command | :token | :busy }
+test "each error's reply is ERR and its name" {
+  for reason in Rejection.all { expect reason.reply == "ERR {reason.name}\n" }
+}

@@ -37,7 +37,7 @@ type Session { role: Role = :newcomer, subscriptions: Subscriptions = Subscripti
 pub fn handle_connection(edit connection: listener.Connection, tokens: config.Tokens) {
   converse(edit connection, tokens) catch error.Error(failure) {
     Log.line("a request couldn't be finished: {failure}")
-    connection.send("ERR down\n")
+    connection.send(Rejection.down.reply)
   }
 }
 
@@ -48,8 +48,9 @@ fn converse(edit connection: listener.Connection, tokens: config.Tokens) {
     connection.flush()  // The next request may have arrived already, and may be slow.
     line = read_line_or_news(edit connection, session.subscriptions) else continue
     reply = session.respond(line, connection.socket, tokens) catch Rejection(reason) {
-      if reason.is_fatal() { return connection.send("ERR {reason.name}\n") }
-      "ERR {reason.name}"
+      connection.send(reason.reply)
+      if reason.is_fatal { return }
+      continue
     }
 
     connection.send("{reply}\n")
@@ -72,9 +73,7 @@ fn read_line_or_news(
 
 fn Session.respond(edit self, line: [u8], socket: net.Conn, tokens: config.Tokens) -> Text {
   // A connection that stays open has signed in or holds a reader's place.
-  claim if succeeds or (fails Rejection(reason) and not reason.is_fatal()) {
-    @role is not :newcomer
-  }
+  claim if succeeds or (fails Rejection(reason) and not reason.is_fatal) { @role is not :newcomer }
 
   // A fact that isn't refused has been saved as it was read.
   claim if succeeds {
@@ -135,8 +134,8 @@ fn save(fact: Fact) -> Receipt {
 
 pub fn send_goodbye(socket: net.Conn, reason: listener.EndReason) {
   match reason {
-    :full => _ = Net.write(socket, "ERR busy\n")
-    :too_long => _ = Net.write(socket, "ERR long\n")
+    :full => _ = Net.write(socket, Rejection.busy.reply)
+    :too_long => _ = Net.write(socket, Rejection.long.reply)
     :stopped(:memory | :cpu | :panic | :canceled) => report_stop(socket)
     :draining | :idle | :stopped(:shutdown) | :closed | :aborted => {}
   }
@@ -145,7 +144,7 @@ pub fn send_goodbye(socket: net.Conn, reason: listener.EndReason) {
 // A stopped task can't reply for itself. This can't land in the middle of a line, since each send
 // is of whole lines, and a socket takes no more once a write has been broken off.
 fn report_stop(socket: net.Conn) {
-  _ = Net.write(socket, "ERR down\n")
+  _ = Net.write(socket, Rejection.down.reply)
 
   // The listener resets the connection next, which would discard a reply that's still on its way.
   Net.shutdown(socket)
