@@ -7,15 +7,19 @@ import ./names { ChangeNumber, Name, Span }
 import ./scopes { Scopes }
 import ./state { State }
 
-const words_per_batch = 16
+// A batch's *room* is how many different components it may hold. Each takes its name and 128 bytes.
+// These three factors only trade memory for time, and change no count.
+//
+// The basic room is this much for each line of the page. Changes with a few components each then
+// fill a page in one batch, which takes about a kilobyte for each line.
+const room_per_line = 4
 
-// A batch has room for this many different components for each line of the page.
-const components_per_line = 4
-
-// If that isn't enough, it gets room in proportion to the tests that each batch would have to read.
-// Reading them again then costs only a fixed multiple of filling the batch.
-const components_per_test = 2
-const test_components_per_component = 16
+// A batch that needs more gets room in proportion to what it will have to read, which is each test
+// in its span and each of their components. For each component that it holds, it then reads at most
+// half a test and 16 of the tests' components. A test counts for more because it's a row to fetch,
+// and a component is one lookup. Dividing by less would hold more of a large suite in memory twice.
+const room_per_test_read = 2
+const components_read_per_room = 16
 
 pub data Blame { number: ChangeNumber, tests: Size = 0 }
 
@@ -35,19 +39,15 @@ pub fn page(state: State, squad: Name, after: ChangeNumber?, limit: Size) -> Lis
   found
 }
 
-// Takes the squad's first changes in the span.
+// Takes the squad's first changes in the span. Sizing the larger room means reading the tests, so
+// that's only done once the basic room is full. If it's no larger, the batch stays as it is.
 fn next_batch(state: State, squad: Name, rest: Span, page_size: Size) -> Batch {
-  var batch = Batch {}, room = components_per_line * page_size, has_grown = false
-  state.changes.scan(rest, (number, change) => {
-    if change.squad != squad { return true }
-    batch.add(number, change.components)
-    if batch.touching.size >= room and not has_grown {
-      room = room_for_tests(state, batch.span() else panic("a change was just added"))
-      has_grown = true
-    }
-
-    batch.blames.size < min(page_size, 64 * words_per_batch) and batch.touching.size < room
-  })
+  var batch = Batch { max_changes: min(page_size, max_changes_per_batch) }
+  basic_room = room_per_line * page_size
+  batch.fill(state, squad, rest, basic_room)
+  if batch.touching.size >= basic_room and batch.span() is some(taken) {
+    batch.fill(state, squad, Span { ..rest, after: taken.through }, room_for_tests(state, taken))
+  }
 
   batch
 }
@@ -59,24 +59,36 @@ fn room_for_tests(state: State, span: Span) -> Int {
     components += state.scopes.count_components(test)
   })
 
-  components_per_test * tests + components / test_components_per_component
+  room_per_test_read * tests + components / components_read_per_room
 }
 
-// A bit for each of a batch's changes.
-type Bits = [u64; words_per_batch]
+// ## A batch
 
 type Batch {
+  max_changes: Size,
   blames: List<Blame> = [],
   // Which of the changes touched each component.
-  touching: Map<Name, Bits> = Map(),
+  touching: Map<Name, ChangeBits> = Map(),
+}
+
+fn Batch.can_take_more(self, room: Int) -> Bool {
+  @blames.size < @max_changes and @touching.size < room
+}
+
+// Adds the squad's changes in the span, in order, until it's full. The last may overrun the room.
+fn Batch.fill(edit self, state: State, squad: Name, span: Span, room: Int) {
+  if not @can_take_more(room) { return }
+  state.changes.scan(span, (number, change) => {
+    if change.squad != squad { return true }
+    @add(number, change.components)
+    @can_take_more(room)
+  })
 }
 
 fn Batch.add(edit self, number: ChangeNumber, components: Set<Name>) {
   at = @blames.size
   @blames.push(Blame { number })
-  for component in components {
-    @touching.get_or_insert(component, [0; words_per_batch])[at / 64] |= u64(1) << (at % 64)
-  }
+  for component in components { @touching.get_or_insert(component, ChangeBits {}).add(at) }
 }
 
 fn Batch.span(self) -> Span? {
@@ -90,14 +102,33 @@ fn Batch.count(edit self, test: Name, range: Span, scopes: Scopes) {
   end = @blames.partition_point(blame => blame.number <= range.through)
   if start == end { return }
 
-  var relevant: Bits = [0; words_per_batch]
+  var relevant = ChangeBits {}
   has_components = scopes.scan(test, component => {
-    if @touching.get(component) is some(bits) {
-      for word in 0..words_per_batch { relevant[word] |= bits[word] }
-    }
+    if @touching.get(component) is some(bits) { relevant.add_all(bits) }
   })
 
   for at in start..end {
-    if not has_components or ((relevant[at / 64] >> (at % 64)) & 1) == 1 { @blames[at].tests += 1 }
+    if not has_components or relevant.has(at) { @blames[at].tests += 1 }
   }
+}
+
+// ## A set of a batch's changes
+
+const bits_per_word = 64
+const word_count = 16  // enough for a page of 1,000 lines
+const max_changes_per_batch = word_count * bits_per_word
+
+// It has a bit for each position in the batch.
+type ChangeBits { words: [u64; word_count] = [0; word_count] }
+
+fn ChangeBits.add(edit self, at: Size) {
+  @words[at / bits_per_word] |= u64(1) << (at % bits_per_word)
+}
+
+fn ChangeBits.add_all(edit self, other: ChangeBits) {
+  for word in 0..word_count { @words[word] |= other.words[word] }
+}
+
+fn ChangeBits.has(self, at: Size) -> Bool {
+  ((@words[at / bits_per_word] >> (at % bits_per_word)) & 1) == 1
 }
