@@ -7,6 +7,7 @@ import server/listener
 const token: Literal = "token-for-this-script"
 const machine_count = 50
 
+// The methods whose names begin with `expect` check what comes back, and panic if it's wrong.
 pub type Client { connection: listener.Connection, socket: net.Conn }
 
 pub fn Client.new(port: net.Port) -> Client {
@@ -17,28 +18,29 @@ pub fn Client.new(port: net.Port) -> Client {
 pub fn Client.read_line(edit self) -> Text { @connection.read_line(1 << 20).utf8_lossy() }
 
 // Sends the request without waiting for its reply.
-pub fn Client.say(edit self, request: Str) {
+pub fn Client.send(edit self, request: Str) {
   @connection.send("{request}\n")
   @connection.flush()
 }
 
+// Returns the reply's first line, whatever it is.
 pub fn Client.reply_to(edit self, request: Str) -> Text {
   @connection.send("{request}\n")
   @read_line()
 }
 
-pub fn Client.hear(edit self, expected: Str) {
+pub fn Client.expect_line(edit self, expected: Str) {
   line = @read_line()
   if line != expected { panic("expected {expected}, but got {line}") }
 }
 
-pub fn Client.ask(edit self, request: Str, expected: Str) {
+pub fn Client.expect_reply(edit self, request: Str, expected: Str) {
   @connection.send("{request}\n")
-  @hear(expected)
+  @expect_line(expected)
 }
 
 // Returns false if the fact gets ERR down in place of OK.
-pub fn Client.offer(edit self, line: Str) -> Bool {
+pub fn Client.expect_ok_or_down(edit self, line: Str) -> Bool {
   reply = @reply_to(line) catch reason { panic("{line.first_bytes(30)} got no reply: {reason}") }
   if reply != "OK" and reply != "ERR down" { panic("{line.first_bytes(30)} got {reply}") }
   reply == "OK"
@@ -46,7 +48,7 @@ pub fn Client.offer(edit self, line: Str) -> Bool {
 
 pub fn sign_in(port: net.Port) -> Client {
   var machine = Client(port)
-  machine.ask("AUTH {token}", "OK")
+  machine.expect_reply("AUTH {token}", "OK")
   machine
 }
 
@@ -68,14 +70,14 @@ pub fn fill_with_subscribers(port: net.Port, most: Int) -> List<Client> {
 pub fn publish_all(port: net.Port, lines: [Text]) {
   _ = tasks.map_index(machine_count, first => {
     var machine = sign_in(port)
-    for at in first..lines.size by machine_count { machine.ask(lines[at], "OK") }
+    for at in first..lines.size by machine_count { machine.expect_reply(lines[at], "OK") }
   })
 }
 
 // Offers one fact on a new connection.
 pub fn try_to_publish(port: net.Port, line: Str) -> Bool {
   var machine = sign_in(port)
-  machine.offer(line)
+  machine.expect_ok_or_down(line)
 }
 
 // Starts a build of the server, without waiting for it to listen.

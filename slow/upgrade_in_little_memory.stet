@@ -42,9 +42,9 @@ fn check_many_failing_tests(port: net.Port) {
 
   server = start_server(port, "many", memory: "1G")
   var reader = Client(port)
-  reader.ask("BLAME s1", "OK 10")
-  for number in 99_721..=99_991 by 30 { reader.hear("{number} tests={test_count} broke=0") }
-  reader.ask("SUBSCRIBE #brief:s1", "OK 1")
+  reader.expect_reply("BLAME s1", "OK 10")
+  for number in 99_721..=99_991 by 30 { reader.expect_line("{number} tests={test_count} broke=0") }
+  reader.expect_reply("SUBSCRIBE #brief:s1", "OK 1")
   _ = exec.stop(server, :kill, 10s)
 }
 

@@ -12,7 +12,7 @@ fn main() {
   publish_all(port, ["FAIL t 9000000"])
   tasks.each_index(machine_count, first => {
     var machine = sign_in(port), number = first + 1
-    while machine.offer("CHANGE {number} s{number % 30} x") { number += machine_count }
+    while machine.expect_ok_or_down("CHANGE {number} s{number % 30} x") { number += machine_count }
   })
 
   for line in ["PASS t 5", "FAIL u 9000000"] { _ = try_to_publish(port, line) }

@@ -27,12 +27,12 @@ fn main() {
   server = start_server(port, limits: [files])
   var subscribers = fill_with_subscribers(port, max_files)
   var machines = List.filled_by(20, _ => sign_in(port))
-  for line in ["CHANGE 2 web ui", "PASS t 1", "FAIL t 2"] { machines[0].ask(line, "OK") }
+  for line in ["CHANGE 2 web ui", "PASS t 1", "FAIL t 2"] { machines[0].expect_reply(line, "OK") }
 
-  for edit subscriber in subscribers { subscriber.hear("NEWS web 1 SUSPECT t changes=2") }
+  for edit subscriber in subscribers { subscriber.expect_line("NEWS web 1 SUSPECT t changes=2") }
 
   var latecomer = Client(port)
-  latecomer.ask("STATUS t", "ERR busy")
+  latecomer.expect_reply("STATUS t", "ERR busy")
   _ = subscribers.pop()
   check_a_place_comes_free(port)
   _ = exec.stop(server, :kill, 10s)

@@ -19,21 +19,21 @@ fn while_running<E>(port: net.Port, steps: fn(edit Client) fails E) {
 fn main() {
   port = settings.port("PORT") else panic("PORT isn't set")
   while_running(port, machine => {
-    for line in ["CHANGE 1 a x", "FAIL t 1"] { machine.ask(line, "OK") }
+    for line in ["CHANGE 1 a x", "FAIL t 1"] { machine.expect_reply(line, "OK") }
   })
 
   run_shell("cp -a data backup")
-  while_running(port, machine => machine.ask("FAIL u 1", "OK"))
+  while_running(port, machine => machine.expect_reply("FAIL u 1", "OK"))
   run_shell("mv data data.replaced && cp -a backup data")
 
   while_running(port, machine => {
-    machine.ask("PASS t 1", "OK")
+    machine.expect_reply("PASS t 1", "OK")
     var subscriber = Client(port)
-    subscriber.ask("SUBSCRIBE a", "OK 2")
-    subscriber.hear("NEWS a 1 SUSPECT t changes=1")
-    subscriber.hear("NEWS a 2 CLEARED t")
-    subscriber.ask("STATUS u", "OK untested")
-    machine.ask("FAIL u 1", "OK")
-    subscriber.hear("NEWS a 3 SUSPECT u changes=1")
+    subscriber.expect_reply("SUBSCRIBE a", "OK 2")
+    subscriber.expect_line("NEWS a 1 SUSPECT t changes=1")
+    subscriber.expect_line("NEWS a 2 CLEARED t")
+    subscriber.expect_reply("STATUS u", "OK untested")
+    machine.expect_reply("FAIL u 1", "OK")
+    subscriber.expect_line("NEWS a 3 SUSPECT u changes=1")
   })
 }

@@ -17,10 +17,10 @@ fn check_a_large_late_change(port: net.Port) {
 
   large = start_server(port, "late", memory: "1G")
   var machine = sign_in(port), reader = Client(port)
-  machine.ask("CHANGE 1 a x", "OK")
-  reader.ask("SUBSCRIBE a {test_count}", "OK {test_count}")
-  reader.ask("SUBSCRIBE #brief:a", "OK 1")
-  reader.hear("NEWS #brief:a 1 BRIEF suspects=1 culprits=none")
+  machine.expect_reply("CHANGE 1 a x", "OK")
+  reader.expect_reply("SUBSCRIBE a {test_count}", "OK {test_count}")
+  reader.expect_reply("SUBSCRIBE #brief:a", "OK 1")
+  reader.expect_line("NEWS #brief:a 1 BRIEF suspects=1 culprits=none")
   _ = exec.stop(large, :kill, 10s)
 }
 
@@ -33,7 +33,7 @@ fn fill_memory(port: net.Port) -> Int {
   tasks
     .map_index(machine_count, first => {
       var machine = sign_in(port), saved = 0
-      while machine.offer(wide_change(first + 1 + saved * machine_count)) { saved += 1 }
+      while machine.expect_ok_or_down(wide_change(first + 1 + saved * machine_count)) { saved += 1 }
       saved
     })
     .sum()
@@ -44,7 +44,7 @@ fn count_saved_changes(port: net.Port) -> Int {
   var reader = Client(port)
   count = reader.reply_to("SUBSCRIBE {squad}").trim_prefix("OK ").to_int() else panic("no news")
   var asker = Client(port)
-  asker.ask(
+  asker.expect_reply(
     "STATUS t",
     "OK failing pass=none fail=9000000 suspects={count} missing={9_000_000 - count}",
   )

@@ -37,11 +37,11 @@ fn Progress.is_over(self) -> Bool { @is_finished }
 
 fn Crowd.keep_asking(self, edit reader: Client) {
   loop {
-    reader.hear(@reply)
+    reader.expect_line(@reply)
     for _ in 0..@more_lines { _ = reader.read_line() }
     _ = tasks.sleep(@pause)
     if Visit.is_over() { return }
-    reader.say(@request)
+    reader.send(@request)
   }
 }
 
@@ -55,14 +55,14 @@ fn Crowd.promptly<T: Owned, E>(self, step: Str, take_step: fn() -> T fails E) ->
 
 fn Crowd.visit_as_machine(self, port: net.Port) {
   var machine = @promptly("AUTH", () => sign_in(port))
-  @promptly("PASS", () => machine.ask("PASS u 1", "OK"))
-  @promptly("NEXT", () => machine.ask("NEXT t", "OK 50000"))
+  @promptly("PASS", () => machine.expect_reply("PASS u 1", "OK"))
+  @promptly("NEXT", () => machine.expect_reply("NEXT t", "OK 50000"))
 }
 
 fn Crowd.check(self, port: net.Port) {
   var readers = List.filled_by(@size, _ => {
     var reader = Client(port)
-    reader.say(@request)
+    reader.send(@request)
     reader
   })
 

@@ -14,33 +14,33 @@ fn longest_name(index: Int) -> Text { index.zero_pad(200) }
 fn check_longest_lines(port: net.Port) {
   var machine = sign_in(port)
   components = List.filled_by(1_000, i => i.zero_pad(64)).join(" ")
-  machine.ask("TEST wide {components}".pad_end(64 << 10), "OK")
-  machine.ask("CHANGE 900000 web {components}".pad_end(64 << 10), "OK")
-  machine.ask("FAIL wide 900000", "OK")
-  machine.ask("SUSPECTS wide", "OK 1")
-  machine.hear("900000 web")
-  machine.ask("x".repeat((64 << 10) + 1), "ERR long")
+  machine.expect_reply("TEST wide {components}".pad_end(64 << 10), "OK")
+  machine.expect_reply("CHANGE 900000 web {components}".pad_end(64 << 10), "OK")
+  machine.expect_reply("FAIL wide 900000", "OK")
+  machine.expect_reply("SUSPECTS wide", "OK 1")
+  machine.expect_line("900000 web")
+  machine.expect_reply("x".repeat((64 << 10) + 1), "ERR long")
 }
 
 // Every change is a suspect, and each subscriber's squad has the same number of them.
 fn check_long_range(port: net.Port) {
   var subscribers = List.filled_by(subscriber_count, _ => Client(port))
-  for i, edit subscriber in subscribers { subscriber.ask("SUBSCRIBE s{i}", "OK 0") }
+  for i, edit subscriber in subscribers { subscriber.expect_reply("SUBSCRIBE s{i}", "OK 0") }
 
   publish_all(port, List.filled_by(change_count, i => "CHANGE {i + 1} s{i % subscriber_count} ui"))
   var machine = sign_in(port)
-  machine.ask("FAIL long {change_count}", "OK")
-  machine.ask("STATUS long", "OK failing pass=none fail=100000 suspects=100000 missing=0")
-  machine.ask("NEXT long", "OK 50000")
-  machine.ask("PASS long {change_count + 1}", "OK")
-  machine.ask("RETRACT PASS long {change_count + 1}", "OK")
-  machine.ask("RETRACT FAIL long {change_count}", "OK")
+  machine.expect_reply("FAIL long {change_count}", "OK")
+  machine.expect_reply("STATUS long", "OK failing pass=none fail=100000 suspects=100000 missing=0")
+  machine.expect_reply("NEXT long", "OK 50000")
+  machine.expect_reply("PASS long {change_count + 1}", "OK")
+  machine.expect_reply("RETRACT PASS long {change_count + 1}", "OK")
+  machine.expect_reply("RETRACT FAIL long {change_count}", "OK")
   for i, edit subscriber in subscribers {
     listed = List.filled_by(10, nth => "{1 + i + nth * subscriber_count}").join(",")
-    subscriber.hear("NEWS s{i} 1 SUSPECT long changes={listed} more=490")
-    subscriber.hear("NEWS s{i} 2 CLEARED long")
-    subscriber.hear("NEWS s{i} 3 SUSPECT long changes={listed} more=490")
-    subscriber.hear("NEWS s{i} 4 CLEARED long")
+    subscriber.expect_line("NEWS s{i} 1 SUSPECT long changes={listed} more=490")
+    subscriber.expect_line("NEWS s{i} 2 CLEARED long")
+    subscriber.expect_line("NEWS s{i} 3 SUSPECT long changes={listed} more=490")
+    subscriber.expect_line("NEWS s{i} 4 CLEARED long")
   }
 }
 
@@ -56,14 +56,14 @@ fn break_every_test(port: net.Port) {
   publish_all(port, List.filled_by(test_count, i => "PASS {longest_name(i)} 200000"))
   publish_all(port, List.filled_by(test_count, i => "FAIL {longest_name(i)} 200001"))
   var machine = sign_in(port)
-  machine.ask("CHANGE 200001 late ui", "OK")
+  machine.expect_reply("CHANGE 200001 late ui", "OK")
 }
 
 fn check_every_failure_is_heard(port: net.Port) {
   var subscriber = Client(port)
-  subscriber.ask("SUBSCRIBE late", "OK {test_count}")
+  subscriber.expect_reply("SUBSCRIBE late", "OK {test_count}")
   for i in 0..test_count {
-    subscriber.hear("NEWS late {i + 1} SUSPECT {longest_name(i)} changes=200001")
+    subscriber.expect_line("NEWS late {i + 1} SUSPECT {longest_name(i)} changes=200001")
   }
 }
 
@@ -79,6 +79,6 @@ fn main() {
   restarted = start_server(port)
   check_every_failure_is_heard(port)
   var reader = Client(port)
-  reader.ask("STATUS hidden", "OK failing pass=300000 fail=300001 suspects=0 missing=1")
+  reader.expect_reply("STATUS hidden", "OK failing pass=300000 fail=300001 suspects=0 missing=1")
   if exec.stop(restarted, :term, 10s) is not :exited(0) { panic("the server didn't stop cleanly") }
 }

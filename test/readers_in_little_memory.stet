@@ -15,21 +15,25 @@ fn check_many_ask_at_once(port: net.Port) {
   publish_all(port, ["FAIL t {change_count}"])
 
   var readers = List.filled_by(reader_count, _ => Client(port))
-  for edit reader in readers { reader.ask("STATUS other", "OK untested") }
+  for edit reader in readers { reader.expect_reply("STATUS other", "OK untested") }
 
   for (request, reply) in [
     ("STATUS t", "OK failing pass=none fail=30000 suspects=30000 missing=0"),
     ("NEXT t", "OK 15000"),
   ] {
-    tasks.each(edit readers, (_, reader) => reader.ask(request, reply))
+    tasks.each(edit readers, (_, reader) => reader.expect_reply(request, reply))
   }
 }
 
 fn check_a_full_server_serves_its_clients(port: net.Port) {
   var machine = sign_in(port), subscribers = fill_with_subscribers(port, 500)
-  for line in ["CHANGE 50001 web ui", "PASS u 50000", "FAIL u 50001"] { machine.ask(line, "OK") }
+  for line in ["CHANGE 50001 web ui", "PASS u 50000", "FAIL u 50001"] {
+    machine.expect_reply(line, "OK")
+  }
 
-  for edit subscriber in subscribers { subscriber.hear("NEWS web 1 SUSPECT u changes=50001") }
+  for edit subscriber in subscribers {
+    subscriber.expect_line("NEWS web 1 SUSPECT u changes=50001")
+  }
 }
 
 fn main() {

@@ -13,7 +13,7 @@ fn skip(port: net.Port, first: Int, last: Int) {
 fn check_next(port: net.Port, expected: Str) {
   var reader = Client(port)
   start = Clock.monotonic()
-  reader.ask("NEXT t", expected)
+  reader.expect_reply("NEXT t", expected)
   elapsed = Clock.monotonic() - start
   if elapsed > 1s { panic("NEXT took {elapsed} to reply {expected}") }
 }

@@ -42,14 +42,14 @@ fn check_pages(edit reader: Client, request: Str, lines: [Text]) {
   var cursor = ""
   for page in lines.chunks(page_size) {
     start = Clock.monotonic()
-    reader.ask("{request} {cursor}", "OK {page.size}")
+    reader.expect_reply("{request} {cursor}", "OK {page.size}")
     elapsed = Clock.monotonic() - start
     if elapsed > 1s { panic("{request} {cursor} took {elapsed}") }
-    for line in page { reader.hear(line) }
+    for line in page { reader.expect_line(line) }
     cursor = page[page.size - 1].cut(' ').0
   }
 
-  reader.ask("{request} {cursor}", "OK 0")
+  reader.expect_reply("{request} {cursor}", "OK 0")
 }
 
 fn check_listings(port: net.Port) {
@@ -84,14 +84,14 @@ fn check_briefs_of_a_long_range(port: net.Port) -> Int {
   var asker = Client(port), machine = sign_in(port)
   latest =
     asker.reply_to("SUBSCRIBE #brief:a").trim_prefix("OK ").to_int() else panic("no position")
-  machine.ask("SUBSCRIBE #brief:a {latest}", "OK {latest}")
+  machine.expect_reply("SUBSCRIBE #brief:a {latest}", "OK {latest}")
 
   culprits = ten_down_from(91_200, range_size)
-  machine.ask("FAIL long {change_count}", "OK")
+  machine.expect_reply("FAIL long {change_count}", "OK")
   suspects = ten_down_from(change_count, 1)
-  machine.hear("NEWS #brief:a {latest + 1} BRIEF suspects={suspects} culprits={culprits}")
-  machine.ask("PASS long {change_count}", "OK")
-  machine.hear("NEWS #brief:a {latest + 2} BRIEF suspects={culprits} culprits={culprits}")
+  machine.expect_line("NEWS #brief:a {latest + 1} BRIEF suspects={suspects} culprits={culprits}")
+  machine.expect_reply("PASS long {change_count}", "OK")
+  machine.expect_line("NEWS #brief:a {latest + 2} BRIEF suspects={culprits} culprits={culprits}")
   latest + 2
 }
 
@@ -106,6 +106,6 @@ fn main() {
   restarted = start_server(port)
   check_listings(port)
   var subscriber = Client(port)
-  subscriber.ask("SUBSCRIBE #brief:a {latest}", "OK {latest}")
+  subscriber.expect_reply("SUBSCRIBE #brief:a {latest}", "OK {latest}")
   _ = exec.stop(restarted, :kill, 10s)
 }

@@ -24,8 +24,8 @@ fn main() {
 
   var reader = Client(port)
   start = Clock.monotonic()
-  reader.ask("BLAME a", "OK {range_size}")
-  for number in suspects { reader.hear("{number} tests=1999 broke=0") }
+  reader.expect_reply("BLAME a", "OK {range_size}")
+  for number in suspects { reader.expect_line("{number} tests=1999 broke=0") }
   elapsed = Clock.monotonic() - start
   if elapsed > 1s { panic("BLAME took {elapsed}") }
   _ = exec.stop(server, :kill, 10s)
