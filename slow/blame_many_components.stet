@@ -1,8 +1,6 @@
 // Asks the built server for BLAME with 1,000 components in each of 20,000 failing tests, and in
 // each of a squad's 300 changes.
-import exec
-import settings
-import /test/broker { Client, publish_all, start_server }
+import /test/broker { Client, publish_all, with_server }
 
 const last_pass = 99_700
 const range_size = 300
@@ -13,20 +11,19 @@ fn components_from(first: Int) -> Text {
 }
 
 fn main() {
-  port = settings.port("PORT") else panic("PORT isn't set")
-  server = start_server(port)
-  suspects = List.filled_by(range_size, i => last_pass + 1 + i)
-  publish_all(port, List.filled_by(last_pass, i => "CHANGE {i + 1} z y"))
-  publish_all(port, suspects.map(n => "CHANGE {n} a {components_from(1_000 * n)}"))
-  publish_all(port, List.filled_by(test_count, i => "TEST t{i} {components_from(i)}"))
-  publish_all(port, List.filled_by(test_count, i => "PASS t{i} {last_pass}"))
-  publish_all(port, List.filled_by(test_count, i => "FAIL t{i} {last_pass + range_size}"))
+  with_server(() => {
+    suspects = List.filled_by(range_size, i => last_pass + 1 + i)
+    publish_all(List.filled_by(last_pass, i => "CHANGE {i + 1} z y"))
+    publish_all(suspects.map(n => "CHANGE {n} a {components_from(1_000 * n)}"))
+    publish_all(List.filled_by(test_count, i => "TEST t{i} {components_from(i)}"))
+    publish_all(List.filled_by(test_count, i => "PASS t{i} {last_pass}"))
+    publish_all(List.filled_by(test_count, i => "FAIL t{i} {last_pass + range_size}"))
 
-  var reader = Client(port)
-  start = Clock.monotonic()
-  reader.expect_reply("BLAME a", "OK {range_size}")
-  for number in suspects { reader.expect_line("{number} tests=1999 broke=0") }
-  elapsed = Clock.monotonic() - start
-  if elapsed > 1s { panic("BLAME took {elapsed}") }
-  _ = exec.stop(server, :kill, 10s)
+    var reader = Client()
+    start = Clock.monotonic()
+    reader.expect_reply("BLAME a", "OK {range_size}")
+    for number in suspects { reader.expect_line("{number} tests=1999 broke=0") }
+    elapsed = Clock.monotonic() - start
+    if elapsed > 1s { panic("BLAME took {elapsed}") }
+  })
 }

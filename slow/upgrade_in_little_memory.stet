@@ -1,27 +1,21 @@
 // Upgrades what the release before briefs saved, in too little memory and then in enough.
 // OLD_PROGRAM is a build of that release.
 import exec
-import net
-import settings
-import /test/broker { built_program, Client, launch, listens, publish_all, start_server }
+import /test/broker { built_program, Client, launch, listens, publish_all, stop, with_server }
 
 const test_count = 20_000
 
-fn save_with_old_release(port: net.Port, data: Str, batches: [List<Text>]) {
+fn save_with_old_release(data: Str, batches: [List<Text>]) {
   program = Env.get("OLD_PROGRAM") else panic("OLD_PROGRAM isn't set")
-  server = launch(program, port, data, "100M")
-  if not listens(server) { panic("the old release didn't start") }
-  for batch in batches { publish_all(port, batch) }
-  _ = exec.stop(server, :term, 10s)
+  with_server(program, data, "100M", ending: :term, () => {
+    for batch in batches { publish_all(batch) }
+  })
 }
 
 // The server has to listen, or else fail and say what to do.
-fn try_to_upgrade(port: net.Port, data: Str, memory: Setting) {
-  server = launch(built_program(), port, data, memory, log: :pipe)
-  if listens(server) {
-    _ = exec.stop(server, :term, 10s)
-    return
-  }
+fn try_to_upgrade(data: Str, memory: Setting) {
+  server = launch(built_program(), data, memory, log: :pipe)
+  if listens(server) { return stop(server, :term) }
 
   var log = ""
   while Exec.stream(server, :error)?.next() is some(piece) { log.add(piece.utf8_lossy()) }
@@ -32,23 +26,21 @@ fn try_to_upgrade(port: net.Port, data: Str, memory: Setting) {
   if Exec.wait(server) is not :exited(1) { panic("with {memory}, it didn't exit with 1") }
 }
 
-fn check_many_failing_tests(port: net.Port) {
-  save_with_old_release(port, "many", [
+fn main() {
+  save_with_old_release("many", [
     List.filled_by(100_000, i => "CHANGE {i + 1} s{(i + 1) % 30} x"),
     List.filled_by(test_count, i => "PASS t{i} 99700"),
     List.filled_by(test_count, i => "FAIL t{i} 100000"),
   ])
-  for _ in 0..5 { try_to_upgrade(port, "many", "100M") }
+  for _ in 0..5 { try_to_upgrade("many", "100M") }
 
-  server = start_server(port, "many", memory: "1G")
-  var reader = Client(port)
-  reader.expect_reply("BLAME s1", "OK 10")
-  for number in 99_721..=99_991 by 30 { reader.expect_line("{number} tests={test_count} broke=0") }
-  reader.expect_reply("SUBSCRIBE #brief:s1", "OK 1")
-  _ = exec.stop(server, :kill, 10s)
-}
+  with_server(data: "many", memory: "1G", () => {
+    var reader = Client()
+    reader.expect_reply("BLAME s1", "OK 10")
+    for number in 99_721..=99_991 by 30 {
+      reader.expect_line("{number} tests={test_count} broke=0")
+    }
 
-fn main() {
-  port = settings.port("PORT") else panic("PORT isn't set")
-  check_many_failing_tests(port)
+    reader.expect_reply("SUBSCRIBE #brief:s1", "OK 1")
+  })
 }

@@ -1,17 +1,22 @@
 // Lets a script start the built server and talk to it.
 import exec
 import net
+import settings
 import tasks
 import server/listener
 
 const token: Literal = "token-for-this-script"
 const machine_count = 50
 
+fn port() -> net.Port { settings.port("PORT") else panic("PORT isn't set") }
+
+// ## Talking to the server
+
 // The methods whose names begin with `expect` check what comes back, and panic if it's wrong.
 pub type Client { connection: listener.Connection, socket: net.Conn }
 
-pub fn Client.new(port: net.Port) -> Client {
-  socket = net.connect("127.0.0.1", port)
+pub fn Client.new() -> Client {
+  socket = net.connect("127.0.0.1", port())
   Client { connection: listener.wrap_outgoing(socket.id(), 60s), socket }
 }
 
@@ -46,17 +51,17 @@ pub fn Client.expect_ok_or_down(edit self, line: Str) -> Bool {
   reply == "OK"
 }
 
-pub fn sign_in(port: net.Port) -> Client {
-  var machine = Client(port)
+pub fn sign_in() -> Client {
+  var machine = Client()
   machine.expect_reply("AUTH {token}", "OK")
   machine
 }
 
 // Adds subscribers until one is told that there's no room, which has to be within `most` of them.
-pub fn fill_with_subscribers(port: net.Port, most: Int) -> List<Client> {
+pub fn fill_with_subscribers(most: Int) -> List<Client> {
   var subscribers = List<Client>()
   for _ in 0..most {
-    var client = Client(port)
+    var client = Client()
     reply = client.reply_to("SUBSCRIBE web")
     if reply == "ERR busy" and subscribers.size >= 100 { return subscribers }
     if reply != "OK 0" { panic("subscriber {subscribers.size + 1} got {reply}") }
@@ -67,29 +72,30 @@ pub fn fill_with_subscribers(port: net.Port, most: Int) -> List<Client> {
 }
 
 // Shares the lines among machines that all publish at once.
-pub fn publish_all(port: net.Port, lines: [Text]) {
+pub fn publish_all(lines: [Text]) {
   _ = tasks.map_index(machine_count, first => {
-    var machine = sign_in(port)
+    var machine = sign_in()
     for at in first..lines.size by machine_count { machine.expect_reply(lines[at], "OK") }
   })
 }
 
 // Offers one fact on a new connection.
-pub fn try_to_publish(port: net.Port, line: Str) -> Bool {
-  var machine = sign_in(port)
+pub fn try_to_publish(line: Str) -> Bool {
+  var machine = sign_in()
   machine.expect_ok_or_down(line)
 }
+
+// ## Starting and stopping it
 
 // Starts a build of the server, without waiting for it to listen.
 pub fn launch(
   program: Str,
-  port: net.Port,
   data: Str,
   memory: Setting,
   limits: List<exec.ResourceLimit> = [],
   take log: exec.Stdio = :inherit,
 ) -> exec.Child {
-  command = exec.any_program(program, ["--listen", "127.0.0.1:{port}", "--data", "./{data}"])
+  command = exec.any_program(program, ["--listen", "127.0.0.1:{port()}", "--data", "./{data}"])
   tokens = exec.EnvVar { name: "TOKENS", value: "ci:{token}" }
   limit = exec.EnvVar { name: "STET_MEMORY", value: memory }
   start = exec.Start { output: :pipe, error: log, settings: [tokens, limit], limits }
@@ -102,13 +108,33 @@ pub fn listens(server: exec.Child) -> Bool { Exec.stream(server, :output)?.next(
 
 pub fn built_program() -> Text { copy Str(Env.get("PROGRAM") else panic("PROGRAM isn't set")) }
 
-pub fn start_server(
-  port: net.Port,
+// With `:clean`, the server has to exit with 0 on SIGTERM, though a machine is still connected.
+pub type Ending = kill | term | clean
+
+// Runs the steps while a server listens, and then stops it. It's the built program unless another
+// is given.
+pub fn with_server<T: Owned, E>(
+  program: Str? = none,
   data: Str = "data",
   memory: Setting = "4G",
   limits: List<exec.ResourceLimit> = [],
-) -> exec.Child {
-  server = launch(built_program(), port, data, memory, limits)
+  ending: Ending = :kill,
+  steps: fn() -> T fails E,
+) -> T {
+  server = launch(program else built_program(), data, memory, limits)
   if not listens(server) { panic("the server didn't start") }
-  server
+  outcome = steps()
+  stop(server, ending)
+  outcome
+}
+
+pub fn stop(server: exec.Child, ending: Ending) {
+  match ending {
+    :kill => _ = exec.stop(server, :kill, 10s)
+    :term => _ = exec.stop(server, :term, 10s)
+    :clean => {
+      _connected = sign_in()
+      if exec.stop(server, :term, 10s) is not :exited(0) { panic("the server didn't stop cleanly") }
+    }
+  }
 }

@@ -1,9 +1,6 @@
 // Asks the built server for listings and briefs with 100,000 changes, and 20,000 failing tests
 // whose ranges hold 300 changes each.
-import exec
-import net
-import settings
-import ./broker { Client, publish_all, sign_in, start_server }
+import ./broker { Client, publish_all, sign_in, with_server }
 
 const change_count = 100_000
 const test_count = 20_000
@@ -24,17 +21,14 @@ fn is_relevant(number: Int) -> Bool { number <= crowded_through or number % rang
 
 fn test_name(test: Int) -> Text { "t{test.zero_pad(5)}" }
 
-fn publish_facts(port: net.Port) {
-  publish_all(port, List.filled_by(change_count, i => {
+fn publish_facts() {
+  publish_all(List.filled_by(change_count, i => {
     "CHANGE {i + 1} a c{i % 50} {if is_relevant(i + 1) { "x" } else { "y" }}"
   }))
 
-  publish_all(port, List.filled_by(test_count, i => "TEST {test_name(i)} x own{i}"))
-  publish_all(port, List.filled_by(test_count, i => "PASS {test_name(i)} {last_pass(i)}"))
-  publish_all(
-    port,
-    List.filled_by(test_count, i => "FAIL {test_name(i)} {last_pass(i) + range_size}"),
-  )
+  publish_all(List.filled_by(test_count, i => "TEST {test_name(i)} x own{i}"))
+  publish_all(List.filled_by(test_count, i => "PASS {test_name(i)} {last_pass(i)}"))
+  publish_all(List.filled_by(test_count, i => "FAIL {test_name(i)} {last_pass(i) + range_size}"))
 }
 
 // Reads a whole listing, and checks that no page takes over a second.
@@ -52,7 +46,7 @@ fn check_pages(edit reader: Client, request: Str, lines: [Text]) {
   reader.expect_reply("{request} {cursor}", "OK 0")
 }
 
-fn check_listings(port: net.Port) {
+fn check_listings() {
   var tests = List.filled(change_count + 1, 0), reasons = List<Text>()
   for test in 0..test_count {
     for number in last_pass(test) + 1..=last_pass(test) + range_size {
@@ -69,7 +63,7 @@ fn check_listings(port: net.Port) {
     if broke > 0 { culprits.push("{number} a broke={broke}") }
   }
 
-  var reader = Client(port)
+  var reader = Client()
   check_pages(edit reader, "BLAME a", blames)
   check_pages(edit reader, "WHY 700", reasons)
   check_pages(edit reader, "CULPRITS", culprits)
@@ -80,8 +74,8 @@ fn ten_down_from(first: Int, step: Int) -> Text {
 }
 
 // A new test fails with every change as a suspect, and is then fixed. Returns the latest position.
-fn check_briefs_of_a_long_range(port: net.Port) -> Int {
-  var asker = Client(port), machine = sign_in(port)
+fn check_briefs_of_a_long_range() -> Int {
+  var asker = Client(), machine = sign_in()
   latest =
     asker.reply_to("SUBSCRIBE #brief:a").trim_prefix("OK ").to_int() else panic("no position")
   machine.expect_reply("SUBSCRIBE #brief:a {latest}", "OK {latest}")
@@ -96,16 +90,15 @@ fn check_briefs_of_a_long_range(port: net.Port) -> Int {
 }
 
 fn main() {
-  port = settings.port("PORT") else panic("PORT isn't set")
-  server = start_server(port)
-  publish_facts(port)
-  check_listings(port)
-  latest = check_briefs_of_a_long_range(port)
-  _ = exec.stop(server, :kill, 10s)
+  latest = with_server(() => {
+    publish_facts()
+    check_listings()
+    check_briefs_of_a_long_range()
+  })
 
-  restarted = start_server(port)
-  check_listings(port)
-  var subscriber = Client(port)
-  subscriber.expect_reply("SUBSCRIBE #brief:a {latest}", "OK {latest}")
-  _ = exec.stop(restarted, :kill, 10s)
+  with_server(() => {
+    check_listings()
+    var subscriber = Client()
+    subscriber.expect_reply("SUBSCRIBE #brief:a {latest}", "OK {latest}")
+  })
 }

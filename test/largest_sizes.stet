@@ -1,8 +1,5 @@
 // Runs the built server over real sockets, at sizes that a simulation doesn't reach, and kills it.
-import exec
-import net
-import settings
-import ./broker { Client, publish_all, sign_in, start_server }
+import ./broker { Client, publish_all, sign_in, with_server }
 
 const change_count = 100_000
 const test_count = 20_000
@@ -11,8 +8,8 @@ const subscriber_count = 200
 
 fn longest_name(index: Int) -> Text { index.zero_pad(200) }
 
-fn check_longest_lines(port: net.Port) {
-  var machine = sign_in(port)
+fn check_longest_lines() {
+  var machine = sign_in()
   components = List.filled_by(1_000, i => i.zero_pad(64)).join(" ")
   machine.expect_reply("TEST wide {components}".pad_end(64 << 10), "OK")
   machine.expect_reply("CHANGE 900000 web {components}".pad_end(64 << 10), "OK")
@@ -23,12 +20,12 @@ fn check_longest_lines(port: net.Port) {
 }
 
 // Every change is a suspect, and each subscriber's squad has the same number of them.
-fn check_long_range(port: net.Port) {
-  var subscribers = List.filled_by(subscriber_count, _ => Client(port))
+fn check_long_range() {
+  var subscribers = List.filled_by(subscriber_count, _ => Client())
   for i, edit subscriber in subscribers { subscriber.expect_reply("SUBSCRIBE s{i}", "OK 0") }
 
-  publish_all(port, List.filled_by(change_count, i => "CHANGE {i + 1} s{i % subscriber_count} ui"))
-  var machine = sign_in(port)
+  publish_all(List.filled_by(change_count, i => "CHANGE {i + 1} s{i % subscriber_count} ui"))
+  var machine = sign_in()
   machine.expect_reply("FAIL long {change_count}", "OK")
   machine.expect_reply("STATUS long", "OK failing pass=none fail=100000 suspects=100000 missing=0")
   machine.expect_reply("NEXT long", "OK 50000")
@@ -45,22 +42,22 @@ fn check_long_range(port: net.Port) {
 }
 
 // A mistyped pass hides a long run of failures, which all lie between it and the real last pass.
-fn retract_over_long_history(port: net.Port) {
-  publish_all(port, ["PASS hidden 300000", "PASS hidden {Int.max_value()}"])
-  publish_all(port, List.filled_by(failure_count, i => "FAIL hidden {300_001 + i}"))
-  publish_all(port, ["RETRACT PASS hidden {Int.max_value()}"])
+fn retract_over_long_history() {
+  publish_all(["PASS hidden 300000", "PASS hidden {Int.max_value()}"])
+  publish_all(List.filled_by(failure_count, i => "FAIL hidden {300_001 + i}"))
+  publish_all(["RETRACT PASS hidden {Int.max_value()}"])
 }
 
 // One change arrives after every test has failed because of it.
-fn break_every_test(port: net.Port) {
-  publish_all(port, List.filled_by(test_count, i => "PASS {longest_name(i)} 200000"))
-  publish_all(port, List.filled_by(test_count, i => "FAIL {longest_name(i)} 200001"))
-  var machine = sign_in(port)
+fn break_every_test() {
+  publish_all(List.filled_by(test_count, i => "PASS {longest_name(i)} 200000"))
+  publish_all(List.filled_by(test_count, i => "FAIL {longest_name(i)} 200001"))
+  var machine = sign_in()
   machine.expect_reply("CHANGE 200001 late ui", "OK")
 }
 
-fn check_every_failure_is_heard(port: net.Port) {
-  var subscriber = Client(port)
+fn check_every_failure_is_heard() {
+  var subscriber = Client()
   subscriber.expect_reply("SUBSCRIBE late", "OK {test_count}")
   for i in 0..test_count {
     subscriber.expect_line("NEWS late {i + 1} SUSPECT {longest_name(i)} changes=200001")
@@ -68,17 +65,16 @@ fn check_every_failure_is_heard(port: net.Port) {
 }
 
 fn main() {
-  port = settings.port("PORT") else panic("PORT isn't set")
-  server = start_server(port)
-  check_longest_lines(port)
-  check_long_range(port)
-  break_every_test(port)
-  retract_over_long_history(port)
-  _ = exec.stop(server, :kill, 10s)
+  with_server(() => {
+    check_longest_lines()
+    check_long_range()
+    break_every_test()
+    retract_over_long_history()
+  })
 
-  restarted = start_server(port)
-  check_every_failure_is_heard(port)
-  var reader = Client(port)
-  reader.expect_reply("STATUS hidden", "OK failing pass=300000 fail=300001 suspects=0 missing=1")
-  if exec.stop(restarted, :term, 10s) is not :exited(0) { panic("the server didn't stop cleanly") }
+  with_server(ending: :clean, () => {
+    check_every_failure_is_heard()
+    var reader = Client()
+    reader.expect_reply("STATUS hidden", "OK failing pass=300000 fail=300001 suspects=0 missing=1")
+  })
 }

@@ -1,10 +1,7 @@
 // Checks that changes cost the built server little more if they arrive after their results, in
 // whatever order. Each is in the range of just a few tests, so it shouldn't pay for the others.
-import exec
-import net
 import random
-import settings
-import ./broker { publish_all, start_server }
+import ./broker { publish_all, with_server }
 
 const change_count = 10_000
 const batch_size = 1_000
@@ -30,32 +27,30 @@ fn draw_results(edit rng: random.Rng) -> List<Text> {
 }
 
 // Returns how long a new server takes over the facts, or gives up once that's over the limit.
-fn time_facts(port: net.Port, name: Str, facts: [Text], limit: Duration) -> Duration {
-  server = start_server(port, name)
-  start = Clock.monotonic()
-  for batch in facts.chunks(batch_size) {
-    publish_all(port, batch)
-    if Clock.monotonic() - start > limit { break }
-  }
+fn time_facts(name: Str, facts: [Text], limit: Duration) -> Duration {
+  with_server(data: name, () => {
+    start = Clock.monotonic()
+    for batch in facts.chunks(batch_size) {
+      publish_all(batch)
+      if Clock.monotonic() - start > limit { break }
+    }
 
-  elapsed = Clock.monotonic() - start
-  _ = exec.stop(server, :kill, 10s)
-  elapsed
+    Clock.monotonic() - start
+  })
 }
 
 fn main() {
-  port = settings.port("PORT") else panic("PORT isn't set")
   var rng = random.new(1)
   results = draw_results(edit rng)
   changes = List.filled_by(change_count, i => "CHANGE {i + 1} web ui")
   var shuffled = copy changes
   rng.shuffle(edit shuffled)
 
-  on_time = time_facts(port, "on-time", changes + results, forever)
+  on_time = time_facts("on-time", changes + results, forever)
   limit = on_time * 3 + 2s
   var too_slow = List<Text>()
   for (name, late) in [("rising", changes), ("falling", changes.reversed()), ("random", shuffled)] {
-    if time_facts(port, name, copy results + late, limit) > limit { too_slow.push(name) }
+    if time_facts(name, copy results + late, limit) > limit { too_slow.push(name) }
   }
 
   if not too_slow.is_empty() { panic("these orders took over {limit}: {too_slow}") }

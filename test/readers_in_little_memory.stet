@@ -1,20 +1,17 @@
 // Crowds the built server with clients that only read, with its memory limited to a few times what
 // its data takes.
-import exec
-import net
-import settings
 import tasks
-import ./broker { Client, fill_with_subscribers, publish_all, sign_in, start_server }
+import ./broker { Client, fill_with_subscribers, publish_all, sign_in, with_server }
 
 const change_count = 30_000
 const reader_count = 40
 
-fn check_many_ask_at_once(port: net.Port) {
+fn check_many_ask_at_once() {
   squad = "s".repeat(200)
-  publish_all(port, List.filled_by(change_count, i => "CHANGE {i + 1} {squad} ui"))
-  publish_all(port, ["FAIL t {change_count}"])
+  publish_all(List.filled_by(change_count, i => "CHANGE {i + 1} {squad} ui"))
+  publish_all(["FAIL t {change_count}"])
 
-  var readers = List.filled_by(reader_count, _ => Client(port))
+  var readers = List.filled_by(reader_count, _ => Client())
   for edit reader in readers { reader.expect_reply("STATUS other", "OK untested") }
 
   for (request, reply) in [
@@ -25,8 +22,8 @@ fn check_many_ask_at_once(port: net.Port) {
   }
 }
 
-fn check_a_full_server_serves_its_clients(port: net.Port) {
-  var machine = sign_in(port), subscribers = fill_with_subscribers(port, 500)
+fn check_a_full_server_serves_its_clients() {
+  var machine = sign_in(), subscribers = fill_with_subscribers(500)
   for line in ["CHANGE 50001 web ui", "PASS u 50000", "FAIL u 50001"] {
     machine.expect_reply(line, "OK")
   }
@@ -37,9 +34,8 @@ fn check_a_full_server_serves_its_clients(port: net.Port) {
 }
 
 fn main() {
-  port = settings.port("PORT") else panic("PORT isn't set")
-  server = start_server(port, memory: "96M")
-  check_many_ask_at_once(port)
-  check_a_full_server_serves_its_clients(port)
-  _ = exec.stop(server, :kill, 10s)
+  with_server(memory: "96M", () => {
+    check_many_ask_at_once()
+    check_a_full_server_serves_its_clients()
+  })
 }

@@ -1,10 +1,7 @@
 // Has hundreds of readers keep the built server busy, and checks that a new build machine is
 // answered promptly all the same.
-import exec
-import net
-import settings
 import tasks
-import ./broker { Client, publish_all, sign_in, start_server }
+import ./broker { Client, publish_all, sign_in, with_server }
 
 const change_count = 100_000
 const test_count = 20_000
@@ -53,15 +50,15 @@ fn Crowd.promptly<T: Owned, E>(self, step: Str, take_step: fn() -> T fails E) ->
   outcome else panic("the connection ended at {step}")
 }
 
-fn Crowd.visit_as_machine(self, port: net.Port) {
-  var machine = @promptly("AUTH", () => sign_in(port))
+fn Crowd.visit_as_machine(self) {
+  var machine = @promptly("AUTH", () => sign_in())
   @promptly("PASS", () => machine.expect_reply("PASS u 1", "OK"))
   @promptly("NEXT", () => machine.expect_reply("NEXT t", "OK 50000"))
 }
 
-fn Crowd.check(self, port: net.Port) {
+fn Crowd.check(self) {
   var readers = List.filled_by(@size, _ => {
-    var reader = Client(port)
+    var reader = Client()
     reader.send(@request)
     reader
   })
@@ -70,7 +67,7 @@ fn Crowd.check(self, port: net.Port) {
     _ = tasks.all(
       () => tasks.each(edit readers, (_, reader) => @keep_asking(edit reader)),
       () => {
-        @visit_as_machine(port)
+        @visit_as_machine()
         Visit.finish()
       },
     )
@@ -78,22 +75,20 @@ fn Crowd.check(self, port: net.Port) {
 }
 
 fn main() {
-  port = settings.port("PORT") else panic("PORT isn't set")
-  server = start_server(port)
-  publish_all(port, List.filled_by(change_count, i => "CHANGE {i + 1} s{(i + 1) % 30} x"))
-  publish_all(port, ["FAIL t {change_count}"])
-  Crowd { size: 100, request: "STATUS t", reply: status }.check(port)
-  Crowd { size: 600, request: "STATUS t", reply: status, pause: 1s }.check(port)
+  with_server(() => {
+    publish_all(List.filled_by(change_count, i => "CHANGE {i + 1} s{(i + 1) % 30} x"))
+    publish_all(["FAIL t {change_count}"])
+    Crowd { size: 100, request: "STATUS t", reply: status }.check()
+    Crowd { size: 600, request: "STATUS t", reply: status, pause: 1s }.check()
 
-  publish_all(port, List.filled_by(test_count, i => "FAIL t{i} 1"))
-  for kind in Reading.all {
-    Crowd {
-      size: 150,
-      request: kind.request,
-      reply: kind.reply,
-      more_lines: kind.more_lines,
-    }.check(port)
-  }
-
-  _ = exec.stop(server, :kill, 10s)
+    publish_all(List.filled_by(test_count, i => "FAIL t{i} 1"))
+    for kind in Reading.all {
+      Crowd {
+        size: 150,
+        request: kind.request,
+        reply: kind.reply,
+        more_lines: kind.more_lines,
+      }.check()
+    }
+  })
 }
