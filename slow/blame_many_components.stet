@@ -1,6 +1,6 @@
 // Asks the built server for BLAME with 1,000 components in each of 20,000 failing tests, and in
 // each of a squad's 300 changes.
-import /test/broker { Client, publish_all, with_server }
+import /test/broker { Client, expect_within_a_second, publish_all, with_server }
 
 const last_pass = 99_700
 const range_size = 300
@@ -20,10 +20,9 @@ fn main() {
     publish_all(List.filled_by(test_count, i => "FAIL t{i} {last_pass + range_size}"))
 
     var reader = Client()
-    start = Clock.monotonic()
-    reader.expect_reply("BLAME a", "OK {range_size}")
-    for number in suspects { reader.expect_line("{number} tests=1999 broke=0") }
-    elapsed = Clock.monotonic() - start
-    if elapsed > 1s { panic("BLAME took {elapsed}") }
+    expect_within_a_second("BLAME", () => {
+      reader.expect_reply("BLAME a", "OK {range_size}")
+      for number in suspects { reader.expect_line("{number} tests=1999 broke=0") }
+    })
   })
 }

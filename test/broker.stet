@@ -7,6 +7,7 @@ import server/listener
 
 const token: Literal = "token-for-this-script"
 const machine_count = 50
+const machines_filling_memory = 64
 
 fn port() -> net.Port { settings.port("PORT") else panic("PORT isn't set") }
 
@@ -79,7 +80,29 @@ pub fn publish_all(lines: [Text]) {
   })
 }
 
-// Offers one fact on a new connection.
+// Has machines publish the changes that `change_line` gives for 1, 2 and so on, until each has had
+// ERR down. Returns how many got OK.
+pub fn fill_memory(change_line: concurrent fn(Int) -> Text) -> Int {
+  counts = tasks.map_index(machines_filling_memory, first => {
+    var machine = sign_in(), saved = 0
+    while machine.expect_ok_or_down(change_line(first + 1 + saved * machines_filling_memory)) {
+      saved += 1
+    }
+
+    saved
+  })
+
+  counts.sum()
+}
+
+pub fn expect_within_a_second<E>(what: Str, steps: fn() fails E) {
+  start = Clock.monotonic()
+  steps()
+  elapsed = Clock.monotonic() - start
+  if elapsed > 1s { panic("{what} took {elapsed}") }
+}
+
+// Sends one fact on a new connection, and returns false if it gets ERR down.
 pub fn try_to_publish(line: Str) -> Bool {
   var machine = sign_in()
   machine.expect_ok_or_down(line)

@@ -1,6 +1,6 @@
 // Asks the built server for listings and briefs with 100,000 changes, and 20,000 failing tests
 // whose ranges hold 300 changes each.
-import ./broker { Client, publish_all, sign_in, with_server }
+import ./broker { Client, expect_within_a_second, publish_all, sign_in, with_server }
 
 const change_count = 100_000
 const test_count = 20_000
@@ -35,10 +35,8 @@ fn publish_facts() {
 fn check_pages(edit reader: Client, request: Str, lines: [Text]) {
   var cursor = ""
   for page in lines.chunks(page_size) {
-    start = Clock.monotonic()
-    reader.expect_reply("{request} {cursor}", "OK {page.size}")
-    elapsed = Clock.monotonic() - start
-    if elapsed > 1s { panic("{request} {cursor} took {elapsed}") }
+    next_page = "{request} {cursor}"
+    expect_within_a_second(next_page, () => reader.expect_reply(next_page, "OK {page.size}"))
     for line in page { reader.expect_line(line) }
     cursor = page[page.size - 1].cut(' ').0
   }

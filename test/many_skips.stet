@@ -1,5 +1,5 @@
 // Asks the built server for NEXT with 100,000 changes in the range, as more and more are skipped.
-import ./broker { Client, publish_all, with_server }
+import ./broker { Client, expect_within_a_second, publish_all, with_server }
 
 const change_count = 100_000
 
@@ -9,10 +9,7 @@ fn skip(first: Int, last: Int) {
 
 fn check_next(expected: Str) {
   var reader = Client()
-  start = Clock.monotonic()
-  reader.expect_reply("NEXT t", expected)
-  elapsed = Clock.monotonic() - start
-  if elapsed > 1s { panic("NEXT took {elapsed} to reply {expected}") }
+  expect_within_a_second("{expected} to NEXT", () => reader.expect_reply("NEXT t", expected))
 }
 
 fn main() {

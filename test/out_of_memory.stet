@@ -1,9 +1,8 @@
 // Sends the built server what doesn't fit in its memory, and checks that it says so.
 import tasks
-import ./broker { Client, publish_all, sign_in, try_to_publish, with_server }
+import ./broker { Client, fill_memory, publish_all, sign_in, try_to_publish, with_server }
 
 const test_count = 60_000
-const machine_count = 64
 const squad = "s".repeat(200)
 
 fn check_a_large_late_change() {
@@ -23,17 +22,6 @@ fn check_a_large_late_change() {
 
 fn wide_change(number: Int) -> Text {
   "CHANGE {number} {squad} {List.filled_by(30, i => "c{number}-{i}").join(" ")}"
-}
-
-// Publishes changes until they're refused, and returns how many got OK.
-fn fill_memory() -> Int {
-  tasks
-    .map_index(machine_count, first => {
-      var machine = sign_in(), saved = 0
-      while machine.expect_ok_or_down(wide_change(first + 1 + saved * machine_count)) { saved += 1 }
-      saved
-    })
-    .sum()
 }
 
 // Returns how many changes are saved, having checked that their squad has a notice for each.
@@ -77,7 +65,7 @@ fn check_each_request_gets_a_reply() {
 fn check_a_full_broker_replies() {
   saved = with_server(data: "full", memory: "100M", () => {
     publish_all(["FAIL t 9000000"])
-    accepted = fill_memory()
+    accepted = fill_memory(wide_change)
     check_each_request_gets_a_reply()
     accepted
   })
