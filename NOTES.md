@@ -10,30 +10,26 @@ A result or a skip *stands* from when it arrives until a `RETRACT` names it. A *
 5. Testing the change that `NEXT` suggests narrows the suspects, whether it passes or fails. It's the change that halves them unless that's skipped, and it's never a skipped change, even after a crash.
 6. Contradictory results reach the channel for unreliable tests, and no other results do. A retracted result is in no new report.
 7. Nothing that the broker answered with `OK` is lost, except the one result or skip that a `RETRACT` names, and no fact is saved without its notices. That holds even if memory runs out. But a restore goes back to the moment of the backup, so machines must resend what they've published since.
-8. Readers don't shut build machines out, short of a deliberate flood. However many are connected, they leave at least a tenth of the broker's connections for machines. Nor do their queries shut machines out, or subscribers who are catching up.
+8. However many readers are connected, they leave at least a tenth of the broker's connections for build machines. Short of a deliberate flood, neither their queries nor subscribers who are catching up shut machines out.
 9. A squad's last brief is always true, agrees with the listings, and differs from the one before it, even after a crash. One fact gives a squad one brief at most, and a squad that has never had a suspect gets none.
 10. If one relevant change really broke a test, its results are true and its components come in one `TEST`, then no other change is ever called its culprit, in whatever order the facts arrive.
 11. Skips affect only `NEXT`, and send no notices.
 12. A request that the running broker can't finish gets an `ERR`, never a silent reset. Only a client that has been sent part of a line and isn't reading the rest goes without.
 
 ## Other rules
-- Names are case-sensitive, and a squad or a channel exists as soon as it's named.
-- A change belongs to the one squad that its `CHANGE` names. It may touch no components. Publishing its number again with anything different is refused.
+- Names are case-sensitive, and may be the protocol's own words. A number may have leading zeros.
+- A squad or a channel exists as soon as it's named.
+- A change may touch no components.
 - A change that hasn't been published isn't a suspect until it arrives.
-- Change numbers are taken to have no gaps. Across one that never fills, suspects still work, but a contradiction is never reported.
-- If a test has never passed, every relevant change up to its first failure is a suspect.
-- Every change is relevant to a test that has no components yet. The other squads are cleared when its components arrive.
+- Across a gap in the change numbers that never fills, suspects still work, but a contradiction is never reported. Skipping the missing number doesn't fill the gap.
 - A test's first `TEST` is taken as its whole list, until more arrive. If the list comes in parts, the guilty squad can be cleared and then suspected again, and `#unreliable` can get a report that a later part explains.
-- A test can have 1,000 components, and can't lose one.
 - A pass counts even if the test also failed at that change. So it clears that change, and only `#unreliable` hears of the failure.
 - With an odd number of suspects, the change that halves them is the last of the smaller, earlier half. Nearness to a skipped one is measured from there.
 - A failure with no suspects goes to no squad, and shows in `FAILING`.
-- A test with a gap in its range that never fills has no culprit. A test with no components has one only if its range is a single change.
-- On data from before there were briefs, a squad with a suspect gets one brief, of how things stand. A squad whose suspects had all been cleared gets none.
 - The notices that one change causes for different tests come in no particular order.
-- Only neighboring results are reported as contradictory, so which pairs are named can depend on the order of arrival.
-- A retraction withdraws no notice. A contradiction that it uncovers between neighbors is reported, even if it was reported before.
+- Only neighboring results are reported as contradictory, so which pairs are named can depend on the order of arrival. A contradiction that a retraction uncovers between neighbors is reported, even if it was reported before.
+- Machines share all facts, whatever their tokens, so one can retract another's.
 - Any first line but a well-formed `AUTH` makes a connection a reader, even if it's rejected. So with no room for a reader, `AUTH` without a token gets `ERR busy` too.
-- A connection can subscribe to 1,000 channels, including those for briefs. Subscribing to one again moves its position, and a position beyond the channel's latest is refused.
+- Subscribing to a channel again moves its position.
 - A connection with no subscription is closed after ten silent minutes. A subscriber that reads nothing for a minute while notices are waiting is disconnected.
-- A blank line isn't a command, so it closes the connection. A last line with no line ending is dropped.
+- A last line with no line ending is dropped.
