@@ -122,6 +122,7 @@ proof fn same_details_give_same_window(first: State, second: State, test: Name) 
     prove first.knows(:ran(test, at, outcome)) == second.knows(:ran(test, at, outcome))
   }
 
+  // A window depends only on the results that stand.
   results.same_results_give_same_window(first.results, second.results, test)
 }
 
